@@ -1,0 +1,25 @@
+# Notes
+
+## Open questions about the spec
+- **How is a level estimated?** The spec gives no formula, and its site files say nothing of how
+  linear a receiver is. We use the usual intercept-point model. A receiver may give its intercepts,
+  and one that doesn't is taken to have +10 dBm for both orders. That's a guess, which moves
+  fifth-order products against third-order ones, but never changes which are flagged.
+- **Is one carrier a combination?** We say yes: its third and fifth harmonics are flagged, if the
+  preselector passes the carrier itself.
+- **Are a preselector's edges inside its passband?** The spec says "inclusive" only of the channel.
+  We include them, since a filter hardly weakens a carrier at its edge.
+- **Is a folder one site or several?** We take it as one, so that carriers from different files mix.
+
+## Rules that must always hold
+1. I'm never shown a product that my preselector already stops: every carrier in it is inside that
+   receiver's passband.
+2. A flagged product really lands on my channel: its frequency, in whole hertz, is what its carriers
+   add up to, and is within the channel's edges, inclusive.
+3. No combination of carriers and coefficients is counted twice for a receiver, and the order in
+   which carriers are listed changes nothing.
+4. No third- or fifth-order product of the keyed carriers that meets rules 1 and 2 is missed.
+5. The strongest products come first.
+6. Only keyed carriers are blamed, and a report that names a carrier that isn't in the site files is
+   refused.
+7. Loading never holds up the daemon while it waits for a file, and never gives it part of a site.
