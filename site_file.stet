@@ -1,0 +1,44 @@
+// What a site file holds, and how it's read.
+
+import json { Json }
+import ./mixing { Hertz }
+
+pub type Name = Text where not it.is_blank(), "can't be blank"
+
+// These ranges are far wider than any radio needs, and keep an estimated level finite.
+pub type Dbm = F64 where -1000.0 <= it <= 1000.0, "must be -1000 to 1000"
+pub type Loss = F64 where 0.0 <= it <= 1000.0, "is a loss, so it must be 0 to 1000"
+
+pub data Transmitter { name: Name, antenna: Name, frequency_hz: Hertz, power_dbm: Dbm }
+
+pub data Passband { low_hz: Hertz, high_hz: Hertz }
+  where low_hz <= high_hz, "has its low edge above its high edge"
+
+pub data Receiver {
+  name: Name,
+  antenna: Name,
+  channel_hz: Hertz,  // The center of the channel.
+  bandwidth_hz: Hertz,
+  preselector: Passband,
+  iip3_dbm: Dbm = 10.0,
+  iip5_dbm: Dbm? = none,  // If it isn't given, it's the same as `iip3_dbm`.
+} where bandwidth_hz < 2 * channel_hz, "has a channel that reaches down to 0 Hz"
+
+// The loss between two antennas, which is the same in both directions.
+pub data Coupling { antennas: (Name, Name), isolation_db: Loss }
+
+pub data SiteFile {
+  transmitters: List<Transmitter> = [],
+  receivers: List<Receiver> = [],
+  couplings: List<Coupling> = [],
+}
+
+SiteFile is Json
+
+// Hidden files are left out, since editors and file sharing leave those beside the real ones.
+pub fn is_site_file(name: Str) -> Bool {
+  name.lower_ascii().ends_with(".json") and not name.starts_with(".")
+}
+
+// An unknown field is refused, since a misspelled "transmitters" would make a site look clean.
+pub fn parse(contents: [u8]) -> SiteFile fails json.Error { json.decode_strict<SiteFile>(contents) }

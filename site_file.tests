@@ -1,0 +1,51 @@
+const sample = `
+  {
+    "transmitters": [
+      {"name": "pager", "antenna": "mast", "frequency_hz": 152480000, "power_dbm": 46.9897}
+    ],
+    "receivers": [{
+      "name": "fire", "antenna": "roof", "channel_hz": 154280000, "bandwidth_hz": 12500,
+      "preselector": {"low_hz": 152000000, "high_hz": 156000000}
+    }],
+    "couplings": [{"antennas": ["mast", "roof"], "isolation_db": 55}]
+  }
+  `
+
+// Returns why the sample is refused after one change.
+fn complaint(before: Str, after: Str) -> Text {
+  _ = parse(sample.replace(before, after)) catch e { return "{e}" }
+  "accepted"
+}
+
+test "a file lists transmitters, receivers and couplings" {
+  file = parse(sample)
+  expect file.transmitters == [
+    Transmitter { name: "pager", antenna: "mast", frequency_hz: 152_480_000, power_dbm: 46.9897 },
+  ]
+  expect file.receivers[0].preselector == Passband { low_hz: 152_000_000, high_hz: 156_000_000 }
+  expect file.receivers[0].iip3_dbm == 10.0
+  expect file.couplings == [Coupling { antennas: ("mast", "roof"), isolation_db: 55.0 }]
+}
+
+test "a file needn't have every list" { expect parse("\{}") == SiteFile {} }
+
+test complaint {
+  "152480000", "152.48"         => `"transmitters[0].frequency_hz": must be a whole number`
+  "152480000", "0"              => `"transmitters[0].frequency_hz": must be 1 to 3000000000000`
+  "152480000", "3000000000001"  => `"transmitters[0].frequency_hz": must be 1 to 3000000000000`
+  "46.9897", `"NaN"`            => `"transmitters[0].power_dbm": must be -1000 to 1000`
+  "55", "-55"                   => `"couplings[0].isolation_db": is a loss, so it must be 0 to 1000`
+  "156000000", "151000000"      => `"receivers[0].preselector": has its low edge above its high edge`
+  "12500", "308560000"          => `"receivers[0]": has a channel that reaches down to 0 Hz`
+  `"pager"`, `" "`              => `"transmitters[0].name": can't be blank`
+  "transmitters", "transmiters" => `line 2: transmiters isn't allowed here. Did you mean transmitters?`
+  `, "power_dbm": 46.9897`, ""  => `"transmitters[0].power_dbm": is needed`
+}
+
+test is_site_file {
+  "county.json"   => true
+  "COUNTY.JSON"   => true
+  ".#county.json" => false
+  "county.json~"  => false
+  "README.md"     => false
+}
