@@ -14,6 +14,8 @@ pub data Transmitter { name: Name, antenna: Name, frequency_hz: Hertz, power_dbm
 pub data Passband { low_hz: Hertz, high_hz: Hertz }
   where low_hz <= high_hz, "has its low edge above its high edge"
 
+pub fn Passband.passes(self, frequency: Hertz) -> Bool { @low_hz <= frequency <= @high_hz }
+
 pub data Receiver {
   name: Name,
   antenna: Name,

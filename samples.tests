@@ -1,0 +1,28 @@
+// Short ways to describe a site in a test.
+
+import ./mixing { Hertz }
+import ./site_file { Coupling, Dbm, Loss, Passband, Receiver, Transmitter }
+
+pub fn on_mast(name: Str, frequency_hz: Hertz, power_dbm: Dbm = 40.0) -> Transmitter {
+  Transmitter { name, antenna: "mast", frequency_hz, power_dbm }
+}
+
+pub fn on_roof(
+  name: Str,
+  channel_hz: Hertz,
+  bandwidth_hz: Hertz = 2,
+  low_hz: Hertz = 900,
+  high_hz: Hertz = 1100,
+) -> Receiver {
+  Receiver {
+    name,
+    antenna: "roof",
+    channel_hz,
+    bandwidth_hz,
+    preselector: Passband { low_hz, high_hz },
+  }
+}
+
+pub fn coupling(a: Str, b: Str, isolation_db: Loss) -> Coupling {
+  Coupling { antennas: (a, b), isolation_db }
+}

@@ -1,0 +1,48 @@
+import ./samples { coupling, on_mast, on_roof }
+
+test "files are joined, and a coupling works in both directions" {
+  (a, b) = each(("mast", "roof"), ("roof", "mast"))
+  site = Site.of([
+    SiteFile {
+      transmitters: [on_mast("b", 1000), on_mast("c", 990)],
+      couplings: [coupling(a, b, 60.0)],
+    },
+    SiteFile { transmitters: [on_mast("a", 1000)], receivers: [on_roof("fire", 980)] },
+  ])
+
+  expect site.transmitters.map(transmitter => transmitter.name) == ["c", "a", "b"]
+  expect site.isolation(site.transmitters[0], site.receivers[0]) == 60.0
+}
+
+test "a name can't be used twice, even in different files" {
+  pager = SiteFile { transmitters: [on_mast("pager", 1000)] }
+  expect Site.of([pager, pager]) fails :repeated_transmitter("pager")
+  fire = SiteFile { receivers: [on_roof("fire", 980)] }
+  expect Site.of([fire, fire]) fails :repeated_receiver("fire")
+}
+
+test "a coupling may be repeated, but not contradicted" {
+  first = coupling("mast", "roof", 60.0)
+  expect Site.of([SiteFile { couplings: [first, coupling("roof", "mast", 60.0)] }]) succeeds
+  expect Site.of([
+    SiteFile { couplings: [first, coupling("roof", "mast", 61.0)] },
+  ]) fails :conflicting_couplings("mast", "roof")
+}
+
+test "a coupling is needed just where the preselector passes the carrier" {
+  receivers: List<Receiver> = [on_roof("fire", 980)]
+  expect Site.of([SiteFile { transmitters: [on_mast("far", each(899, 1101))], receivers }]) succeeds
+  expect Site.of([
+    SiteFile { transmitters: [on_mast("near", each(900, 1100))], receivers },
+  ]) fails :missing_coupling("mast", "roof")
+}
+
+test "a shared antenna is coupled to itself, by its duplexer" {
+  file = SiteFile {
+    transmitters: [Transmitter { ..on_mast("repeater", 1000), antenna: "roof" }],
+    receivers: [on_roof("repeater", 980)],
+  }
+
+  expect Site.of([file]) fails :missing_coupling("roof", "roof")
+  expect Site.of([file, SiteFile { couplings: [coupling("roof", "roof", 80.0)] }]) succeeds
+}
