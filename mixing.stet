@@ -20,7 +20,9 @@ type Count = Int where 0 <= it <= 5
 //
 // A combination and its negation are the same signal. Since `low` is positive, only the one with a
 // positive sum is returned.
-pub fn products_between(frequencies: [Hertz], low: Hertz, high: Hertz) -> List<Combination> {
+pub fn products_between(frequencies: [Hertz], low: Int, high: Int) -> List<Combination> {
+  require low > 0
+
   var found = List<Combination>()
   for order in [3, 5] {
     for added in 1..=order {

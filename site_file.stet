@@ -26,6 +26,12 @@ pub data Receiver {
   iip5_dbm: Dbm? = none,  // If it isn't given, it's the same as `iip3_dbm`.
 } where bandwidth_hz < 2 * channel_hz, "has a channel that reaches down to 0 Hz"
 
+// Returns the lowest and highest whole hertz in the channel. An odd bandwidth puts each edge on a
+// half, and the hertz beyond it is outside.
+pub fn Receiver.channel_edges(self) -> (Int, Int) {
+  (@channel_hz - @bandwidth_hz / 2, @channel_hz + @bandwidth_hz / 2)
+}
+
 // The loss between two antennas, which is the same in both directions.
 pub data Coupling { antennas: (Name, Name), isolation_db: Loss }
 

@@ -1,0 +1,136 @@
+import random
+import ./samples { coupling, on_mast, on_roof }
+import ./site_file { SiteFile }
+
+fn site_of(transmitters: [Transmitter], receivers: [Receiver]) -> Site {
+  Site.of([SiteFile { transmitters, receivers, couplings: [coupling("mast", "roof", 60.0)] }])
+}
+
+fn flag_all(transmitters: [Transmitter], receivers: [Receiver]) -> List<Product> {
+  flag(site_of(transmitters, receivers), Set.of(transmitters.map(each => Text(each.name))))
+}
+
+// Returns a line such as "fire 990: 2a -1b", whose terms are in order of name.
+fn line(receiver: Str, frequency: Int, terms: [(Text, Int)]) -> Text {
+  "{receiver} {frequency}: " + terms.sorted().map(((name, times)) => "{times}{name}").join(" ")
+}
+
+fn lines(products: [Product]) -> List<Text> {
+  products.map(product => {
+    terms = product.terms.map(term => (term.transmitter, Int(term.coefficient)))
+    line(product.receiver, product.frequency_hz, terms)
+  })
+}
+
+// Two carriers whose products are at 980, 990, 1020 and 1030 Hz.
+fn from_pair(receiver: Receiver) -> List<Text> {
+  lines(flag_all([on_mast("a", 1000), on_mast("b", 1010)], [receiver]))
+}
+
+test "a product names its receiver, its carriers and its level" {
+  products = flag_all([on_mast("b", 1010, 43.0), on_mast("a", 1000)], [on_roof("fire", 990)])
+  terms: List<Term> = [
+    Term { transmitter: "a", frequency_hz: 1000, coefficient: 2 },
+    Term { transmitter: "b", frequency_hz: 1010, coefficient: -1 },
+  ]
+
+  expect products
+    == [Product { receiver: "fire", order: 3, frequency_hz: 990, level_dbm: -77.00, terms }]
+}
+
+test "one carrier outside the preselector stops the product, and one on its edge doesn't" {
+  expect from_pair(on_roof("fire", 990, low_hz: 1000, high_hz: 1010)) == ["fire 990: 2a -1b"]
+  expect from_pair(on_roof("fire", 990, low_hz: 1001, high_hz: 1010)).is_empty()
+  expect from_pair(on_roof("fire", 990, low_hz: 980, high_hz: 1009)).is_empty()
+}
+
+test "a channel includes its edges, and an odd bandwidth doesn't round outward" {
+  expect from_pair(on_roof("fire", 985, 10)) == ["fire 990: 2a -1b", "fire 980: 3a -2b"]
+  expect from_pair(on_roof("fire", 985, 9)).is_empty()
+  expect from_pair(on_roof("fire", 990, 1)) == ["fire 990: 2a -1b"]
+}
+
+test "A + B - C is counted once, and not again as B + A - C" {
+  carriers = [on_mast("a", 1000), on_mast("b", 1013), on_mast("c", 1074)]
+  expect lines(flag_all(carriers, [on_roof("fire", 939)])) == ["fire 939: 1a 1b -1c"]
+}
+
+test "two transmitters on one frequency are different carriers" {
+  carriers = [on_mast("a", 1000), on_mast("b", 1000, 30.0), on_mast("c", 1010)]
+  third = flag_all(carriers, [on_roof("fire", 990)]).filter(product => product.order == 3)
+  expect lines(third) == ["fire 990: 2a -1c", "fire 990: 1a 1b -1c", "fire 990: 2b -1c"]
+}
+
+test "a transmitter that isn't keyed makes nothing" {
+  site = site_of([on_mast("a", 1000), on_mast("b", 1010)], [on_roof("fire", 990)])
+  expect flag(site, Set.of([Text(each("a", "b"))])).is_empty()
+}
+
+test "each receiver's own coupling sets its levels, and all are ranked together" {
+  site = Site.of([
+    SiteFile {
+      transmitters: [on_mast("a", 1000), on_mast("b", 1010)],
+      receivers: [on_roof("fire", 990), Receiver { ..on_roof("police", 1020), antenna: "pole" }],
+      couplings: [coupling("mast", "roof", 60.0), coupling("mast", "pole", 50.0)],
+    },
+  ])
+
+  products = flag(site, Set.of([Text("a"), Text("b")]))
+  expect products.map(product => "{product.receiver} {product.level_dbm}")
+    == ["police -50.00", "fire -80.00"]
+}
+
+// The spec's rules, with no cleverness: it multiplies out every choice of three or five signed
+// carriers, and keeps those in which no carrier cancels itself.
+fn plain_lines(keyed: [Transmitter], receiver: Receiver) -> Set<Text> {
+  var found = Set<Text>()
+  for order in [3, 5] {
+    for choice in 0..(2 * keyed.size).pow(order) {
+      var times = [0; 4], digits = choice, sum = 0
+      for _ in 0..order {
+        (at, sign) = (digits / 2 % keyed.size, if digits % 2 == 0 { 1 } else { -1 })
+        times[at] += sign
+        sum += sign * keyed[at].frequency_hz
+        digits /= 2 * keyed.size
+      }
+
+      if 2 * (sum.abs() - receiver.channel_hz).abs() > receiver.bandwidth_hz { continue }
+      if times.sum(n => n.abs()) != order { continue }
+      var terms = List<(Text, Int)>(), is_stopped = false
+      for at, carrier in keyed {
+        if times[at] == 0 { continue }
+        terms.push((carrier.name, times[at] * sum.sign()))
+        if carrier.frequency_hz < receiver.preselector.low_hz { is_stopped = true }
+        if carrier.frequency_hz > receiver.preselector.high_hz { is_stopped = true }
+      }
+
+      if not is_stopped { found.add(line(receiver.name, sum.abs(), terms)) }
+    }
+  }
+
+  found
+}
+
+test "random sites agree with the plain rules, in whatever order they're listed" {
+  var rng = random.new(each(0..60))
+  offset = rng.below(2) * 1000  // With an offset the band is narrow, and without one it's wide.
+  var transmitters = List.filled_by(5, at => {
+    on_mast("t{at}", offset + 1 + rng.below(30), F64(30 + rng.below(3)))
+  })
+
+  var receivers = List.filled_by(2, at => {
+    (channel, bandwidth) = (offset + 4 + rng.below(30), 1 + rng.below(6))
+    on_roof("r{at}", channel, bandwidth, offset + 1 + rng.below(10), offset + 20 + rng.below(10))
+  })
+
+  keyed = copy transmitters[..4]
+  names = Set.of(keyed.map(each => Text(each.name)))
+  products = flag(site_of(transmitters, receivers), names)
+  expect lines(products).sorted()
+    == receivers.flat_map(each => plain_lines(keyed, each).keys()).sorted()
+  expect products.map(product => -product.level_dbm).is_sorted()
+
+  rng.shuffle(edit transmitters)
+  rng.shuffle(edit receivers)
+  expect flag(site_of(transmitters, receivers), names) == products
+}
