@@ -1,7 +1,63 @@
 // Flags the intermodulation products that a receiver's own front end makes on its channel.
 
-pub module
+import ./site { Site, SiteError }
+import ./site_file { SiteFile }
 
-import ./mixing
+// A folder of site files. The daemon reaches the disk in its own asynchronous way, because a read
+// that the library made itself would block the thread that polls it.
+pub port SiteFolder {
+  // Returns the names in the folder, or why it can't be listed.
+  list() readonly within forever -> ok(List<Text>) | failed(Text)
 
-pub type Hertz = mixing.Hertz
+  // Returns what a file holds, or why it can't be read.
+  read(name: Str) readonly within forever -> ok(List<u8>) | failed(Text)
+}
+
+// Why a site wasn't loaded.
+pub type LoadError =
+  | unreadable_folder(reason: Text)
+  | no_site_files
+  | unreadable_file(name: Text, reason: Text)
+  | invalid_file(name: Text, reason: Text)
+  | inconsistent(SiteError)
+
+LoadError is Shown {
+  fn text(self) -> Text {
+    match self {
+      :unreadable_folder(reason) => "can't list the site folder: {reason}"
+      :no_site_files => "the site folder has no .json files"
+      :unreadable_file(name, reason) => "can't read {name}: {reason}"
+      :invalid_file(name, reason) => "{name}: {reason}"
+      :inconsistent(problem) => "{problem}"
+    }
+  }
+}
+
+// Loads the folder's .json files as one site. It fails if any of them is unreadable or wrong.
+export fn load_site() waits -> Site fails LoadError uses SiteFolder {
+  names = list_site_files()
+
+  // The wrong folder would otherwise look like a site with nothing to flag.
+  if names.is_empty() { fail :no_site_files }
+
+  files = names.map(name => read_site_file(name))
+  Site.of(files) catch problem { fail :inconsistent(problem) }
+}
+
+const no_answer = "there was no answer"
+
+fn list_site_files() -> List<Text> fails LoadError {
+  match SiteFolder.list() {
+    :ok(names) => names.filter(name => site_file.is_site_file(name)).sorted()
+    :failed(reason) => fail :unreadable_folder(reason)
+    :timed_out | :canceled | :malformed => fail :unreadable_folder(no_answer)
+  }
+}
+
+fn read_site_file(name: Str) -> SiteFile fails LoadError {
+  match SiteFolder.read(name) {
+    :ok(contents) => site_file.parse(contents) catch e { fail :invalid_file(name, "{e}") }
+    :failed(reason) => fail :unreadable_file(name, reason)
+    :timed_out | :canceled | :malformed => fail :unreadable_file(name, no_answer)
+  }
+}

@@ -1,0 +1,60 @@
+import sim
+import tasks
+
+const county: [u8] = embed "hosts/rust/hilltop/county.json"
+const tenants: [u8] = embed "hosts/rust/hilltop/tenants.json"
+
+shared type FakeFolder { files: Map<Text, List<u8>> }
+
+FakeFolder is SiteFolder {
+  fn list(self) -> SiteFolder.list { :ok(@files.keys()) }
+
+  fn read(self, name: Str) -> SiteFolder.read {
+    Sim.delay(100)
+    :ok(@files.get(name) else return :failed("no such file"))
+  }
+}
+
+fn hilltop() -> FakeFolder {
+  var files = Map<Text, List<u8>>()
+  files["tenants.json"] = tenants
+  files["county.json"] = county
+  files["notes.txt"] = copy "The gate code has changed.".bytes
+  FakeFolder { files }
+}
+
+with SiteFolder = hilltop()
+
+test "the site files are loaded, and other files aren't read" {
+  loaded = load_site()
+  expect loaded.transmitters.size == 4 and loaded.receivers.size == 1
+  expect SiteFolder.read(name: "notes.txt") never called
+}
+
+test "a folder that can't be listed, or has no site files, isn't a clean site" {
+  SiteFolder.list.answer_next(:failed("denied"))
+  expect load_site() fails :unreadable_folder("denied")
+  SiteFolder.list.answer_next(:ok(["notes.txt"]))
+  expect load_site() fails :no_site_files
+}
+
+test "a file that's unreadable or wrong is named" {
+  SiteFolder.list.answer_next(:ok(["county.json", "gone.json"]))
+  expect load_site() fails :unreadable_file("gone.json", "no such file")
+  SiteFolder.read.answer_next(:ok(copy county[..40]))
+  expect load_site() fails :invalid_file("county.json", _)
+}
+
+test "files that contradict each other are refused" {
+  SiteFolder.read.answer_next(:ok(tenants))
+  expect load_site() fails :inconsistent(:repeated_transmitter("taxi"))
+}
+
+test "loads that overlap each give the whole site or fail, whichever reads are lost" {
+  simulate(() => {
+    tasks.each_index(3, _ => {
+      loaded = load_site() catch :unreadable_folder(_) | :unreadable_file(_, _) { return }
+      expect loaded.transmitters.size == 4 and loaded.receivers.size == 1
+    })
+  })
+}
