@@ -1,0 +1,7 @@
+[package]
+name = "monitor"
+version = "0.1.0"
+edition = "2021"
+
+[dependencies]
+stet_desense = { path = "../../dist/rust" }

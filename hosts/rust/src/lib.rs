@@ -1,0 +1,67 @@
+//! What a daemon gives the library. It needs no async runtime, and works with any.
+
+use std::future::{poll_fn, Future};
+use std::panic::{catch_unwind, resume_unwind, AssertUnwindSafe};
+use std::path::PathBuf;
+use std::sync::{Arc, Mutex};
+use std::task::{Poll, Waker};
+use std::{fs, io, thread};
+
+use stet_desense::stet::BoxError;
+use stet_desense::{SiteFolder, SiteFolderList, SiteFolderRead};
+
+/// Runs blocking work on a thread of its own, as tokio's `spawn_blocking` does.
+pub fn in_background<T: Send + 'static>(
+    work: impl FnOnce() -> T + Send + 'static,
+) -> impl Future<Output = T> {
+    let shared = Arc::new(Mutex::new((None, None::<Waker>)));
+    let for_worker = Arc::clone(&shared);
+    thread::spawn(move || {
+        let outcome = catch_unwind(AssertUnwindSafe(work));
+        let waker = {
+            let (slot, waker) = &mut *for_worker.lock().unwrap();
+            *slot = Some(outcome);
+            waker.take()
+        };
+        if let Some(waker) = waker {
+            waker.wake();
+        }
+    });
+
+    poll_fn(move |context| {
+        let (slot, waker) = &mut *shared.lock().unwrap();
+        match slot.take() {
+            Some(outcome) => Poll::Ready(outcome.unwrap_or_else(|panic| resume_unwind(panic))),
+            None => {
+                *waker = Some(context.waker().clone());
+                Poll::Pending
+            }
+        }
+    })
+}
+
+/// A folder on disk, which is read off the event loop.
+pub struct DiskFolder(pub PathBuf);
+
+impl SiteFolder for DiskFolder {
+    async fn list(&self) -> Result<SiteFolderList, BoxError> {
+        let folder = self.0.clone();
+        let names = in_background(move || {
+            fs::read_dir(folder)?
+                .map(|entry| Ok(entry?.file_name().to_string_lossy().into_owned()))
+                .collect::<io::Result<Vec<_>>>()
+        });
+        Ok(match names.await {
+            Ok(names) => SiteFolderList::Ok(names),
+            Err(error) => SiteFolderList::Failed(error.to_string()),
+        })
+    }
+
+    async fn read(&self, name: String) -> Result<SiteFolderRead, BoxError> {
+        let path = self.0.join(name);
+        Ok(match in_background(move || fs::read(path)).await {
+            Ok(contents) => SiteFolderRead::Ok(contents),
+            Err(error) => SiteFolderRead::Failed(error.to_string()),
+        })
+    }
+}
