@@ -1,5 +1,6 @@
 // Flags the intermodulation products that a receiver's own front end makes on its channel.
 
+import ./products { Product }
 import ./site { Site, SiteError }
 import ./site_file { SiteFile }
 
@@ -11,6 +12,15 @@ pub port SiteFolder {
 
   // Returns what a file holds, or why it can't be read.
   read(name: Str) readonly within forever -> ok(List<u8>) | failed(Text)
+}
+
+// What the daemon sees on the air.
+pub port Keying {
+  // Returns the names of the transmitters that are keyed now. `known` has the names in the site
+  // files. A report with any other name aborts the call, since that carrier's products would be
+  // missed.
+  keyed(known: Set<Text>) readonly -> Set<Text>
+    guarded claim known.has_all(result)
 }
 
 // Why a site wasn't loaded.
@@ -42,6 +52,13 @@ export fn load_site() waits -> Site fails LoadError uses SiteFolder {
 
   files = names.map(name => read_site_file(name))
   Site.of(files) catch problem { fail :inconsistent(problem) }
+}
+
+// Asks which transmitters are keyed, and returns the products that they make on each receiver's
+// channel, strongest first. It computes on the calling thread, which takes a while if a preselector
+// passes dozens of keyed carriers.
+export fn flag_products(site: Site) -> List<Product> uses Keying {
+  products.flag(site, Keying.keyed(site.transmitter_names()))
 }
 
 const no_answer = "there was no answer"

@@ -49,6 +49,10 @@ pub fn Site.of(files: [SiteFile]) -> Site fails SiteError {
   site
 }
 
+pub fn Site.transmitter_names(self) -> Set<Text> {
+  Set.of(@transmitters.map(transmitter => Text(transmitter.name)))
+}
+
 // Returns the loss from a transmitter to a receiver. There always is one if the receiver's
 // preselector passes that transmitter.
 pub fn Site.isolation(self, transmitter: Transmitter, receiver: Receiver) -> Loss? {

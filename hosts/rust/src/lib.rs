@@ -1,5 +1,6 @@
 //! What a daemon gives the library. It needs no async runtime, and works with any.
 
+use std::collections::BTreeSet;
 use std::future::{poll_fn, Future};
 use std::panic::{catch_unwind, resume_unwind, AssertUnwindSafe};
 use std::path::PathBuf;
@@ -8,7 +9,7 @@ use std::task::{Poll, Waker};
 use std::{fs, io, thread};
 
 use stet_desense::stet::BoxError;
-use stet_desense::{SiteFolder, SiteFolderList, SiteFolderRead};
+use stet_desense::{Keying, SiteFolder, SiteFolderList, SiteFolderRead};
 
 /// Runs blocking work on a thread of its own, as tokio's `spawn_blocking` does.
 pub fn in_background<T: Send + 'static>(
@@ -62,6 +63,22 @@ impl SiteFolder for DiskFolder {
         Ok(match in_background(move || fs::read(path)).await {
             Ok(contents) => SiteFolderRead::Ok(contents),
             Err(error) => SiteFolderRead::Failed(error.to_string()),
+        })
+    }
+}
+
+/// The transmitters that are on the air.
+pub enum OnAir {
+    /// The worst case, which is the one to plan filters for.
+    All,
+    Only(BTreeSet<String>),
+}
+
+impl Keying for OnAir {
+    fn keyed(&self, known: BTreeSet<String>) -> Result<BTreeSet<String>, BoxError> {
+        Ok(match self {
+            OnAir::All => known,
+            OnAir::Only(names) => names.clone(),
         })
     }
 }

@@ -1,0 +1,57 @@
+//! Prints a site's products: monitor FOLDER [KEYED...]. With no names, every transmitter is keyed.
+
+use std::error::Error;
+use std::io::{self, Write};
+use std::path::PathBuf;
+use std::{env, process::ExitCode};
+
+use monitor::{in_background, DiskFolder, OnAir};
+use stet_desense::{flag_products, load_site, stet::block_on, Product};
+
+fn main() -> ExitCode {
+    let mut args = env::args().skip(1);
+    let Some(folder) = args.next() else {
+        eprintln!("usage: monitor FOLDER [KEYED...]");
+        return ExitCode::from(2);
+    };
+    let on_air = match args.len() {
+        0 => OnAir::All,
+        _ => OnAir::Only(args.collect()),
+    };
+
+    match block_on(report(folder.into(), on_air)) {
+        Ok(()) => ExitCode::SUCCESS,
+        Err(error) => {
+            eprintln!("monitor: {error}");
+            ExitCode::FAILURE
+        }
+    }
+}
+
+async fn report(folder: PathBuf, on_air: OnAir) -> Result<(), Box<dyn Error>> {
+    let site = load_site(&DiskFolder(folder)).await?;
+
+    // A crowded site takes a while to search, so that's kept off the event loop too.
+    let products = in_background(move || flag_products(&site, &on_air)).await?;
+
+    let mut out = io::stdout().lock();
+    for product in &products {
+        writeln!(out, "{}", describe(product))?;
+    }
+    Ok(())
+}
+
+fn describe(product: &Product) -> String {
+    let terms: Vec<String> = product
+        .terms
+        .iter()
+        .map(|term| format!("{:+} {}", term.coefficient, term.transmitter))
+        .collect();
+    format!(
+        "{} dBm on {} at {} Hz: {}",
+        product.level_dbm,
+        product.receiver,
+        product.frequency_hz,
+        terms.join(" ")
+    )
+}
