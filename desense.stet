@@ -1,6 +1,6 @@
 // Flags the intermodulation products that a receiver's own front end makes on its channel.
 
-import ./products { Product }
+import ./products { Report }
 import ./site { Site, SiteError }
 import ./site_file { SiteFile }
 
@@ -55,10 +55,12 @@ export fn load_site() waits -> Site fails LoadError uses SiteFolder {
 }
 
 // Asks which transmitters are keyed, and returns the products that they make on each receiver's
-// channel, strongest first. It computes on the calling thread, which takes a while if a preselector
-// passes dozens of keyed carriers.
-export fn flag_products(site: Site) -> List<Product> uses Keying {
-  products.flag(site, Keying.keyed(site.transmitter_names()))
+// channel, strongest first. With a `limit`, it returns that many at most, and counts the rest.
+//
+// It computes on the calling thread, which takes a while if a preselector passes dozens of keyed
+// carriers.
+export fn flag_products(site: Site, limit: Size?) -> Report uses Keying {
+  products.flag(site, Keying.keyed(site.transmitter_names()), limit)
 }
 
 const no_answer = "there was no answer"

@@ -62,9 +62,9 @@ test "loads that overlap each give the whole site or fail, whichever reads are l
 test "the daemon is told the site's transmitters, and only those that it reports make products" {
   loaded = load_site()
   Keying.keyed.answer_next(Set.of([Text("sheriff"), Text("roads")]))
-  expect flag_products(loaded).map(product => product.frequency_hz) == [154_280_000]
+  expect flag_products(loaded, none).products.map(product => product.frequency_hz) == [154_280_000]
   expect Keying.keyed.calls[0].args.known.keys().sorted() == ["pager", "roads", "sheriff", "taxi"]
 
   Keying.keyed.answer_next(Set<Text>())
-  expect flag_products(loaded).is_empty()
+  expect flag_products(loaded, none).products.is_empty()
 }

@@ -20,25 +20,51 @@ pub data Product {
   terms: List<Term>,
 }
 
-// Returns the products of the keyed transmitters, strongest first.
-pub fn flag(site: Site, keyed: Set<Text>) -> List<Product> {
-  var products = List<Product>()
-  for receiver in site.receivers { products.append(flag_in(site, keyed, receiver)) }
-  products.sort_by_int(product => -product.level_dbm.units)
-  products
+pub data Report {
+  // The strongest products, strongest first.
+  products: List<Product>,
+  // How many weaker ones were left out, to keep to the caller's limit.
+  left_out: Int,
 }
 
-fn flag_in(site: Site, keyed: Set<Text>, receiver: Receiver) -> List<Product> {
+// Returns the products of the keyed transmitters, or just the `limit` strongest.
+pub fn flag(site: Site, keyed: Set<Text>, limit: Size? = none) -> Report {
+  var products = List<Product>(), left_out = 0
+  for receiver in site.receivers {
+    report = flag_in(site, keyed, receiver, limit)
+    left_out += report.left_out
+    products.append(take report.products)
+  }
+
+  products.sort_by_int(product => -product.level_dbm.units)
+  left_out += keep_first(edit products, limit)
+  Report { products, left_out }
+}
+
+// A crowded receiver has millions of products, so those past the limit are dropped while they're
+// still small combinations.
+fn flag_in(site: Site, keyed: Set<Text>, receiver: Receiver, limit: Size?) -> Report {
   carriers = site.transmitters.filter(transmitter => {
     keyed.has(transmitter.name) and receiver.preselector.passes(transmitter.frequency_hz)
   })
 
   input_dbm = carriers.map(carrier => input_level(site, carrier, receiver))
   (low, high) = receiver.channel_edges()
-  combinations = mixing.products_between(carriers.map(carrier => carrier.frequency_hz), low, high)
-  combinations.map(parts => {
+  var found = mixing.products_between(carriers.map(carrier => carrier.frequency_hz), low, high)
+  found.sort_by_int(parts => -estimate_level(receiver, input_dbm, parts).units)
+  left_out = keep_first(edit found, limit)
+  products = found.map(parts => {
     describe(receiver, carriers, parts, estimate_level(receiver, input_dbm, parts))
   })
+
+  Report { products, left_out }
+}
+
+// Returns how many items it removed.
+fn keep_first<T: Owned>(edit items: List<T>, limit: Size?) -> Int {
+  before = items.size
+  if limit is some(size) { items.truncate(size) }
+  before - items.size
 }
 
 fn input_level(site: Site, carrier: Transmitter, receiver: Receiver) -> F64 {

@@ -7,7 +7,7 @@ fn site_of(transmitters: [Transmitter], receivers: [Receiver]) -> Site {
 }
 
 fn flag_all(transmitters: [Transmitter], receivers: [Receiver]) -> List<Product> {
-  flag(site_of(transmitters, receivers), Set.of(transmitters.map(each => Text(each.name))))
+  flag(site_of(transmitters, receivers), Set.of(transmitters.map(each => Text(each.name)))).products
 }
 
 // Returns a line such as "fire 990: 2a -1b", whose terms are in order of name.
@@ -63,7 +63,7 @@ test "two transmitters on one frequency are different carriers" {
 
 test "a transmitter that isn't keyed makes nothing" {
   site = site_of([on_mast("a", 1000), on_mast("b", 1010)], [on_roof("fire", 990)])
-  expect flag(site, Set.of([Text(each("a", "b"))])).is_empty()
+  expect flag(site, Set.of([Text(each("a", "b"))])).products.is_empty()
 }
 
 test "each receiver's own coupling sets its levels, and all are ranked together" {
@@ -75,7 +75,7 @@ test "each receiver's own coupling sets its levels, and all are ranked together"
     },
   ])
 
-  products = flag(site, Set.of([Text("a"), Text("b")]))
+  products = flag(site, Set.of([Text("a"), Text("b")])).products
   expect products.map(product => "{product.receiver} {product.level_dbm}")
     == ["police -50.00", "fire -80.00"]
 }
@@ -125,12 +125,16 @@ test "random sites agree with the plain rules, in whatever order they're listed"
 
   keyed = copy transmitters[..4]
   names = Set.of(keyed.map(each => Text(each.name)))
-  products = flag(site_of(transmitters, receivers), names)
+  products = flag(site_of(transmitters, receivers), names).products
   expect lines(products).sorted()
     == receivers.flat_map(each => plain_lines(keyed, each).keys()).sorted()
   expect products.map(product => -product.level_dbm).is_sorted()
 
+  limit = rng.below(products.size + 2)
+  expect flag(site_of(transmitters, receivers), names, limit)
+    == Report { products: products.first_items(limit), left_out: max(products.size - limit, 0) }
+
   rng.shuffle(edit transmitters)
   rng.shuffle(edit receivers)
-  expect flag(site_of(transmitters, receivers), names) == products
+  expect flag(site_of(transmitters, receivers), names) == Report { products, left_out: 0 }
 }

@@ -1,4 +1,5 @@
-//! Prints a site's products: monitor FOLDER [KEYED...]. With no names, every transmitter is keyed.
+//! Prints a site's strongest products: monitor FOLDER [KEYED...].
+//! With no names, every transmitter is keyed.
 
 use std::error::Error;
 use std::io::{self, Write};
@@ -7,6 +8,8 @@ use std::{env, process::ExitCode};
 
 use monitor::{in_background, DiskFolder, OnAir};
 use stet_desense::{flag_products, load_site, stet::block_on, Product};
+
+const SHOWN: usize = 50;
 
 fn main() -> ExitCode {
     let mut args = env::args().skip(1);
@@ -19,7 +22,7 @@ fn main() -> ExitCode {
         _ => OnAir::Only(args.collect()),
     };
 
-    match block_on(report(folder.into(), on_air)) {
+    match block_on(print_report(folder.into(), on_air)) {
         Ok(()) => ExitCode::SUCCESS,
         Err(error) => {
             eprintln!("monitor: {error}");
@@ -28,15 +31,18 @@ fn main() -> ExitCode {
     }
 }
 
-async fn report(folder: PathBuf, on_air: OnAir) -> Result<(), Box<dyn Error>> {
+async fn print_report(folder: PathBuf, on_air: OnAir) -> Result<(), Box<dyn Error>> {
     let site = load_site(&DiskFolder(folder)).await?;
 
     // A crowded site takes a while to search, so that's kept off the event loop too.
-    let products = in_background(move || flag_products(&site, &on_air)).await?;
+    let report = in_background(move || flag_products(&site, Some(SHOWN), &on_air)).await?;
 
     let mut out = io::stdout().lock();
-    for product in &products {
+    for product in &report.products {
         writeln!(out, "{}", describe(product))?;
+    }
+    if report.left_out > 0 {
+        writeln!(out, "and {} more, none stronger", report.left_out)?;
     }
     Ok(())
 }

@@ -14,7 +14,7 @@ fn only(names: &[&str]) -> OnAir {
 }
 
 fn count(site: &Site, on_air: &OnAir) -> usize {
-    flag_products(site, on_air).unwrap().len()
+    flag_products(site, None, on_air).unwrap().products.len()
 }
 
 // 2 roads - pager lands on the channel too, but the preselector stops the pager.
@@ -35,7 +35,7 @@ fn the_caller_prints_the_sample_sites_products() {
 fn a_report_of_an_unknown_carrier_is_refused_and_the_site_stays_usable() {
     let site = hilltop();
     for stranger in ["ghost", "Sheriff", "fire", ""] {
-        let error = flag_products(&site, &only(&["roads", stranger])).unwrap_err();
+        let error = flag_products(&site, None, &only(&["roads", stranger])).unwrap_err();
         assert_eq!(error.kind, ErrorKind::Aborted);
         assert!(error.reason.contains("Keying.keyed"), "{error}");
         assert!(!error.handles_closed);
@@ -56,8 +56,8 @@ fn threads_that_share_a_site_each_get_their_own_answer() {
         for (on_air, expected) in &reports {
             scope.spawn(move || {
                 for _ in 0..200 {
-                    let answer = flag_products(site, on_air).ok();
-                    assert_eq!(answer.map(|products| products.len()), *expected);
+                    let answer = flag_products(site, None, on_air).ok();
+                    assert_eq!(answer.map(|report| report.products.len()), *expected);
                 }
             });
         }

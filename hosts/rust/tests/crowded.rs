@@ -1,0 +1,72 @@
+use std::fs;
+use std::path::PathBuf;
+
+use monitor::{DiskFolder, OnAir};
+use stet_desense::{flag_products, load_site, stet::block_on};
+
+const CHANNEL: i64 = 152_500_000;
+
+fn write_site(frequencies: &[i64]) -> PathBuf {
+    let folder = PathBuf::from(env!("CARGO_TARGET_TMPDIR")).join("crowded");
+    fs::create_dir_all(&folder).unwrap();
+    for (at, frequency) in frequencies.iter().enumerate() {
+        let power = 40 + at % 13;
+        let file = format!(
+            r#"{{"transmitters": [{{"name": "t{at}", "antenna": "a{at}",
+                   "frequency_hz": {frequency}, "power_dbm": {power}}}],
+                "couplings": [{{"antennas": ["a{at}", "top"], "isolation_db": 70}}]}}"#
+        );
+        fs::write(folder.join(format!("t{at}.json")), file).unwrap();
+    }
+    let file = format!(
+        r#"{{"receivers": [{{"name": "fire", "antenna": "top", "channel_hz": {CHANNEL},
+            "bandwidth_hz": 12500, "preselector": {{"low_hz": 150000000, "high_hz": 155000000}}}}]}}"#
+    );
+    fs::write(folder.join("fire.json"), file).unwrap();
+    folder
+}
+
+/// Returns each way to choose `size` carriers with repeats, as a set of bits and a sum.
+fn choices(frequencies: &[i64], size: usize) -> Vec<(u128, i64)> {
+    if size == 0 {
+        return vec![(0, 0)];
+    }
+    let mut all = Vec::new();
+    for (last, frequency) in frequencies.iter().enumerate() {
+        for (carriers, sum) in choices(&frequencies[..=last], size - 1) {
+            all.push((carriers | 1 << last, sum + frequency));
+        }
+    }
+    all
+}
+
+/// Counts products another way than the library does. In a band this narrow, one can only land if
+/// it adds one more carrier than it subtracts.
+fn count_products(frequencies: &[i64]) -> i64 {
+    let mut count = 0;
+    for size in [1, 2] {
+        let mut added = choices(frequencies, size + 1);
+        added.sort_by_key(|choice| choice.1);
+        for (subtracted, sum) in choices(frequencies, size) {
+            let first = added.partition_point(|choice| choice.1 - sum < CHANNEL - 6250);
+            let end = added.partition_point(|choice| choice.1 - sum <= CHANNEL + 6250);
+            let landing = added[first..end].iter();
+            count += landing.filter(|choice| choice.0 & subtracted == 0).count() as i64;
+        }
+    }
+    count
+}
+
+#[test]
+fn a_hundred_carriers_in_one_passband_are_all_accounted_for() {
+    let frequencies: Vec<i64> = (0..100)
+        .map(|at| 150_000_000 + at * at * 37 % 797 * 6250)
+        .collect();
+    let site = block_on(load_site(&DiskFolder(write_site(&frequencies)))).unwrap();
+    let report = flag_products(&site, Some(1000), &OnAir::All).unwrap();
+    assert_eq!(report.products.len(), 1000);
+    assert_eq!(1000 + report.left_out, count_products(&frequencies));
+    assert!(report
+        .products
+        .is_sorted_by(|a, b| a.level_dbm >= b.level_dbm));
+}
