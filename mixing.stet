@@ -9,82 +9,301 @@ pub type Coefficient = Int where -5 <= it <= 5
 // One carrier's part in a combination. `carrier` is its position in the list of frequencies.
 pub data Part { carrier: Size, coefficient: Coefficient }
 
+pub type Combination = List<Part>
+
 // A combination's parts are in rising order of `carrier`, and none has a coefficient of 0, so there
 // is only one way to write it.
-pub type Combination = List<Part>
+pub spec fn is_combination(parts: [Part], carrier_count: Int) -> Bool {
+  (every part in parts { part.carrier < carrier_count and part.coefficient != 0 })
+    and every i in 0..parts.size {
+      every j in 0..i { parts[j].carrier < parts[i].carrier }
+    }
+}
+
+pub spec fn order_of(parts: [Part]) -> Int { parts.sum(part => part.coefficient.abs()) }
+
+pub spec fn sum_of(parts: [Part], frequencies: [Hertz]) -> Int {
+  parts.sum(part => part.coefficient * (frequencies.get(part.carrier) else 0))
+}
+
+pub spec fn is_rising(frequencies: [Hertz]) -> Bool { frequencies.sorted((a, b) => a < b) }
+
+pub spec fn lands(parts: [Part], frequencies: [Hertz], low: Int, high: Int) -> Bool {
+  is_combination(parts, frequencies.size)
+    and order_of(parts) is 3 | 5
+    and low <= sum_of(parts, frequencies) <= high
+}
 
 type Count = Int where 0 <= it <= 5
 
-// Returns each third- and fifth-order combination whose sum is from `low` to `high`. The
-// frequencies have to be in rising order.
+// Returns each third- and fifth-order combination whose sum is from `low` to `high`.
 //
 // A combination and its negation are the same signal. Since `low` is positive, only the one with a
 // positive sum is returned.
 pub fn products_between(frequencies: [Hertz], low: Int, high: Int) -> List<Combination> {
   require low > 0
+  proved require is_rising(frequencies)
+
+  claim every parts in result { lands(parts, frequencies, low, high) }
+  claim every parts: Combination {
+    if lands(parts, frequencies, low, high) { result.has(parts) }
+  }
+
+  claim result.all_distinct(parts => parts)
+
+  search_order(frequencies, 3, low, high) + search_order(frequencies, 5, low, high)
+}
+
+fn search_order(frequencies: [Hertz], order: Count, low: Int, high: Int) -> List<Combination> {
+  proved require is_rising(frequencies)
+
+  claim every parts in result {
+    order_of(parts) == order and is_within(parts, frequencies, frequencies.size, low, high)
+  }
+
+  claim every parts: Combination {
+    if order_of(parts) == order and is_within(parts, frequencies, frequencies.size, low, high) {
+      result.has(parts)
+    }
+  }
+
+  claim result.all_distinct(parts => parts)
 
   var found = List<Combination>()
-  for order in [3, 5] {
-    for added in 1..=order {
-      found.append(search(frequencies, added, order - added, low, high))
+  for added in 0..order + 1 {
+    invariant every parts in found {
+      added_in(parts) < added
+        and order_of(parts) == order
+        and is_within(parts, frequencies, frequencies.size, low, high)
+    }
+
+    invariant every parts: Combination {
+      if added_in(parts) < added
+          and order_of(parts) == order
+          and is_within(parts, frequencies, frequencies.size, low, high) {
+        found.has(parts)
+      }
+    }
+
+    invariant found.all_distinct(parts => parts)
+
+    found.append(search(frequencies, Goal {
+      below: frequencies.size,
+      added,
+      subtracted: order - added,
+      low,
+      high,
+    }))
+  }
+
+  found
+}
+
+spec fn is_within(parts: [Part], frequencies: [Hertz], below: Int, low: Int, high: Int) -> Bool {
+  is_combination(parts, below) and low <= sum_of(parts, frequencies) <= high
+}
+
+spec fn added_in(parts: [Part]) -> Int {
+  claim 0 <= result <= order_of(parts)
+
+  parts.sum(part => max(part.coefficient, 0))
+}
+
+// What a search is for: combinations of the carriers before `below`, whose positive coefficients
+// come to `added`, whose negative ones come to `subtracted`, and whose sum is from `low` to `high`.
+data Goal { below: Size, added: Count, subtracted: Count, low: Int, high: Int }
+
+spec fn meets(parts: [Part], frequencies: [Hertz], goal: Goal) -> Bool {
+  is_within(parts, frequencies, goal.below, goal.low, goal.high)
+    and added_in(parts) == goal.added
+    and order_of(parts) == goal.added + goal.subtracted
+}
+
+spec fn ends_with(parts: [Part], last: Part) -> Bool {
+  parts.size > 0 and parts[parts.size - 1] == last
+}
+
+spec fn ends_before(parts: [Part], coefficient: Int, carrier: Int) -> Bool {
+  last = parts.last() else return false
+  last.coefficient < coefficient or (last.coefficient == coefficient and last.carrier < carrier)
+}
+
+// It chooses the last part, and then searches the carriers below that one for the rest.
+fn search(frequencies: [Hertz], goal: Goal) -> List<Combination> {
+  proved require is_rising(frequencies), goal.below <= frequencies.size
+
+  claim every parts in result { meets(parts, frequencies, goal) }
+  claim every parts: Combination {
+    if meets(parts, frequencies, goal) { result.has(parts) }
+  }
+
+  claim result.all_distinct(parts => parts)
+
+  if goal.added + goal.subtracted == 0 {
+    prove every parts: Combination {
+      if meets(parts, frequencies, goal) { parts.size == 0 }
+    } by {
+      last_fits(parts, frequencies, goal)
+    }
+
+    return if goal.low <= 0 <= goal.high { [[]] } else { [] }
+  }
+
+  var found = List<Combination>()
+  prove every parts: Combination {
+    if meets(parts, frequencies, goal) {
+      ends_before(parts, goal.added + 1, 0) and not ends_before(parts, -goal.subtracted, 0)
+    }
+  } by {
+    last_fits(parts, frequencies, goal)
+  }
+
+  for coefficient in -goal.subtracted..goal.added + 1 {
+    invariant has_those_before(found, frequencies, goal, coefficient, 0)
+
+    if coefficient == 0 { continue }
+    (first, end) = candidates(frequencies, goal, coefficient)
+    for carrier in first..end {
+      invariant has_those_before(found, frequencies, goal, coefficient, carrier)
+
+      found.append(search_ending(frequencies, goal, Part { carrier, coefficient }))
     }
   }
 
   found
 }
 
-// Returns each combination whose positive coefficients come to `added`, whose negative ones come to
-// `subtracted`, and whose sum is from `low` to `high`. It chooses the last part, and then searches
-// the carriers below that one for the rest.
-fn search(
+spec fn has_those_before(
+  found: [Combination],
   frequencies: [Hertz],
-  added: Count,
-  subtracted: Count,
-  low: Int,
-  high: Int,
-) -> List<Combination> {
-  if added + subtracted == 0 {
-    return if low <= 0 <= high { [[]] } else { [] }
+  goal: Goal,
+  coefficient: Int,
+  carrier: Int,
+) -> Bool {
+  found.all_distinct(parts => parts)
+    and (every parts in found {
+      meets(parts, frequencies, goal) and ends_before(parts, coefficient, carrier)
+    })
+    and every parts: Combination {
+      if meets(parts, frequencies, goal) and ends_before(parts, coefficient, carrier) {
+        found.has(parts)
+      }
+    }
+}
+
+fn search_ending(frequencies: [Hertz], goal: Goal, last: Part) -> List<Combination> {
+  proved require is_rising(frequencies), last.carrier < goal.below <= frequencies.size
+  proved require last.coefficient != 0, -goal.subtracted <= last.coefficient <= goal.added
+
+  claim every parts in result { meets(parts, frequencies, goal) and ends_with(parts, last) }
+  claim every parts: Combination {
+    if meets(parts, frequencies, goal) and ends_with(parts, last) { result.has(parts) }
   }
 
-  var found = List<Combination>()
-  for coefficient in -subtracted..added + 1 {
-    if coefficient == 0 { continue }
-    rest_added = added - max(coefficient, 0)
-    rest_subtracted = subtracted + min(coefficient, 0)
-    (first, end) = candidates(frequencies, coefficient, rest_added, rest_subtracted, low, high)
-    for carrier in first..end {
-      share = coefficient * frequencies[carrier]
-      below = frequencies[..carrier]
-      for rest in take search(below, rest_added, rest_subtracted, low - share, high - share) {
-        found.push(rest + [Part { carrier, coefficient }])
-      }
+  claim result.all_distinct(parts => parts)
+
+  share = last.coefficient * frequencies[last.carrier]
+  rest = Goal {
+    below: last.carrier,
+    added: goal.added - max(last.coefficient, 0),
+    subtracted: goal.subtracted + min(last.coefficient, 0),
+    low: goal.low - share,
+    high: goal.high - share,
+  }
+
+  var found = search(frequencies, rest)
+  spec starts = found
+  prove every start: Combination {
+    meets(start + [last], frequencies, goal) == meets(start, frequencies, rest)
+  }
+
+  prove every parts: Combination {
+    if meets(parts, frequencies, goal) and ends_with(parts, last) {
+      parts == parts[..parts.size - 1] + [last]
+        and meets(parts[..parts.size - 1], frequencies, rest)
+        and starts.has(parts[..parts.size - 1])
     }
   }
 
+  for edit parts in found { parts.push(last) }
+  prove found.size == starts.size and every i in 0..found.size { found[i] == starts[i] + [last] }
   found
+}
+
+proof fn last_fits(parts: [Part], frequencies: [Hertz], goal: Goal) {
+  claim if meets(parts, frequencies, goal) {
+    if parts.last() is some(last) {
+      last.coefficient != 0 and -goal.subtracted <= last.coefficient <= goal.added
+    } else {
+      goal.added + goal.subtracted == 0
+    }
+  }
 }
 
 // Returns the range of carriers that could be a combination's last part. The other parts lie
 // between the lowest frequency and the last part's, which bounds the sum.
-fn candidates(
-  frequencies: [Hertz],
-  coefficient: Coefficient,
-  rest_added: Count,
-  rest_subtracted: Count,
-  low: Int,
-  high: Int,
-) -> (Size, Size) {
-  lowest = frequencies.first() else return (0, 0)
+fn candidates(frequencies: [Hertz], goal: Goal, coefficient: Coefficient) -> (Size, Size) {
+  proved require is_rising(frequencies), goal.below <= frequencies.size
+
+  claim result.1 <= goal.below
+  claim every parts: Combination {
+    if meets(parts, frequencies, goal)
+        and parts.last() is some(last)
+        and last.coefficient == coefficient {
+      result.0 <= last.carrier < result.1
+    }
+  }
+
+  below = frequencies[..goal.below]
+  lowest = below.first() else return (0, 0)
+  rest_added = goal.added - max(coefficient, 0)
+  rest_subtracted = goal.subtracted + min(coefficient, 0)
+  prove every parts: Combination {
+    if meets(parts, frequencies, goal)
+        and parts.last() is some(last)
+        and last.coefficient == coefficient {
+      (coefficient + rest_added) * below[last.carrier] >= goal.low + rest_subtracted * lowest
+        and (rest_subtracted - coefficient) * below[last.carrier] >= rest_added * lowest - goal.high
+    }
+  } by {
+    sum_is_bounded(
+      parts[..parts.size - 1],
+      frequencies,
+      lowest,
+      frequencies[parts[parts.size - 1].carrier],
+    )
+  }
+
   high_enough =
-    scaled_at_least(frequencies, coefficient + rest_added, low + rest_subtracted * lowest)
+    scaled_at_least(below, coefficient + rest_added, goal.low + rest_subtracted * lowest)
   low_enough =
-    scaled_at_least(frequencies, rest_subtracted - coefficient, rest_added * lowest - high)
+    scaled_at_least(below, rest_subtracted - coefficient, rest_added * lowest - goal.high)
   (max(high_enough.0, low_enough.0), min(high_enough.1, low_enough.1))
+}
+
+proof fn sum_is_bounded(parts: [Part], frequencies: [Hertz], lowest: Int, highest: Int) {
+  require every part in parts {
+    part.carrier < frequencies.size and lowest <= frequencies[part.carrier] <= highest
+  }
+
+  spec subtracted = order_of(parts) - added_in(parts)
+  claim sum_of(parts, frequencies) <= added_in(parts) * highest - subtracted * lowest
+  claim sum_of(parts, frequencies) >= added_in(parts) * lowest - subtracted * highest
+
+  if parts.size > 0 {
+    sum_is_bounded(parts[..parts.size - 1], frequencies, lowest, highest)
+  }
 }
 
 // Returns the range of positions where `factor * frequency >= bound`.
 fn scaled_at_least(frequencies: [Hertz], factor: Int, bound: Int) -> (Size, Size) {
+  proved require is_rising(frequencies)
+
+  claim result.1 <= frequencies.size
+  claim every at, frequency in frequencies {
+    if factor * frequency >= bound { result.0 <= at < result.1 }
+  }
+
   if factor >= 0 {
     (frequencies.partition_point(frequency => factor * frequency < bound), frequencies.size)
   } else {
