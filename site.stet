@@ -27,8 +27,26 @@ pub type Site {
   pub readonly receivers: List<Receiver>,
   isolations: Map<(Text, Text), Loss>,
 }
+  claim is_in_order(@transmitters)
+  claim @transmitters.all_distinct(transmitter => transmitter.name)
+  claim @receivers.all_distinct(receiver => receiver.name)
+
+// By frequency, and then by name.
+pub spec fn is_in_order(transmitters: [Transmitter]) -> Bool {
+  every i in 0..transmitters.size {
+    every j in 0..i {
+      (transmitters[j].frequency_hz, transmitters[j].name)
+        < (transmitters[i].frequency_hz, transmitters[i].name)
+    }
+  }
+}
 
 pub fn Site.of(files: [SiteFile]) -> Site fails SiteError {
+  claim if succeeds {
+    is_permutation(result.transmitters, files.flat_map(file => file.transmitters))
+      and is_permutation(result.receivers, files.flat_map(file => file.receivers))
+  }
+
   transmitters = files.flat_map(file => file.transmitters)
   if find_repeat(transmitters.map(transmitter => transmitter.name)) is some(name) {
     fail :repeated_transmitter(name)
@@ -50,6 +68,10 @@ pub fn Site.of(files: [SiteFile]) -> Site fails SiteError {
 }
 
 pub fn Site.transmitter_names(self) -> Set<Text> {
+  claim every name: Text {
+    result.has(name) == @transmitters.any(each => each.name == name)
+  }
+
   Set.of(@transmitters.map(transmitter => Text(transmitter.name)))
 }
 
@@ -91,8 +113,13 @@ fn antenna_pair(a: Str, b: Str) -> (Text, Text) {
 }
 
 fn find_repeat(names: [Text]) -> Text? {
+  claim (result is none) == names.all_distinct(name => name)
+
   var seen = Set<Text>()
-  for name in names {
+  for at, name in names {
+    invariant names[..at].all_distinct(each => each)
+    invariant every each: Text { seen.has(each) == names[..at].has(each) }
+
     if not seen.add(name) { return name }
   }
 
