@@ -1,6 +1,7 @@
 // Flags the intermodulation products that a receiver's own front end makes on its channel.
 
 import ./products { Report }
+import ./rules
 import ./site { Site, SiteError }
 import ./site_file { SiteFile }
 
@@ -60,6 +61,37 @@ export fn load_site() waits -> Site fails LoadError uses SiteFolder {
 // It computes on the calling thread, which takes a while if a preselector passes dozens of keyed
 // carriers.
 export fn flag_products(site: Site, limit: Size?) -> Report uses Keying {
+  claim Keying.keyed.calls.size == 1
+  claim every Keying.keyed returned keyed {
+    (every name in keyed {
+      site.transmitters.any(transmitter => transmitter.name == name)
+    })
+      and rules.flags_nothing_false(result.products, site, keyed)
+      and if result.left_out == 0 { rules.misses_nothing(result.products, site, keyed) }
+  }
+
+  claim rules.counts_each_once(result.products)
+  claim rules.is_ranked(result.products)
+  claim rules.keeps_to(result, limit)
+
+  // The harm, apart from those rules: the engineer is never sent after a product that has no real
+  // frequency, or told to filter a transmitter that the preselector already stops.
+  claim every product in result.products {
+    product.frequency_hz > 0 and not product.terms.is_empty()
+  }
+
+  claim every product in result.products {
+    every receiver in site.receivers {
+      every transmitter in site.transmitters {
+        if transmitter.frequency_hz < receiver.preselector.low_hz
+            or transmitter.frequency_hz > receiver.preselector.high_hz {
+          product.receiver != receiver.name
+            or product.terms.all(term => term.transmitter != transmitter.name)
+        }
+      }
+    }
+  }
+
   products.flag(site, Keying.keyed(site.transmitter_names()), limit)
 }
 

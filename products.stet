@@ -1,8 +1,11 @@
 // Flags the products that each receiver's front end makes on its own channel.
 
+part proofs/products
+
 import ./level { Level, estimate_level }
-import ./mixing { Coefficient, Hertz, Part }
-import ./site { Site }
+import ./mixing { Coefficient, Combination, Hertz, Part }
+import ./rules
+import ./site { Site, is_in_order }
 import ./site_file { Receiver, Transmitter }
 
 // One carrier's share of a product. In 2A - B, A's coefficient is 2 and B's is -1.
@@ -29,14 +32,36 @@ pub data Report {
 
 // Returns the products of the keyed transmitters, or just the `limit` strongest.
 pub fn flag(site: Site, keyed: Set<Text>, limit: Size? = none) -> Report {
+  claim rules.flags_nothing_false(result.products, site, keyed)
+  claim if result.left_out == 0 { rules.misses_nothing(result.products, site, keyed) }
+  claim rules.counts_each_once(result.products)
+  claim rules.is_ranked(result.products)
+  claim rules.keeps_to(result, limit)
+
   var products = List<Product>(), left_out = 0
-  for receiver in site.receivers {
+  for at, receiver in site.receivers {
+    invariant every product in products {
+      any i in 0..at { rules.is_true_of(product, site.receivers[i], site, keyed) }
+    }
+
+    invariant rules.counts_each_once(products)
+    invariant left_out >= 0 and if left_out > 0 { limit is some(size) and products.size >= size }
+    invariant if left_out == 0 {
+      every i in 0..at {
+        every terms: List<Term> {
+          if rules.is_generated(terms, site.receivers[i], site, keyed) {
+            rules.lists(products, site.receivers[i], terms)
+          }
+        }
+      }
+    }
+
     report = flag_in(site, keyed, receiver, limit)
     left_out += report.left_out
     products.append(take report.products)
   }
 
-  products.sort_by_int(product => -product.level_dbm.units)
+  products.sort_with((a, b) => a.level_dbm > b.level_dbm)
   left_out += keep_first(edit products, limit)
   Report { products, left_out }
 }
@@ -44,20 +69,84 @@ pub fn flag(site: Site, keyed: Set<Text>, limit: Size? = none) -> Report {
 // A crowded receiver has millions of products, so those past the limit are dropped while they're
 // still small combinations.
 fn flag_in(site: Site, keyed: Set<Text>, receiver: Receiver, limit: Size?) -> Report {
-  carriers = site.transmitters.filter(transmitter => {
-    keyed.has(transmitter.name) and receiver.preselector.passes(transmitter.frequency_hz)
-  })
+  claim every product in result.products { rules.is_true_of(product, receiver, site, keyed) }
+  claim if result.left_out == 0 {
+    every terms: List<Term> {
+      if rules.is_generated(terms, receiver, site, keyed) {
+        rules.lists(result.products, receiver, terms)
+      }
+    }
+  }
 
+  claim rules.counts_each_once(result.products)
+  claim rules.keeps_to(result, limit)
+
+  carriers = carriers_in(site, keyed, receiver)
   input_dbm = carriers.map(carrier => input_level(site, carrier, receiver))
-  (low, high) = receiver.channel_edges()
-  var found = mixing.products_between(carriers.map(carrier => carrier.frequency_hz), low, high)
+  var found = combinations_in(receiver, carriers)
   found.sort_by_int(parts => -estimate_level(receiver, input_dbm, parts).units)
   left_out = keep_first(edit found, limit)
   products = found.map(parts => {
     describe(receiver, carriers, parts, estimate_level(receiver, input_dbm, parts))
   })
 
+  prove products.size == found.size
+  prove every i in 0..found.size {
+    products[i].terms == terms_of(found[i], carriers) and products[i].receiver == receiver.name
+  }
+
+  prove every i in 0..found.size { lands_in(found[i], receiver, carriers) }
+  prove every i in 0..found.size {
+    rules.is_generated(products[i].terms, receiver, site, keyed)
+  } by {
+    landing_is_generated(found[i], carriers, receiver, site, keyed)
+  }
+
+  prove every i in 0..found.size {
+    every j in 0..i { products[i].terms != products[j].terms }
+  } by {
+    terms_identify_parts(found[i], found[j], carriers)
+  }
+
+  prove if left_out == 0 {
+    every parts: Combination {
+      if lands_in(parts, receiver, carriers) { found.has(parts) }
+    }
+  }
+
+  prove every terms: List<Term> {
+    if left_out == 0 and rules.is_generated(terms, receiver, site, keyed) {
+      rules.lists(products, receiver, terms)
+    }
+  } by {
+    generated_lands(terms, carriers, receiver, site, keyed)
+    prove found.has(parts_of(terms, carriers))
+  }
+
   Report { products, left_out }
+}
+
+// Returns the carriers that reach the receiver's front end.
+fn carriers_in(site: Site, keyed: Set<Text>, receiver: Receiver) -> List<Transmitter> {
+  claim are_those_reaching(result, receiver, site, keyed)
+
+  site.transmitters.filter(transmitter => {
+    keyed.has(transmitter.name) and receiver.preselector.passes(transmitter.frequency_hz)
+  })
+}
+
+fn combinations_in(receiver: Receiver, carriers: [Transmitter]) -> List<Combination> {
+  proved require is_in_order(carriers)
+
+  claim every parts in result { lands_in(parts, receiver, carriers) }
+  claim every parts: Combination {
+    if lands_in(parts, receiver, carriers) { result.has(parts) }
+  }
+
+  claim result.all_distinct(parts => parts)
+
+  (low, high) = receiver.channel_edges()
+  mixing.products_between(carriers.map(carrier => carrier.frequency_hz), low, high)
 }
 
 // Returns how many items it removed.
@@ -78,6 +167,10 @@ fn describe(
   parts: [Part],
   level_dbm: Level,
 ) -> Product {
+  claim result.receiver == receiver.name and result.terms == terms_of(parts, carriers)
+  claim result.order == rules.order_of(result.terms)
+  claim result.frequency_hz == rules.frequency_of(result.terms)
+
   terms = parts.map(part => Term {
     transmitter: carriers[part.carrier].name,
     frequency_hz: carriers[part.carrier].frequency_hz,

@@ -1,0 +1,112 @@
+// The search knows a carrier by its position, and a report knows it by name. These lemmas show that
+// both describe the same combinations.
+
+part of products
+
+spec fn is_term_of(term: Term, carrier: Transmitter) -> Bool {
+  carrier.name == term.transmitter and carrier.frequency_hz == term.frequency_hz
+}
+
+spec fn are_those_reaching(
+  carriers: [Transmitter],
+  receiver: Receiver,
+  site: Site,
+  keyed: Set<Text>,
+) -> Bool {
+  is_in_order(carriers) and every term: Term {
+    rules.reaches(term, receiver, site, keyed)
+      == any carrier in carriers { is_term_of(term, carrier) }
+  }
+}
+
+spec fn lands_in(parts: [Part], receiver: Receiver, carriers: [Transmitter]) -> Bool {
+  reach = receiver.bandwidth_hz / 2
+  frequencies = carriers.map(carrier => carrier.frequency_hz)
+  mixing.lands(parts, frequencies, receiver.channel_hz - reach, receiver.channel_hz + reach)
+}
+
+spec fn term_of(part: Part, carriers: [Transmitter]) -> Term {
+  carrier = carriers.get(part.carrier)
+    else return Term { transmitter: "", frequency_hz: 1, coefficient: 0 }
+  Term {
+    transmitter: carrier.name,
+    frequency_hz: carrier.frequency_hz,
+    coefficient: part.coefficient,
+  }
+}
+
+spec fn terms_of(parts: [Part], carriers: [Transmitter]) -> [Term] {
+  parts.map(part => term_of(part, carriers))
+}
+
+spec fn part_of(term: Term, carriers: [Transmitter]) -> Part {
+  position = carriers.find_where(carrier => is_term_of(term, carrier)) else 0
+  Part { carrier: Size.of(position) else 0, coefficient: term.coefficient }
+}
+
+spec fn parts_of(terms: [Term], carriers: [Transmitter]) -> [Part] {
+  terms.map(term => part_of(term, carriers))
+}
+
+proof fn sums_agree(parts: [Part], carriers: [Transmitter]) {
+  require every part in parts { part.carrier < carriers.size }
+
+  claim rules.order_of(terms_of(parts, carriers)) == mixing.order_of(parts)
+  claim rules.frequency_of(terms_of(parts, carriers))
+    == mixing.sum_of(parts, carriers.map(carrier => carrier.frequency_hz))
+}
+
+proof fn landing_is_generated(
+  parts: [Part],
+  carriers: [Transmitter],
+  receiver: Receiver,
+  site: Site,
+  keyed: Set<Text>,
+) {
+  require are_those_reaching(carriers, receiver, site, keyed), lands_in(parts, receiver, carriers)
+
+  claim rules.is_generated(terms_of(parts, carriers), receiver, site, keyed)
+
+  sums_agree(parts, carriers)
+  prove every i in 0..parts.size {
+    is_term_of(terms_of(parts, carriers)[i], carriers[parts[i].carrier])
+  }
+
+  prove rules.is_canonical(terms_of(parts, carriers))
+}
+
+proof fn generated_lands(
+  terms: [Term],
+  carriers: [Transmitter],
+  receiver: Receiver,
+  site: Site,
+  keyed: Set<Text>,
+) {
+  require are_those_reaching(carriers, receiver, site, keyed), carriers.size <= 1 << 48
+  require rules.is_generated(terms, receiver, site, keyed)
+
+  claim lands_in(parts_of(terms, carriers), receiver, carriers)
+  claim terms_of(parts_of(terms, carriers), carriers) == terms
+
+  spec parts = parts_of(terms, carriers)
+  prove every i in 0..terms.size {
+    parts[i].carrier < carriers.size and is_term_of(terms[i], carriers[parts[i].carrier])
+  }
+
+  prove terms_of(parts, carriers) == terms
+  prove mixing.is_combination(parts, carriers.size)
+  sums_agree(parts, carriers)
+}
+
+proof fn terms_identify_parts(a: [Part], b: [Part], carriers: [Transmitter]) {
+  require is_in_order(carriers)
+  require mixing.is_combination(a, carriers.size), mixing.is_combination(b, carriers.size)
+
+  claim if terms_of(a, carriers) == terms_of(b, carriers) { a == b }
+
+  prove every i in 0..a.size {
+    if terms_of(a, carriers) == terms_of(b, carriers) { a[i] == b[i] }
+  } by {
+    prove terms_of(a, carriers)[i] == terms_of(b, carriers)[i]
+  }
+}

@@ -1,0 +1,79 @@
+// The rules that a report is proved to keep. They're worded from the spec, and call none of the
+// code that they judge.
+
+import ./products { Product, Report, Term }
+import ./site { Site }
+import ./site_file { Receiver }
+
+// The term is one of the site's transmitters, which is keyed and which the preselector passes.
+pub spec fn reaches(term: Term, receiver: Receiver, site: Site, keyed: Set<Text>) -> Bool {
+  keyed.has(term.transmitter)
+    and receiver.preselector.low_hz <= term.frequency_hz <= receiver.preselector.high_hz
+    and any transmitter in site.transmitters {
+      transmitter.name == term.transmitter and transmitter.frequency_hz == term.frequency_hz
+    }
+}
+
+// Each carrier appears once, by frequency and then by name, so two lists of terms that differ are
+// different combinations.
+pub spec fn is_canonical(terms: [Term]) -> Bool {
+  (every term in terms { term.coefficient != 0 }) and every i in 0..terms.size {
+    every j in 0..i {
+      (terms[j].frequency_hz, terms[j].transmitter) < (terms[i].frequency_hz, terms[i].transmitter)
+    }
+  }
+}
+
+pub spec fn order_of(terms: [Term]) -> Int { terms.sum(term => term.coefficient.abs()) }
+
+pub spec fn frequency_of(terms: [Term]) -> Int {
+  terms.sum(term => term.coefficient * term.frequency_hz)
+}
+
+// The receiver's front end makes this combination, on its own channel.
+pub spec fn is_generated(terms: [Term], receiver: Receiver, site: Site, keyed: Set<Text>) -> Bool {
+  is_canonical(terms)
+    and (every term in terms { reaches(term, receiver, site, keyed) })
+    and order_of(terms) is 3 | 5
+    and 2 * (frequency_of(terms) - receiver.channel_hz).abs() <= receiver.bandwidth_hz
+}
+
+pub spec fn is_true_of(product: Product, receiver: Receiver, site: Site, keyed: Set<Text>) -> Bool {
+  product.receiver == receiver.name
+    and is_generated(product.terms, receiver, site, keyed)
+    and product.order == order_of(product.terms)
+    and product.frequency_hz == frequency_of(product.terms)
+}
+
+pub spec fn lists(products: [Product], receiver: Receiver, terms: [Term]) -> Bool {
+  any product in products { product.receiver == receiver.name and product.terms == terms }
+}
+
+pub spec fn flags_nothing_false(products: [Product], site: Site, keyed: Set<Text>) -> Bool {
+  every product in products {
+    any receiver in site.receivers { is_true_of(product, receiver, site, keyed) }
+  }
+}
+
+pub spec fn misses_nothing(products: [Product], site: Site, keyed: Set<Text>) -> Bool {
+  every receiver in site.receivers {
+    every terms: List<Term> {
+      if is_generated(terms, receiver, site, keyed) { lists(products, receiver, terms) }
+    }
+  }
+}
+
+pub spec fn counts_each_once(products: [Product]) -> Bool {
+  products.all_distinct(product => (product.receiver, product.terms))
+}
+
+pub spec fn is_ranked(products: [Product]) -> Bool {
+  products.sorted((a, b) => a.level_dbm > b.level_dbm)
+}
+
+// Products are only left out of a report that's full.
+pub spec fn keeps_to(report: Report, limit: Size?) -> Bool {
+  report.left_out >= 0
+    and (if limit is some(size) { report.products.size <= size })
+    and if report.left_out > 0 { limit is some(size) and report.products.size == size }
+}
