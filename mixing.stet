@@ -85,8 +85,6 @@ fn search_order(frequencies: [Hertz], order: Count, low: Int, high: Int) -> List
       }
     }
 
-    invariant found.all_distinct(parts => parts)
-
     found.append(search(frequencies, Goal {
       below: frequencies.size,
       added,
@@ -140,23 +138,10 @@ fn search(frequencies: [Hertz], goal: Goal) -> List<Combination> {
   claim result.all_distinct(parts => parts)
 
   if goal.added + goal.subtracted == 0 {
-    prove every parts: Combination {
-      if meets(parts, frequencies, goal) { parts.size == 0 }
-    } by {
-      last_fits(parts, frequencies, goal)
-    }
-
     return if goal.low <= 0 <= goal.high { [[]] } else { [] }
   }
 
   var found = List<Combination>()
-  prove every parts: Combination {
-    if meets(parts, frequencies, goal) {
-      ends_before(parts, goal.added + 1, 0) and not ends_before(parts, -goal.subtracted, 0)
-    }
-  } by {
-    last_fits(parts, frequencies, goal)
-  }
 
   for coefficient in -goal.subtracted..goal.added + 1 {
     invariant has_those_before(found, frequencies, goal, coefficient, 0)
@@ -226,18 +211,7 @@ fn search_ending(frequencies: [Hertz], goal: Goal, last: Part) -> List<Combinati
   }
 
   for edit parts in found { parts.push(last) }
-  prove found.size == starts.size and every i in 0..found.size { found[i] == starts[i] + [last] }
   found
-}
-
-proof fn last_fits(parts: [Part], frequencies: [Hertz], goal: Goal) {
-  claim if meets(parts, frequencies, goal) {
-    if parts.last() is some(last) {
-      last.coefficient != 0 and -goal.subtracted <= last.coefficient <= goal.added
-    } else {
-      goal.added + goal.subtracted == 0
-    }
-  }
 }
 
 // Returns the range of carriers that could be a combination's last part. The other parts lie

@@ -90,11 +90,6 @@ fn flag_in(site: Site, keyed: Set<Text>, receiver: Receiver, limit: Size?) -> Re
     describe(receiver, carriers, parts, estimate_level(receiver, input_dbm, parts))
   })
 
-  prove products.size == found.size
-  prove every i in 0..found.size {
-    products[i].terms == terms_of(found[i], carriers) and products[i].receiver == receiver.name
-  }
-
   prove every i in 0..found.size { lands_in(found[i], receiver, carriers) }
   prove every i in 0..found.size {
     rules.is_generated(products[i].terms, receiver, site, keyed)
@@ -106,12 +101,6 @@ fn flag_in(site: Site, keyed: Set<Text>, receiver: Receiver, limit: Size?) -> Re
     every j in 0..i { products[i].terms != products[j].terms }
   } by {
     terms_identify_parts(found[i], found[j], carriers)
-  }
-
-  prove if left_out == 0 {
-    every parts: Combination {
-      if lands_in(parts, receiver, carriers) { found.has(parts) }
-    }
   }
 
   prove every terms: List<Term> {

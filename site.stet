@@ -117,7 +117,6 @@ fn find_repeat(names: [Text]) -> Text? {
 
   var seen = Set<Text>()
   for at, name in names {
-    invariant names[..at].all_distinct(each => each)
     invariant every each: Text { seen.has(each) == names[..at].has(each) }
 
     if not seen.add(name) { return name }

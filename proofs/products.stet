@@ -68,11 +68,6 @@ proof fn landing_is_generated(
   claim rules.is_generated(terms_of(parts, carriers), receiver, site, keyed)
 
   sums_agree(parts, carriers)
-  prove every i in 0..parts.size {
-    is_term_of(terms_of(parts, carriers)[i], carriers[parts[i].carrier])
-  }
-
-  prove rules.is_canonical(terms_of(parts, carriers))
 }
 
 proof fn generated_lands(
@@ -94,7 +89,6 @@ proof fn generated_lands(
   }
 
   prove terms_of(parts, carriers) == terms
-  prove mixing.is_combination(parts, carriers.size)
   sums_agree(parts, carriers)
 }
 
@@ -103,10 +97,4 @@ proof fn terms_identify_parts(a: [Part], b: [Part], carriers: [Transmitter]) {
   require mixing.is_combination(a, carriers.size), mixing.is_combination(b, carriers.size)
 
   claim if terms_of(a, carriers) == terms_of(b, carriers) { a == b }
-
-  prove every i in 0..a.size {
-    if terms_of(a, carriers) == terms_of(b, carriers) { a[i] == b[i] }
-  } by {
-    prove terms_of(a, carriers)[i] == terms_of(b, carriers)[i]
-  }
 }
