@@ -1,5 +1,7 @@
 // Finds the sums and differences of frequencies that land in a range. It knows nothing of sites.
 
+part proofs/mixing
+
 // Radio ends at 3,000 GHz.
 pub type Hertz = Int where 1 <= it <= 3_000_000_000_000
 
@@ -54,6 +56,7 @@ pub fn products_between(frequencies: [Hertz], low: Int, high: Int) -> List<Combi
   search_order(frequencies, 3, low, high) + search_order(frequencies, 5, low, high)
 }
 
+// Tries each way to split the order between carriers that are added and those that are subtracted.
 fn search_order(frequencies: [Hertz], order: Count, low: Int, high: Int) -> List<Combination> {
   proved require is_rising(frequencies)
 
@@ -97,36 +100,12 @@ fn search_order(frequencies: [Hertz], order: Count, low: Int, high: Int) -> List
   found
 }
 
-spec fn is_within(parts: [Part], frequencies: [Hertz], below: Int, low: Int, high: Int) -> Bool {
-  is_combination(parts, below) and low <= sum_of(parts, frequencies) <= high
-}
-
-spec fn added_in(parts: [Part]) -> Int {
-  claim 0 <= result <= order_of(parts)
-
-  parts.sum(part => max(part.coefficient, 0))
-}
-
 // What a search is for: combinations of the carriers before `below`, whose positive coefficients
 // come to `added`, whose negative ones come to `subtracted`, and whose sum is from `low` to `high`.
 data Goal { below: Size, added: Count, subtracted: Count, low: Int, high: Int }
 
-spec fn meets(parts: [Part], frequencies: [Hertz], goal: Goal) -> Bool {
-  is_within(parts, frequencies, goal.below, goal.low, goal.high)
-    and added_in(parts) == goal.added
-    and order_of(parts) == goal.added + goal.subtracted
-}
-
-spec fn ends_with(parts: [Part], last: Part) -> Bool {
-  parts.size > 0 and parts[parts.size - 1] == last
-}
-
-spec fn ends_before(parts: [Part], coefficient: Int, carrier: Int) -> Bool {
-  last = parts.last() else return false
-  last.coefficient < coefficient or (last.coefficient == coefficient and last.carrier < carrier)
-}
-
-// It chooses the last part, and then searches the carriers below that one for the rest.
+// Returns each combination that meets the goal. It chooses the last part, and then searches the
+// carriers below that one for the rest.
 fn search(frequencies: [Hertz], goal: Goal) -> List<Combination> {
   proved require is_rising(frequencies), goal.below <= frequencies.size
 
@@ -142,7 +121,6 @@ fn search(frequencies: [Hertz], goal: Goal) -> List<Combination> {
   }
 
   var found = List<Combination>()
-
   for coefficient in -goal.subtracted..goal.added + 1 {
     invariant has_those_before(found, frequencies, goal, coefficient, 0)
 
@@ -158,24 +136,7 @@ fn search(frequencies: [Hertz], goal: Goal) -> List<Combination> {
   found
 }
 
-spec fn has_those_before(
-  found: [Combination],
-  frequencies: [Hertz],
-  goal: Goal,
-  coefficient: Int,
-  carrier: Int,
-) -> Bool {
-  found.all_distinct(parts => parts)
-    and (every parts in found {
-      meets(parts, frequencies, goal) and ends_before(parts, coefficient, carrier)
-    })
-    and every parts: Combination {
-      if meets(parts, frequencies, goal) and ends_before(parts, coefficient, carrier) {
-        found.has(parts)
-      }
-    }
-}
-
+// Returns each combination that meets the goal and ends with `last`.
 fn search_ending(frequencies: [Hertz], goal: Goal, last: Part) -> List<Combination> {
   proved require is_rising(frequencies), last.carrier < goal.below <= frequencies.size
   proved require last.coefficient != 0, -goal.subtracted <= last.coefficient <= goal.added
@@ -253,20 +214,6 @@ fn candidates(frequencies: [Hertz], goal: Goal, coefficient: Coefficient) -> (Si
   low_enough =
     scaled_at_least(below, rest_subtracted - coefficient, rest_added * lowest - goal.high)
   (max(high_enough.0, low_enough.0), min(high_enough.1, low_enough.1))
-}
-
-proof fn sum_is_bounded(parts: [Part], frequencies: [Hertz], lowest: Int, highest: Int) {
-  require every part in parts {
-    part.carrier < frequencies.size and lowest <= frequencies[part.carrier] <= highest
-  }
-
-  spec subtracted = order_of(parts) - added_in(parts)
-  claim sum_of(parts, frequencies) <= added_in(parts) * highest - subtracted * lowest
-  claim sum_of(parts, frequencies) >= added_in(parts) * lowest - subtracted * highest
-
-  if parts.size > 0 {
-    sum_is_bounded(parts[..parts.size - 1], frequencies, lowest, highest)
-  }
 }
 
 // Returns the range of positions where `factor * frequency >= bound`.

@@ -1,0 +1,62 @@
+// The terms in which the search's helpers are proved, and the bound that lets it skip carriers.
+
+part of mixing
+
+spec fn is_within(parts: [Part], frequencies: [Hertz], below: Int, low: Int, high: Int) -> Bool {
+  is_combination(parts, below) and low <= sum_of(parts, frequencies) <= high
+}
+
+spec fn added_in(parts: [Part]) -> Int {
+  claim 0 <= result <= order_of(parts)
+
+  parts.sum(part => max(part.coefficient, 0))
+}
+
+spec fn meets(parts: [Part], frequencies: [Hertz], goal: Goal) -> Bool {
+  is_within(parts, frequencies, goal.below, goal.low, goal.high)
+    and added_in(parts) == goal.added
+    and order_of(parts) == goal.added + goal.subtracted
+}
+
+spec fn ends_with(parts: [Part], last: Part) -> Bool {
+  parts.size > 0 and parts[parts.size - 1] == last
+}
+
+spec fn ends_before(parts: [Part], coefficient: Int, carrier: Int) -> Bool {
+  last = parts.last() else return false
+  last.coefficient < coefficient or (last.coefficient == coefficient and last.carrier < carrier)
+}
+
+// `search` goes through the last parts by coefficient, and then by carrier. This is how far it's
+// got.
+spec fn has_those_before(
+  found: [Combination],
+  frequencies: [Hertz],
+  goal: Goal,
+  coefficient: Int,
+  carrier: Int,
+) -> Bool {
+  found.all_distinct(parts => parts)
+    and (every parts in found {
+      meets(parts, frequencies, goal) and ends_before(parts, coefficient, carrier)
+    })
+    and every parts: Combination {
+      if meets(parts, frequencies, goal) and ends_before(parts, coefficient, carrier) {
+        found.has(parts)
+      }
+    }
+}
+
+proof fn sum_is_bounded(parts: [Part], frequencies: [Hertz], lowest: Int, highest: Int) {
+  require every part in parts {
+    part.carrier < frequencies.size and lowest <= frequencies[part.carrier] <= highest
+  }
+
+  spec subtracted = order_of(parts) - added_in(parts)
+  claim sum_of(parts, frequencies) <= added_in(parts) * highest - subtracted * lowest
+  claim sum_of(parts, frequencies) >= added_in(parts) * lowest - subtracted * highest
+
+  if parts.size > 0 {
+    sum_is_bounded(parts[..parts.size - 1], frequencies, lowest, highest)
+  }
+}
