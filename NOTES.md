@@ -23,3 +23,19 @@
 6. Only keyed carriers are blamed, and a report that names a carrier that isn't in the site files is
    refused.
 7. Loading never holds up the daemon while it waits for a file, and never gives it part of a site.
+
+## Other rules that a user would notice
+- Hidden files and subfolders aren't read, and `.json` may be in either case. A folder with no site
+  files is refused.
+- A field that the format doesn't have is refused, so that a misspelling can't hide a transmitter.
+- A frequency or a bandwidth is 1 Hz to 3,000 GHz, and a channel has to lie above 0 Hz. A power or an
+  intercept is -1,000 to 1,000 dBm, and an isolation is 0 to 1,000 dB.
+- Names are compared exactly, and can't be blank. No two transmitters share one, nor two receivers.
+- A coupling may be given twice if both agree.
+- An odd bandwidth puts the channel's edges on half a hertz, and they aren't rounded outward.
+- A channel needn't be inside its own preselector's passband.
+- Two transmitters on one frequency are different carriers.
+- A product's order is the sum of its coefficients' sizes, so A + B - B, which is just A, isn't one.
+- A combination and its negation are one product, shown with the signs that make it positive.
+- Levels are rounded to 0.01 dB, and none is too weak to flag. Ties go by the receiver's name, and
+  then third order before fifth.
