@@ -7,6 +7,7 @@ import ./mixing { Coefficient, Combination, Hertz, Part }
 import ./rules
 import ./site { Site, is_in_order }
 import ./site_file { Receiver, Transmitter }
+import ./site_rules
 
 // One carrier's share of a product. In 2A - B, A's coefficient is 2 and B's is -1.
 pub data Term { transmitter: Text, frequency_hz: Hertz, coefficient: Coefficient }
@@ -69,6 +70,8 @@ pub fn flag(site: Site, keyed: Set<Text>, limit: Size? = none) -> Report {
 // A crowded receiver has millions of products, so those past the limit are dropped while they're
 // still small combinations.
 fn flag_in(site: Site, keyed: Set<Text>, receiver: Receiver, limit: Size?) -> Report {
+  proved require any each in site.receivers { identical(each, receiver) }
+
   claim every product in result.products { rules.is_true_of(product, receiver, site, keyed) }
   claim if result.left_out == 0 {
     every terms: List<Term> {
@@ -118,6 +121,9 @@ fn flag_in(site: Site, keyed: Set<Text>, receiver: Receiver, limit: Size?) -> Re
 // Returns the carriers that reach the receiver's front end.
 fn carriers_in(site: Site, keyed: Set<Text>, receiver: Receiver) -> List<Transmitter> {
   claim are_those_reaching(result, receiver, site, keyed)
+  claim every carrier in result {
+    any each in site.transmitters { identical(each, carrier) }
+  }
 
   site.transmitters.filter(transmitter => {
     keyed.has(transmitter.name) and receiver.preselector.passes(transmitter.frequency_hz)
@@ -146,6 +152,12 @@ fn keep_first<T: Owned>(edit items: List<T>, limit: Size?) -> Int {
 }
 
 fn input_level(site: Site, carrier: Transmitter, receiver: Receiver) -> F64 {
+  proved require any each in site.transmitters { identical(each, carrier) }
+  proved require any each in site.receivers { identical(each, receiver) }
+  proved require site_rules.needs_coupling(carrier, receiver)
+
+  claim never panics
+
   loss = site.isolation(carrier, receiver) else panic("a site has each coupling that's needed")
   carrier.power_dbm - loss
 }

@@ -1,6 +1,9 @@
 // Joins a folder's files into one site, and refuses a site that they don't fully describe.
 
 import ./site_file { Coupling, Loss, Receiver, SiteFile, Transmitter }
+import ./site_rules
+
+type Isolations = Map<(Text, Text), Loss>
 
 // Why the files don't add up to a site.
 pub type SiteError =
@@ -25,11 +28,12 @@ pub type Site {
   // Both lists are sorted, so that nothing depends on the order in which the files list things.
   pub readonly transmitters: List<Transmitter>,
   pub readonly receivers: List<Receiver>,
-  isolations: Map<(Text, Text), Loss>,
+  isolations: Isolations,
 }
   claim is_in_order(@transmitters)
   claim @transmitters.all_distinct(transmitter => transmitter.name)
   claim @receivers.all_distinct(receiver => receiver.name)
+  claim are_coupled(@transmitters, @receivers, @isolations)
 
 // By frequency, and then by name.
 pub spec fn is_in_order(transmitters: [Transmitter]) -> Bool {
@@ -41,30 +45,39 @@ pub spec fn is_in_order(transmitters: [Transmitter]) -> Bool {
   }
 }
 
-pub fn Site.of(files: [SiteFile]) -> Site fails SiteError {
-  claim if succeeds {
-    is_permutation(result.transmitters, files.flat_map(file => file.transmitters))
-      and is_permutation(result.receivers, files.flat_map(file => file.receivers))
+spec fn are_coupled(
+  transmitters: [Transmitter],
+  receivers: [Receiver],
+  isolations: Isolations,
+) -> Bool {
+  every receiver in receivers {
+    every transmitter in transmitters {
+      if site_rules.needs_coupling(transmitter, receiver) {
+        isolations.has(antenna_pair(transmitter.antenna, receiver.antenna))
+      }
+    }
   }
+}
 
-  transmitters = files.flat_map(file => file.transmitters)
+pub fn Site.of(files: [SiteFile]) -> Site fails SiteError {
+  claim succeeds == site_rules.describe_a_site(files)
+  claim if succeeds { site_rules.is_made_of(result, files) }
+
+  var transmitters = files.flat_map(file => file.transmitters)
   if find_repeat(transmitters.map(transmitter => transmitter.name)) is some(name) {
     fail :repeated_transmitter(name)
   }
 
-  receivers = files.flat_map(file => file.receivers)
+  var receivers = files.flat_map(file => file.receivers)
   if find_repeat(receivers.map(receiver => receiver.name)) is some(name) {
     fail :repeated_receiver(name)
   }
 
-  site = Site {
-    transmitters: transmitters.sorted_by(each => (each.frequency_hz, each.name[..])),
-    receivers: receivers.sorted_by(receiver => receiver.name[..]),
-    isolations: index_couplings(files.flat_map(file => file.couplings)),
-  }
-
-  site.check_couplings()
-  site
+  transmitters.sort_by(each => (each.frequency_hz, each.name[..]))
+  receivers.sort_by(receiver => receiver.name[..])
+  isolations = index_couplings(files.flat_map(file => file.couplings))
+  check_couplings(transmitters, receivers, isolations)
+  Site { transmitters, receivers, isolations }
 }
 
 pub fn Site.transmitter_names(self) -> Set<Text> {
@@ -82,11 +95,14 @@ pub fn Site.isolation(self, transmitter: Transmitter, receiver: Receiver) -> Los
 }
 
 // Without a coupling, a carrier's products would have to be left out or given a made-up level.
-fn Site.check_couplings(self) fails SiteError {
-  for receiver in @receivers {
-    for transmitter in @transmitters {
+fn check_couplings(transmitters: [Transmitter], receivers: [Receiver], isolations: Isolations)
+    fails SiteError {
+  claim succeeds == are_coupled(transmitters, receivers, isolations)
+
+  for receiver in receivers {
+    for transmitter in transmitters {
       if not receiver.preselector.passes(transmitter.frequency_hz) { continue }
-      if @isolation(transmitter, receiver) is none {
+      if not isolations.has(antenna_pair(transmitter.antenna, receiver.antenna)) {
         fail :missing_coupling(transmitter.antenna, receiver.antenna)
       }
     }
@@ -94,9 +110,14 @@ fn Site.check_couplings(self) fails SiteError {
 }
 
 // Two files may both give a coupling, as long as they agree.
-fn index_couplings(couplings: [Coupling]) -> Map<(Text, Text), Loss> fails SiteError {
-  var isolations = Map<(Text, Text), Loss>()
-  for coupling in couplings {
+fn index_couplings(couplings: [Coupling]) -> Isolations fails SiteError {
+  claim succeeds == site_rules.agree(couplings)
+  claim if succeeds { is_index_of(result, couplings) }
+
+  var isolations = Isolations()
+  for at, coupling in couplings {
+    invariant is_index_of(isolations, couplings[..at])
+
     pair = antenna_pair(coupling.antennas.0, coupling.antennas.1)
     if isolations.get(pair) is some(known) and known != coupling.isolation_db {
       fail :conflicting_couplings(pair.0, pair.1)
@@ -106,6 +127,14 @@ fn index_couplings(couplings: [Coupling]) -> Map<(Text, Text), Loss> fails SiteE
   }
 
   isolations
+}
+
+spec fn is_index_of(isolations: Isolations, couplings: [Coupling]) -> Bool {
+  every a: Text {
+    every b: Text {
+      site_rules.is_given(isolations.get(antenna_pair(a, b)), couplings, a, b)
+    }
+  }
 }
 
 fn antenna_pair(a: Str, b: Str) -> (Text, Text) {

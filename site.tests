@@ -46,3 +46,29 @@ test "a shared antenna is coupled to itself, by its duplexer" {
   expect Site.of([file]) fails :missing_coupling("roof", "roof")
   expect Site.of([file, SiteFile { couplings: [coupling("roof", "roof", 80.0)] }]) succeeds
 }
+
+test "a missing coupling is found, whichever receiver and transmitter lack it" {
+  (masts, roofs) = (["m0", "m1", "m2"], ["r0", "r1", "r2"])
+  var file = SiteFile {}
+  for mast in masts {
+    file.transmitters.push(Transmitter { ..on_mast(mast, 1000), antenna: mast })
+  }
+
+  for roof in roofs {
+    file.receivers.push(Receiver { ..on_roof(roof, 980), antenna: roof })
+    for mast in masts { file.couplings.push(coupling(mast, roof, 60.0)) }
+  }
+
+  expect Site.of([file]) succeeds
+  (mast, roof) = file.couplings.remove(each(0..9)).antennas
+  expect Site.of([file]) fails :missing_coupling(mast, roof)
+}
+
+fn message(problem: SiteError) -> Text { "{problem}" }
+
+test message {
+  :repeated_transmitter("taxi")     => "two transmitters are named taxi"
+  :repeated_receiver("fire")        => "two receivers are named fire"
+  :conflicting_couplings("a", "b")  => "antennas a and b are given two different isolations"
+  :missing_coupling("mast", "roof") => "no coupling is given between antennas mast and roof"
+}

@@ -1,0 +1,63 @@
+// The rules that a site is proved to keep, in terms of the files that it's made from.
+
+import ./site { Site }
+import ./site_file { Coupling, Loss, Receiver, SiteFile, Transmitter }
+
+// The coupling is between these two antennas, in either direction.
+pub spec fn joins(coupling: Coupling, a: Text, b: Text) -> Bool {
+  (first, second) = coupling.antennas
+  (first == a and second == b) or (first == b and second == a)
+}
+
+pub spec fn agree(couplings: [Coupling]) -> Bool {
+  every one in couplings {
+    every other in couplings {
+      if joins(other, one.antennas.0, one.antennas.1) { other.isolation_db == one.isolation_db }
+    }
+  }
+}
+
+pub spec fn needs_coupling(transmitter: Transmitter, receiver: Receiver) -> Bool {
+  receiver.preselector.low_hz <= transmitter.frequency_hz <= receiver.preselector.high_hz
+}
+
+// The files have no repeated name, no contradiction and no gap.
+pub spec fn describe_a_site(files: [SiteFile]) -> Bool {
+  transmitters = files.flat_map(file => file.transmitters)
+  receivers = files.flat_map(file => file.receivers)
+  couplings = files.flat_map(file => file.couplings)
+  transmitters.all_distinct(transmitter => transmitter.name)
+    and receivers.all_distinct(receiver => receiver.name)
+    and agree(couplings)
+    and every receiver in receivers {
+      every transmitter in transmitters {
+        if needs_coupling(transmitter, receiver) {
+          any coupling in couplings { joins(coupling, transmitter.antenna, receiver.antenna) }
+        }
+      }
+    }
+}
+
+// The site has all that the files give, and nothing else.
+pub spec fn is_made_of(site: Site, files: [SiteFile]) -> Bool {
+  is_permutation(site.transmitters, files.flat_map(file => file.transmitters))
+    and is_permutation(site.receivers, files.flat_map(file => file.receivers))
+    and every receiver in site.receivers {
+      every transmitter in site.transmitters {
+        is_given(
+          site.isolation(transmitter, receiver),
+          files.flat_map(file => file.couplings),
+          transmitter.antenna,
+          receiver.antenna,
+        )
+      }
+    }
+}
+
+// `loss` is what each coupling between the two antennas says, and is none if there's no such one.
+pub spec fn is_given(loss: Loss?, couplings: [Coupling], a: Text, b: Text) -> Bool {
+  (loss is none or any coupling in couplings { joins(coupling, a, b) })
+    and every coupling in couplings {
+      if joins(coupling, a, b) { loss == coupling.isolation_db }
+    }
+}
