@@ -4,6 +4,7 @@ import ./products { Report }
 import ./rules
 import ./site { Site, SiteError }
 import ./site_file { SiteFile }
+import ./site_rules
 
 // A folder of site files. The daemon reaches the disk in its own asynchronous way, because a read
 // that the library made itself would block the thread that polls it.
@@ -44,14 +45,44 @@ LoadError is Shown {
   }
 }
 
+claim never uses SiteFolder.read except [load_site]
+
 // Loads the folder's .json files as one site. It fails if any of them is unreadable or wrong.
 export fn load_site() waits -> Site fails LoadError uses SiteFolder {
+  claim SiteFolder.list.calls.size == 1
+
+  // The site is all that the folder's site files hold, and nothing else.
+  claim if succeeds {
+    any files: List<SiteFile> {
+      is_whole_folder(files) and site_rules.is_made_of(result, files)
+    }
+  }
+
+  // A good folder is never refused.
+  claim if fails {
+    has_nothing_to_load() or has_bad_file() or any files: List<SiteFile> {
+      is_whole_folder(files) and not site_rules.describe_a_site(files)
+    }
+  }
+
+  claim before SiteFolder.read(name) {
+    site_rules.names_a_site_file(name)
+      and any SiteFolder.list returned :ok(listed) { listed.has(name) }
+  }
+
   names = list_site_files()
 
   // The wrong folder would otherwise look like a site with nothing to flag.
   if names.is_empty() { fail :no_site_files }
 
-  files = names.map(name => read_site_file(name))
+  var files = List<SiteFile>()
+  for at, name in names {
+    invariant were_read(files)
+    invariant SiteFolder.read.calls.map(call => Text(call.args.name)) == names[..at]
+
+    files.push(read_site_file(name))
+  }
+
   Site.of(files) catch problem { fail :inconsistent(problem) }
 }
 
@@ -93,6 +124,38 @@ export fn flag_products(site: Site, limit: Size?) -> Report uses Keying {
   }
 
   products.flag(site, Keying.keyed(site.transmitter_names()), limit)
+}
+
+// `files` has what was read from each site file that the folder listed, of which there are some.
+spec fn is_whole_folder(files: [SiteFile]) -> Bool {
+  asked = SiteFolder.read.calls.map(call => Text(call.args.name))
+  files.size > 0
+    and were_read(files)
+    and any SiteFolder.list returned :ok(listed) {
+      is_permutation(asked, listed.filter(name => site_rules.names_a_site_file(name)))
+    }
+}
+
+spec fn has_nothing_to_load() -> Bool {
+  not any SiteFolder.list returned :ok(listed) {
+    listed.any(name => site_rules.names_a_site_file(name))
+  }
+}
+
+spec fn has_bad_file() -> Bool {
+  any SiteFolder.read returned answer {
+    not (answer is :ok(contents) and site_file.parse(contents) returns _)
+  }
+}
+
+// Each read was answered, and these are what the answers hold.
+spec fn were_read(files: [SiteFile]) -> Bool {
+  reads = SiteFolder.read.calls
+  files.size == reads.size and every i in 0..files.size {
+    reads[i].result is some(:ok(contents))
+      and site_file.parse(contents) returns file
+      and identical(file, files[i])
+  }
 }
 
 const no_answer = "there was no answer"

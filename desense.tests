@@ -31,6 +31,29 @@ test "the site files are loaded, and other files aren't read" {
   expect SiteFolder.read(name: "notes.txt") never called
 }
 
+test "a folder of a thousand files is loaded whole, or not at all" {
+  var names = List<Text>()
+  for at in 1000..2000 {
+    names.push("{at}.json")
+    transmitter = `{"name": "tN", "antenna": "mast", "frequency_hz": N, "power_dbm": 40}`
+    contents = `{"transmitters": [` + transmitter.replace("N", "{at}") + "]}"
+    SiteFolder.read.answer_next(:ok(copy contents.bytes))
+  }
+
+  SiteFolder.list.answer_next(:ok(names))
+  expect load_site().transmitters.map(each => Int(each.frequency_hz))
+    == List.filled_by(1000, at => 1000 + at)
+
+  for _ in 0..999 { SiteFolder.read.answer_next(:ok(copy "\{}".bytes)) }
+  SiteFolder.list.answer_next(:ok(names))
+  expect load_site() fails :unreadable_file("1999.json", "no such file")
+}
+
+test "a read that's never answered fails the load" {
+  SiteFolder.read.answer_next(each(:timed_out, :canceled, :malformed))
+  expect load_site() fails :unreadable_file("county.json", "there was no answer")
+}
+
 test "a folder that can't be listed, or has no site files, isn't a clean site" {
   SiteFolder.list.answer_next(:failed("denied"))
   expect load_site() fails :unreadable_folder("denied")
@@ -48,6 +71,16 @@ test "a file that's unreadable or wrong is named" {
 test "files that contradict each other are refused" {
   SiteFolder.read.answer_next(:ok(tenants))
   expect load_site() fails :inconsistent(:repeated_transmitter("taxi"))
+}
+
+fn message(problem: LoadError) -> Text { "{problem}" }
+
+test message {
+  :unreadable_folder("denied")              => "can't list the site folder: denied"
+  :no_site_files                            => "the site folder has no .json files"
+  :unreadable_file("a.json", "denied")      => "can't read a.json: denied"
+  :invalid_file("a.json", "is cut off")     => "a.json: is cut off"
+  :inconsistent(:repeated_receiver("fire")) => "two receivers are named fire"
 }
 
 test "loads that overlap each give the whole site or fail, whichever reads are lost" {

@@ -3,6 +3,11 @@
 import ./site { Site }
 import ./site_file { Coupling, Loss, Receiver, SiteFile, Transmitter }
 
+// The name ends in .json, in either case, and isn't hidden.
+pub spec fn names_a_site_file(name: Str) -> Bool {
+  name.lower_ascii().ends_with(".json") and name[0] != '.'
+}
+
 // The coupling is between these two antennas, in either direction.
 pub spec fn joins(coupling: Coupling, a: Text, b: Text) -> Bool {
   (first, second) = coupling.antennas
