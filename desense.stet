@@ -9,7 +9,8 @@ import ./site_rules
 // A folder of site files. The daemon reaches the disk in its own asynchronous way, because a read
 // that the library made itself would block the thread that polls it.
 pub port SiteFolder {
-  // Returns the names in the folder, or why it can't be listed.
+  // Returns the names of all the files in the folder, but not its subfolders, or why it can't be
+  // listed.
   list() readonly within forever -> ok(List<Text>) | failed(Text)
 
   // Returns what a file holds, or why it can't be read.

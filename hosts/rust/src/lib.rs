@@ -48,9 +48,16 @@ impl SiteFolder for DiskFolder {
     async fn list(&self) -> Result<SiteFolderList, BoxError> {
         let folder = self.0.clone();
         let names = in_background(move || {
-            fs::read_dir(folder)?
-                .map(|entry| Ok(entry?.file_name().to_string_lossy().into_owned()))
-                .collect::<io::Result<Vec<_>>>()
+            let mut names = Vec::new();
+            for entry in fs::read_dir(folder)? {
+                let entry = entry?;
+
+                // Only a folder is left out. A broken link is listed, so that it fails the load.
+                if !entry.path().is_dir() {
+                    names.push(entry.file_name().to_string_lossy().into_owned());
+                }
+            }
+            io::Result::Ok(names)
         });
         Ok(match names.await {
             Ok(names) => SiteFolderList::Ok(names),

@@ -1,12 +1,15 @@
 use std::future::Future;
+use std::os::unix::fs::symlink;
 use std::path::PathBuf;
 use std::pin::pin;
 use std::task::{Context, Waker};
 use std::{fs, process};
 
-use monitor::DiskFolder;
+use monitor::{DiskFolder, OnAir};
 use stet_desense::stet::{block_on, BoxError, Error};
-use stet_desense::{load_site, LoadError, SiteFolder, SiteFolderList, SiteFolderRead};
+use stet_desense::{
+    flag_products, load_site, LoadError, SiteFolder, SiteFolderList, SiteFolderRead,
+};
 
 fn empty_folder(name: &str) -> PathBuf {
     let folder = PathBuf::from(env!("CARGO_TARGET_TMPDIR")).join(name);
@@ -38,6 +41,54 @@ fn a_bad_folder_says_what_is_wrong() {
         failure(folder).to_string(),
         "a.json: line 1: transmiters isn't allowed here. Did you mean transmitters?"
     );
+}
+
+#[test]
+fn a_subfolder_is_not_read_whatever_its_name() {
+    let folder = empty_folder("nested");
+    fs::create_dir(folder.join("old.json")).unwrap();
+    fs::write(folder.join("old.json/a.json"), "not JSON").unwrap();
+    symlink("old.json", folder.join("link.json")).unwrap();
+    assert_eq!(failure(folder.clone()), LoadError::NoSiteFiles);
+
+    fs::write(folder.join("a.json"), "{}").unwrap();
+    block_on(load_site(&DiskFolder(folder))).unwrap();
+}
+
+// The library can only load what's listed, so the listing mustn't drop anything.
+#[test]
+fn every_file_of_a_large_folder_is_loaded() {
+    let folder = empty_folder("large");
+    let mut names = Vec::new();
+    for at in 0..1500 {
+        let file = format!(
+            r#"{{"transmitters": [{{"name": "t{at}", "antenna": "mast",
+                   "frequency_hz": 150000000, "power_dbm": 40}}]}}"#
+        );
+        fs::write(folder.join(format!("{at}.json")), file).unwrap();
+        names.push(format!("t{at}"));
+    }
+    let site = block_on(load_site(&DiskFolder(folder))).unwrap();
+
+    // This would be refused if the site lacked any of them.
+    flag_products(&site, None, &OnAir::Only(names.into_iter().collect())).unwrap();
+}
+
+#[test]
+fn a_link_is_followed_and_a_broken_one_fails_the_load() {
+    let folder = empty_folder("linked");
+    fs::write(folder.join("a.json"), "{}").unwrap();
+    symlink("target.txt", folder.join("b.json")).unwrap();
+    assert!(matches!(
+        failure(folder.clone()),
+        LoadError::UnreadableFile { name, .. } if name == "b.json"
+    ));
+
+    fs::write(folder.join("target.txt"), "not JSON").unwrap();
+    assert!(matches!(
+        failure(folder),
+        LoadError::InvalidFile { name, .. } if name == "b.json"
+    ));
 }
 
 /// Lists one file at once, so that a load's first wait is for that file.
