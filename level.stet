@@ -1,5 +1,6 @@
 // Estimates how strong a product is, by the intercept-point model.
 
+import ./level_rules { Arrival }
 import ./mixing { Part }
 import ./site_file { Receiver }
 
@@ -9,8 +10,14 @@ pub type Level = Decimal(2)
 // Returns the level of a signal at the receiver's input that would be as strong as the product.
 // `input_dbm` is the level there of each carrier that a part may refer to.
 pub fn estimate_level(receiver: Receiver, input_dbm: [F64], parts: [Part]) -> Level {
+  spec arrivals = arrivals_of(parts, input_dbm)
+  claim if mixing.order_of(parts) is 3 | 5 { level_rules.level_of(arrivals, receiver) == result }
+
   var order = 0, carriers_dbm = 0.0
-  for part in parts {
+  for at, part in parts {
+    invariant order == mixing.order_of(parts[..at])
+    invariant identical(carriers_dbm, level_rules.total_dbm(arrivals[..at]))
+
     order += part.coefficient.abs()
     carriers_dbm += F64(part.coefficient.abs()) * input_dbm[part.carrier]
   }
@@ -27,11 +34,28 @@ pub fn estimate_level(receiver: Receiver, input_dbm: [F64], parts: [Part]) -> Le
     else panic("powers, losses and intercepts have limits")
 }
 
+pub spec fn arrivals_of(parts: [Part], input_dbm: [F64]) -> [Arrival] {
+  parts.map(part => Arrival {
+    coefficient: part.coefficient,
+    dbm: input_dbm.get(part.carrier) else 0.0,
+  })
+}
+
 const factorials: [F64; 6] = [1.0, 1.0, 2.0, 6.0, 24.0, 120.0]
 
 // Returns how many times the product appears when the sum of the carriers is raised to `order`.
 fn ways_to_arise(order: Int, parts: [Part]) -> F64 {
+  claim identical(result, level_rules.ways(parts.map(part => part.coefficient), factorials[order]))
+
   var ways = factorials[order]
-  for part in parts { ways /= factorials[part.coefficient.abs()] }
+  for at, part in parts {
+    invariant identical(
+      ways,
+      level_rules.ways(parts.map(each => each.coefficient)[..at], factorials[order]),
+    )
+
+    ways /= factorials[part.coefficient.abs()]
+  }
+
   ways
 }

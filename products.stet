@@ -3,6 +3,7 @@
 part proofs/products
 
 import ./level { Level, estimate_level }
+import ./level_rules
 import ./mixing { Coefficient, Combination, Hertz, Part }
 import ./rules
 import ./site { Site, is_in_order }
@@ -86,6 +87,7 @@ fn flag_in(site: Site, keyed: Set<Text>, receiver: Receiver, limit: Size?) -> Re
 
   carriers = carriers_in(site, keyed, receiver)
   input_dbm = carriers.map(carrier => input_level(site, carrier, receiver))
+  prove are_inputs_of(input_dbm, carriers, receiver, site)
   var found = combinations_in(receiver, carriers)
   found.sort_by_int(parts => -estimate_level(receiver, input_dbm, parts).units)
   left_out = keep_first(edit found, limit)
@@ -98,6 +100,12 @@ fn flag_in(site: Site, keyed: Set<Text>, receiver: Receiver, limit: Size?) -> Re
     rules.is_generated(products[i].terms, receiver, site, keyed)
   } by {
     landing_is_generated(found[i], carriers, receiver, site, keyed)
+  }
+
+  prove every i in 0..found.size {
+    rules.level_of(products[i].terms, receiver, site) == products[i].level_dbm
+  } by {
+    levels_agree(found[i], carriers, input_dbm, receiver, site)
   }
 
   prove every i in 0..found.size {
@@ -157,6 +165,9 @@ fn input_level(site: Site, carrier: Transmitter, receiver: Receiver) -> F64 {
   proved require site_rules.needs_coupling(carrier, receiver)
 
   claim never panics
+  claim every term: Term {
+    if is_term_of(term, carrier) { identical(result, rules.input_dbm(term, receiver, site)) }
+  }
 
   loss = site.isolation(carrier, receiver) else panic("a site has each coupling that's needed")
   carrier.power_dbm - loss
@@ -169,6 +180,7 @@ fn describe(
   level_dbm: Level,
 ) -> Product {
   claim result.receiver == receiver.name and result.terms == terms_of(parts, carriers)
+  claim result.level_dbm == level_dbm
   claim result.order == rules.order_of(result.terms)
   claim result.frequency_hz == rules.frequency_of(result.terms)
 

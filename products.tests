@@ -80,6 +80,26 @@ test "each receiver's own coupling sets its levels, and all are ranked together"
     == ["police -50.00", "fire -80.00"]
 }
 
+test "a level comes from the product's own carriers, each by its own antenna" {
+  site = Site.of([
+    SiteFile {
+      transmitters: [
+        on_mast("stopped", 800, 55.0),
+        on_mast("idle", 950, 50.0),
+        on_mast("a", 1000, 41.0),
+        Transmitter { ..on_mast("b", 1010, 47.0), antenna: "pole" },
+      ],
+      receivers: [on_roof("fire", 985, 10)],
+      couplings: [coupling("mast", "roof", 60.0), coupling("roof", "pole", 72.5)],
+    },
+  ])
+
+  // They arrive at -19 and -25.5 dBm.
+  products = flag(site, Set.of([Text("stopped"), Text("a"), Text("b")])).products
+  expect lines(products) == ["fire 990: 2a -1b", "fire 980: 3a -2b"]
+  expect products.map(product => "{product.level_dbm}") == ["-83.50", "-148.00"]
+}
+
 // The spec's rules, with no cleverness: it multiplies out every choice of three or five signed
 // carriers, and keeps those in which no carrier cancels itself.
 fn plain_lines(keyed: [Transmitter], receiver: Receiver) -> Set<Text> {

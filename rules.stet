@@ -1,6 +1,8 @@
 // The rules that a report is proved to keep. They're worded from the spec, and call none of the
 // code that they judge.
 
+import ./level { Level }
+import ./level_rules { Arrival }
 import ./products { Product, Report, Term }
 import ./site { Site }
 import ./site_file { Receiver }
@@ -38,11 +40,30 @@ pub spec fn is_generated(terms: [Term], receiver: Receiver, site: Site, keyed: S
     and 2 * (frequency_of(terms) - receiver.channel_hz).abs() <= receiver.bandwidth_hz
 }
 
+// A carrier arrives at its own power, less the isolation between its antenna and the receiver's.
+// One that `reaches` the receiver has both, so the 0 is never used.
+pub spec fn input_dbm(term: Term, receiver: Receiver, site: Site) -> F64 {
+  transmitter = site.transmitters.first_where(each => each.name == term.transmitter) else return 0.0
+  loss = site.isolation(transmitter, receiver) else return 0.0
+  transmitter.power_dbm - loss
+}
+
+pub spec fn arrivals_of(terms: [Term], receiver: Receiver, site: Site) -> [Arrival] {
+  terms.map(term => Arrival { coefficient: term.coefficient, dbm: input_dbm(term, receiver, site) })
+}
+
+pub spec fn level_of(terms: [Term], receiver: Receiver, site: Site) -> Level? {
+  opaque
+
+  level_rules.level_of(arrivals_of(terms, receiver, site), receiver)
+}
+
 pub spec fn is_true_of(product: Product, receiver: Receiver, site: Site, keyed: Set<Text>) -> Bool {
   product.receiver == receiver.name
     and is_generated(product.terms, receiver, site, keyed)
     and product.order == order_of(product.terms)
     and product.frequency_hz == frequency_of(product.terms)
+    and level_of(product.terms, receiver, site) == product.level_dbm
 }
 
 pub spec fn lists(products: [Product], receiver: Receiver, terms: [Term]) -> Bool {

@@ -98,3 +98,37 @@ proof fn terms_identify_parts(a: [Part], b: [Part], carriers: [Transmitter]) {
 
   claim if terms_of(a, carriers) == terms_of(b, carriers) { a == b }
 }
+
+spec fn are_inputs_of(
+  input_dbm: [F64],
+  carriers: [Transmitter],
+  receiver: Receiver,
+  site: Site,
+) -> Bool {
+  input_dbm.size == carriers.size and every at, carrier in carriers {
+    every term: Term {
+      if is_term_of(term, carrier) {
+        identical(input_dbm[at], rules.input_dbm(term, receiver, site))
+      }
+    }
+  }
+}
+
+proof fn levels_agree(
+  parts: [Part],
+  carriers: [Transmitter],
+  input_dbm: [F64],
+  receiver: Receiver,
+  site: Site,
+) {
+  require are_inputs_of(input_dbm, carriers, receiver, site)
+  require every part in parts { part.carrier < carriers.size }
+
+  claim rules.level_of(terms_of(parts, carriers), receiver, site)
+    == level_rules.level_of(level.arrivals_of(parts, input_dbm), receiver)
+
+  prove identical(
+    rules.arrivals_of(terms_of(parts, carriers), receiver, site),
+    level.arrivals_of(parts, input_dbm),
+  )
+}

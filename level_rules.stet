@@ -1,0 +1,38 @@
+// The formula for a level, as README.md gives it. It calls none of the code that it judges.
+
+import ./level { Level }
+import ./mixing { Coefficient }
+import ./site_file { Receiver }
+
+// A carrier of a product, and how strong it is at the receiver's input.
+pub spec data Arrival { coefficient: Coefficient, dbm: F64 }
+
+pub spec fn level_of(arrivals: [Arrival], receiver: Receiver) -> Level? {
+  coefficients = arrivals.map(arrival => arrival.coefficient)
+  dbm = if coefficients.sum(coefficient => coefficient.abs()) == 3 {
+    total_dbm(arrivals) - 2.0 * receiver.iip3_dbm + 20.0 * (ways(coefficients, 6.0) / 3.0).log10()
+  } else {
+    iip5_dbm = receiver.iip5_dbm else receiver.iip3_dbm
+    total_dbm(arrivals) - 4.0 * iip5_dbm + 20.0 * (ways(coefficients, 120.0) / 10.0).log10()
+  }
+
+  Level.from_float(dbm, :half_even)
+}
+
+// Each carrier counts as many times as its coefficient's size.
+pub spec fn total_dbm(arrivals: [Arrival]) -> F64 {
+  last = arrivals.last() else return 0.0
+  total_dbm(arrivals[..arrivals.size - 1]) + F64(last.coefficient.abs()) * last.dbm
+}
+
+// Of the `orderings` of a product's factors, those that only swap a carrier with itself are one.
+pub spec fn ways(coefficients: [Coefficient], orderings: F64) -> F64 {
+  last = coefficients.last() else return orderings
+  ways(coefficients[..coefficients.size - 1], orderings) / match last.abs() {
+    2 => 2.0
+    3 => 6.0
+    4 => 24.0
+    5 => 120.0
+    else => 1.0
+  }
+}
