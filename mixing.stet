@@ -36,9 +36,14 @@ pub spec fn lands(parts: [Part], frequencies: [Hertz], low: Int, high: Int) -> B
     and low <= sum_of(parts, frequencies) <= high
 }
 
+pub spec fn is_third_order_first(found: [Combination]) -> Bool {
+  found.sorted((a, b) => order_of(a) < order_of(b))
+}
+
 type Count = Int where 0 <= it <= 5
 
-// Returns each third- and fifth-order combination whose sum is from `low` to `high`.
+// Returns each third- and fifth-order combination whose sum is from `low` to `high`. Those of
+// the third order come first, which is how ties are ranked.
 //
 // A combination and its negation are the same signal. Since `low` is positive, only the one with a
 // positive sum is returned.
@@ -52,6 +57,7 @@ pub fn products_between(frequencies: [Hertz], low: Int, high: Int) -> List<Combi
   }
 
   claim result.all_distinct(parts => parts)
+  claim is_third_order_first(result)
 
   search_order(frequencies, 3, low, high) + search_order(frequencies, 5, low, high)
 }

@@ -47,6 +47,7 @@ pub fn flag(site: Site, keyed: Set<Text>, limit: Size? = none) -> Report {
     }
 
     invariant rules.counts_each_once(products)
+    invariant has_ties_in_order(products)
     invariant left_out >= 0 and if left_out > 0 { limit is some(size) and products.size >= size }
     invariant if left_out == 0 {
       every i in 0..at {
@@ -63,6 +64,7 @@ pub fn flag(site: Site, keyed: Set<Text>, limit: Size? = none) -> Report {
     products.append(take report.products)
   }
 
+  // The sorts are stable, so ties stay by the receiver's name, with third order before fifth.
   products.sort_with((a, b) => a.level_dbm > b.level_dbm)
   left_out += keep_first(edit products, limit)
   Report { products, left_out }
@@ -83,18 +85,17 @@ fn flag_in(site: Site, keyed: Set<Text>, receiver: Receiver, limit: Size?) -> Re
   }
 
   claim rules.counts_each_once(result.products)
+  claim rules.is_ranked(result.products)
   claim rules.keeps_to(result, limit)
 
   carriers = carriers_in(site, keyed, receiver)
   input_dbm = carriers.map(carrier => input_level(site, carrier, receiver))
   prove are_inputs_of(input_dbm, carriers, receiver, site)
-  var found = combinations_in(receiver, carriers)
-  found.sort_by_int(parts => -estimate_level(receiver, input_dbm, parts).units)
-  left_out = keep_first(edit found, limit)
-  products = found.map(parts => {
-    describe(receiver, carriers, parts, estimate_level(receiver, input_dbm, parts))
-  })
+  var ranked = rank(combinations_in(receiver, carriers), receiver, input_dbm)
+  left_out = keep_first(edit ranked, limit)
+  products = ranked.map(each => describe(receiver, carriers, each.parts, each.level_dbm))
 
+  spec found = ranked.map(each => each.parts)
   prove every i in 0..found.size { lands_in(found[i], receiver, carriers) }
   prove every i in 0..found.size {
     rules.is_generated(products[i].terms, receiver, site, keyed)
@@ -106,6 +107,10 @@ fn flag_in(site: Site, keyed: Set<Text>, receiver: Receiver, limit: Size?) -> Re
     rules.level_of(products[i].terms, receiver, site) == products[i].level_dbm
   } by {
     levels_agree(found[i], carriers, input_dbm, receiver, site)
+  }
+
+  prove every i in 0..found.size { rules.rank_of(products[i]) == rank_of(ranked[i], receiver) } by {
+    sums_agree(found[i], carriers)
   }
 
   prove every i in 0..found.size {
@@ -147,9 +152,49 @@ fn combinations_in(receiver: Receiver, carriers: [Transmitter]) -> List<Combinat
   }
 
   claim result.all_distinct(parts => parts)
+  claim mixing.is_third_order_first(result)
 
   (low, high) = receiver.channel_edges()
   mixing.products_between(carriers.map(carrier => carrier.frequency_hz), low, high)
+}
+
+data Estimate { parts: Combination, level_dbm: Level }
+
+// Returns the combinations with their levels, strongest first.
+fn rank(take found: List<Combination>, receiver: Receiver, input_dbm: [F64]) -> List<Estimate> {
+  proved require mixing.is_third_order_first(found)
+  proved require every parts in found { mixing.order_of(parts) is 3 | 5 }
+
+  claim is_permutation(result.map(each => each.parts), old found)
+  claim every each in result { has_its_level(each, receiver, input_dbm) }
+  claim result.sorted((a, b) => rules.outranks(rank_of(a, receiver), rank_of(b, receiver)))
+
+  var estimates = List<Estimate>()
+  estimates.reserve(found.size)
+  for at, parts in take found {
+    invariant estimates.map(each => each.parts) == (old found)[..at]
+    invariant every each in estimates { has_its_level(each, receiver, input_dbm) }
+
+    level_dbm = estimate_level(receiver, input_dbm, parts)
+    estimates.push(Estimate { parts, level_dbm })
+  }
+
+  spec unsorted = estimates
+  prove every i in 0..unsorted.size { unsorted[i].parts == (old found)[i] }
+  prove unsorted.sorted((a, b) => mixing.order_of(a.parts) < mixing.order_of(b.parts))
+
+  // Unlike a plain negation, this key can't overflow.
+  estimates.sort_by_int(each => -1 - each.level_dbm.units)
+  prove every j in 0..estimates.size {
+    every i in 0..j {
+      if estimates[i].level_dbm == estimates[j].level_dbm {
+        mixing.order_of(estimates[i].parts) <= mixing.order_of(estimates[j].parts)
+      }
+    }
+  }
+
+  proof permutation_map(estimates, unsorted, each => each.parts)
+  estimates
 }
 
 // Returns how many items it removed.

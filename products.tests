@@ -100,6 +100,26 @@ test "a level comes from the product's own carriers, each by its own antenna" {
   expect products.map(product => "{product.level_dbm}") == ["-83.50", "-148.00"]
 }
 
+test "ties go by the receiver's name, and then third order before fifth, whatever the limit" {
+  // Both carriers arrive at the intercept, where 2A - B and 3A - 2B are equally strong.
+  site = site_of(
+    [on_mast("a", 1000, 70.0), on_mast("b", 1010, 70.0)],
+    [on_roof("police", 1025, 10), on_roof("fire", 985, 10)],
+  )
+
+  limit = each(0..=5)
+  report = flag(site, Set.of([Text("a"), Text("b")]), limit)
+  expect report.products.all(product => product.level_dbm == 10.00)
+  expect report.left_out == max(4 - limit, 0)
+  all: List<Text> = [
+    "fire 990: 2a -1b",
+    "fire 980: 3a -2b",
+    "police 1020: -1a 2b",
+    "police 1030: -2a 3b",
+  ]
+  expect lines(report.products) == all.first_items(limit)
+}
+
 // The spec's rules, with no cleverness: it multiplies out every choice of three or five signed
 // carriers, and keeps those in which no carrier cancels itself.
 fn plain_lines(keyed: [Transmitter], receiver: Receiver) -> Set<Text> {

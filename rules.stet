@@ -88,8 +88,21 @@ pub spec fn counts_each_once(products: [Product]) -> Bool {
   products.all_distinct(product => (product.receiver, product.terms))
 }
 
+// What decides a product's place in a report.
+pub spec data Rank { level_dbm: Level, receiver: Text, order: Int }
+
+pub spec fn rank_of(product: Product) -> Rank {
+  Rank { level_dbm: product.level_dbm, receiver: product.receiver, order: product.order }
+}
+
+// The stronger comes first. Ties go by the receiver's name, and then third order before fifth.
+pub spec fn outranks(a: Rank, b: Rank) -> Bool {
+  a.level_dbm > b.level_dbm
+    or (a.level_dbm == b.level_dbm and (a.receiver, a.order) < (b.receiver, b.order))
+}
+
 pub spec fn is_ranked(products: [Product]) -> Bool {
-  products.sorted((a, b) => a.level_dbm > b.level_dbm)
+  products.sorted((a, b) => outranks(rank_of(a), rank_of(b)))
 }
 
 // Products are only left out of a report that's full.

@@ -33,6 +33,7 @@ pub type Site {
   claim is_in_order(@transmitters)
   claim @transmitters.all_distinct(transmitter => transmitter.name)
   claim @receivers.all_distinct(receiver => receiver.name)
+  claim @receivers.sorted((a, b) => a.name < b.name)
   claim are_coupled(@transmitters, @receivers, @isolations)
 
 // By frequency, and then by name.

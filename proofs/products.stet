@@ -132,3 +132,22 @@ proof fn levels_agree(
     level.arrivals_of(parts, input_dbm),
   )
 }
+
+// A stable sort by level is all that it takes to rank these.
+spec fn has_ties_in_order(products: [Product]) -> Bool {
+  products.sorted((a, b) => {
+    a.level_dbm == b.level_dbm and rules.outranks(rules.rank_of(a), rules.rank_of(b))
+  })
+}
+
+spec fn rank_of(estimate: Estimate, receiver: Receiver) -> rules.Rank {
+  rules.Rank {
+    level_dbm: estimate.level_dbm,
+    receiver: receiver.name,
+    order: mixing.order_of(estimate.parts),
+  }
+}
+
+spec fn has_its_level(estimate: Estimate, receiver: Receiver, input_dbm: [F64]) -> Bool {
+  level_rules.level_of(level.arrivals_of(estimate.parts, input_dbm), receiver) == estimate.level_dbm
+}
