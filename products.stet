@@ -35,6 +35,7 @@ pub data Report {
 // Returns the products of the keyed transmitters, or just the `limit` strongest.
 pub fn flag(site: Site, keyed: Set<Text>, limit: Size? = none) -> Report {
   claim rules.flags_nothing_false(result.products, site, keyed)
+  claim rules.keeps_the_strongest(result.products, site, keyed)
   claim if result.left_out == 0 { rules.misses_nothing(result.products, site, keyed) }
   claim rules.counts_each_once(result.products)
   claim rules.is_ranked(result.products)
@@ -59,14 +60,35 @@ pub fn flag(site: Site, keyed: Set<Text>, limit: Size? = none) -> Report {
       }
     }
 
+    invariant every i in 0..at { covers(products, site.receivers[i], site, keyed, limit) }
+
     report = flag_in(site, keyed, receiver, limit)
+    prove every i in 0..at + 1 {
+      covers(products + report.products, site.receivers[i], site, keyed, limit)
+    } by {
+      joining_covers(products, report.products, site.receivers[i], site, keyed, limit)
+    }
+
     left_out += report.left_out
     products.append(take report.products)
   }
 
+  spec unsorted = products
+
   // The sorts are stable, so ties stay by the receiver's name, with third order before fifth.
   products.sort_with((a, b) => a.level_dbm > b.level_dbm)
+  spec sorted = products
   left_out += keep_first(edit products, limit)
+  prove every receiver in site.receivers {
+    every terms: List<Term> {
+      if rules.is_generated(terms, receiver, site, keyed) {
+        rules.is_listed_or_last(products, receiver, terms, site)
+      }
+    }
+  } by {
+    first_are_strongest(unsorted, sorted, products, receiver, terms, site, limit)
+  }
+
   Report { products, left_out }
 }
 
@@ -84,6 +106,7 @@ fn flag_in(site: Site, keyed: Set<Text>, receiver: Receiver, limit: Size?) -> Re
     }
   }
 
+  claim covers(result.products, receiver, site, keyed, limit)
   claim rules.counts_each_once(result.products)
   claim rules.is_ranked(result.products)
   claim rules.keeps_to(result, limit)
@@ -92,6 +115,7 @@ fn flag_in(site: Site, keyed: Set<Text>, receiver: Receiver, limit: Size?) -> Re
   input_dbm = carriers.map(carrier => input_level(site, carrier, receiver))
   prove are_inputs_of(input_dbm, carriers, receiver, site)
   var ranked = rank(combinations_in(receiver, carriers), receiver, input_dbm)
+  spec all = ranked
   left_out = keep_first(edit ranked, limit)
   products = ranked.map(each => describe(receiver, carriers, each.parts, each.level_dbm))
 
@@ -126,6 +150,28 @@ fn flag_in(site: Site, keyed: Set<Text>, receiver: Receiver, limit: Size?) -> Re
   } by {
     generated_lands(terms, carriers, receiver, site, keyed)
     prove found.has(parts_of(terms, carriers))
+  }
+
+  prove every terms: List<Term> {
+    if rules.is_generated(terms, receiver, site, keyed) {
+      is_covered(products, receiver, terms, site, limit)
+    }
+  } by {
+    generated_lands(terms, carriers, receiver, site, keyed)
+    prove all.map(each => each.parts).has(parts_of(terms, carriers))
+    levels_agree(parts_of(terms, carriers), carriers, input_dbm, receiver, site)
+    sums_agree(parts_of(terms, carriers), carriers)
+    prove every at in 0..all.size {
+      if all[at].parts == parts_of(terms, carriers) {
+        is_covered(products, receiver, terms, site, limit)
+      }
+    } by {
+      prove rules.rank_for(terms, receiver, site) == rank_of(all[at], receiver)
+      prove if at >= products.size { rules.outranks_none(rank_of(all[at], receiver), products) }
+      prove if at >= products.size {
+        ahead_of(rank_of(all[at], receiver), products) == products.size
+      }
+    }
   }
 
   Report { products, left_out }

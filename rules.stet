@@ -105,6 +105,37 @@ pub spec fn is_ranked(products: [Product]) -> Bool {
   products.sorted((a, b) => outranks(rank_of(a), rank_of(b)))
 }
 
+// The rank that this combination's product has, or would have if it were listed.
+pub spec fn rank_for(terms: [Term], receiver: Receiver, site: Site) -> Rank? {
+  level_dbm = level_of(terms, receiver, site) else return none
+  Rank { level_dbm, receiver: receiver.name, order: order_of(terms) }
+}
+
+pub spec fn is_listed_or_last(
+  products: [Product],
+  receiver: Receiver,
+  terms: [Term],
+  site: Site,
+) -> Bool {
+  lists(products, receiver, terms)
+    or (rank_for(terms, receiver, site) is some(rank) and outranks_none(rank, products))
+}
+
+pub spec fn outranks_none(rank: Rank, products: [Product]) -> Bool {
+  every product in products { not outranks(rank, rank_of(product)) }
+}
+
+// No product that's left out should have come before one that's listed.
+pub spec fn keeps_the_strongest(products: [Product], site: Site, keyed: Set<Text>) -> Bool {
+  every receiver in site.receivers {
+    every terms: List<Term> {
+      if is_generated(terms, receiver, site, keyed) {
+        is_listed_or_last(products, receiver, terms, site)
+      }
+    }
+  }
+}
+
 // Products are only left out of a report that's full.
 pub spec fn keeps_to(report: Report, limit: Size?) -> Bool {
   report.left_out >= 0
