@@ -100,6 +100,7 @@ export fn flag_products(site: Site, limit: Size?) -> Report uses Keying {
     })
       and rules.flags_nothing_false(result.products, site, keyed)
       and rules.keeps_the_strongest(result.products, site, keyed)
+      and rules.counts_the_rest(result, site, keyed)
       and if result.left_out == 0 { rules.misses_nothing(result.products, site, keyed) }
   }
 

@@ -1,6 +1,6 @@
 // Flags the products that each receiver's front end makes on its own channel.
 
-part proofs/products
+part proofs/products, proofs/ranking, proofs/counting
 
 import ./level { Level, estimate_level }
 import ./level_rules
@@ -36,6 +36,7 @@ pub data Report {
 pub fn flag(site: Site, keyed: Set<Text>, limit: Size? = none) -> Report {
   claim rules.flags_nothing_false(result.products, site, keyed)
   claim rules.keeps_the_strongest(result.products, site, keyed)
+  claim rules.counts_the_rest(result, site, keyed)
   claim if result.left_out == 0 { rules.misses_nothing(result.products, site, keyed) }
   claim rules.counts_each_once(result.products)
   claim rules.is_ranked(result.products)
@@ -61,8 +62,16 @@ pub fn flag(site: Site, keyed: Set<Text>, limit: Size? = none) -> Report {
     }
 
     invariant every i in 0..at { covers(products, site.receivers[i], site, keyed, limit) }
+    invariant is_count_for(products.size + left_out, site.receivers[..at], site, keyed)
 
     report = flag_in(site, keyed, receiver, limit)
+    proof counts_add(
+      products.size + left_out,
+      report.products.size + report.left_out,
+      at,
+      site,
+      keyed,
+    )
     prove every i in 0..at + 1 {
       covers(products + report.products, site.receivers[i], site, keyed, limit)
     } by {
@@ -73,6 +82,7 @@ pub fn flag(site: Site, keyed: Set<Text>, limit: Size? = none) -> Report {
     products.append(take report.products)
   }
 
+  proof all_are_counted(products.size + left_out, site, keyed)
   spec unsorted = products
 
   // The sorts are stable, so ties stay by the receiver's name, with third order before fifth.
@@ -107,6 +117,7 @@ fn flag_in(site: Site, keyed: Set<Text>, receiver: Receiver, limit: Size?) -> Re
   }
 
   claim covers(result.products, receiver, site, keyed, limit)
+  claim is_count_in(result.products.size + result.left_out, receiver, site, keyed)
   claim rules.counts_each_once(result.products)
   claim rules.is_ranked(result.products)
   claim rules.keeps_to(result, limit)
@@ -116,6 +127,7 @@ fn flag_in(site: Site, keyed: Set<Text>, receiver: Receiver, limit: Size?) -> Re
   prove are_inputs_of(input_dbm, carriers, receiver, site)
   var ranked = rank(combinations_in(receiver, carriers), receiver, input_dbm)
   spec all = ranked
+  proof combinations_are_counted(all.map(each => each.parts), carriers, receiver, site, keyed)
   left_out = keep_first(edit ranked, limit)
   products = ranked.map(each => describe(receiver, carriers, each.parts, each.level_dbm))
 

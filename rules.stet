@@ -136,6 +136,19 @@ pub spec fn keeps_the_strongest(products: [Product], site: Site, keyed: Set<Text
   }
 }
 
+// These are all of the products, once each, as a report without a limit has them.
+pub spec fn is_whole(products: [Product], site: Site, keyed: Set<Text>) -> Bool {
+  flags_nothing_false(products, site, keyed)
+    and misses_nothing(products, site, keyed)
+    and counts_each_once(products)
+}
+
+pub spec fn counts_the_rest(report: Report, site: Site, keyed: Set<Text>) -> Bool {
+  every whole: List<Product> {
+    if is_whole(whole, site, keyed) { report.products.size + report.left_out == whole.size }
+  }
+}
+
 // Products are only left out of a report that's full.
 pub spec fn keeps_to(report: Report, limit: Size?) -> Bool {
   report.left_out >= 0

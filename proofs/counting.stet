@@ -1,0 +1,99 @@
+// Why the combinations that the search finds add up to the number of products that there are.
+
+part of products
+
+// The receiver has `count` products.
+spec fn is_count_in(count: Int, receiver: Receiver, site: Site, keyed: Set<Text>) -> Bool {
+  opaque
+
+  every whole: List<Product> {
+    if rules.is_whole(whole, site, keyed) {
+      whole.count(product => product.receiver == receiver.name) == count
+    }
+  }
+}
+
+// The receivers have `count` products between them.
+spec fn is_count_for(count: Int, receivers: [Receiver], site: Site, keyed: Set<Text>) -> Bool {
+  opaque
+
+  every whole: List<Product> {
+    if rules.is_whole(whole, site, keyed) { count_for(whole, receivers) == count }
+  }
+}
+
+spec fn count_for(products: [Product], receivers: [Receiver]) -> Int {
+  products.count(product => receivers.any(receiver => receiver.name == product.receiver))
+}
+
+proof fn combinations_are_counted(
+  found: [Combination],
+  carriers: [Transmitter],
+  receiver: Receiver,
+  site: Site,
+  keyed: Set<Text>,
+) {
+  require any each in site.receivers { identical(each, receiver) }
+  require are_those_reaching(carriers, receiver, site, keyed), carriers.size <= 1 << 48
+  require found.all_distinct(parts => parts),
+    every parts in found { lands_in(parts, receiver, carriers) }
+  require every parts: Combination {
+    if lands_in(parts, receiver, carriers) { found.has(parts) }
+  }
+
+  claim is_count_in(found.size, receiver, site, keyed)
+
+  prove every whole: List<Product> {
+    if rules.is_whole(whole, site, keyed) {
+      whole.count(product => product.receiver == receiver.name) == found.size
+    }
+  } by {
+    spec own = whole.filter(product => product.receiver == receiver.name)
+    prove every product in own { rules.is_generated(product.terms, receiver, site, keyed) }
+    prove every product in own {
+      found.has(parts_of(product.terms, carriers))
+        and terms_of(parts_of(product.terms, carriers), carriers) == product.terms
+    } by {
+      generated_lands(product.terms, carriers, receiver, site, keyed)
+    }
+
+    prove own.all_distinct(product => product.terms)
+    pigeonhole(own, product => parts_of(product.terms, carriers), found)
+    prove every parts in found {
+      own.map(product => product.terms).has(terms_of(parts, carriers))
+    } by {
+      landing_is_generated(parts, carriers, receiver, site, keyed)
+      prove rules.lists(whole, receiver, terms_of(parts, carriers))
+    }
+
+    prove every i in 0..found.size {
+      every j in 0..i { terms_of(found[i], carriers) != terms_of(found[j], carriers) }
+    } by {
+      terms_identify_parts(found[i], found[j], carriers)
+    }
+
+    pigeonhole(found, parts => terms_of(parts, carriers), own.map(product => product.terms))
+  }
+}
+
+proof fn counts_add(so_far: Int, more: Int, at: Int, site: Site, keyed: Set<Text>) {
+  require 0 <= at < site.receivers.size
+  require is_count_for(so_far, site.receivers[..at], site, keyed)
+  require is_count_in(more, site.receivers[at], site, keyed)
+
+  claim is_count_for(so_far + more, site.receivers[..at + 1], site, keyed)
+
+  prove every whole: List<Product> {
+    count_for(whole, site.receivers[..at + 1])
+      == count_for(whole, site.receivers[..at])
+        + whole.count(product => product.receiver == site.receivers[at].name)
+  }
+}
+
+proof fn all_are_counted(count: Int, site: Site, keyed: Set<Text>) {
+  require is_count_for(count, site.receivers, site, keyed)
+
+  claim every whole: List<Product> {
+    if rules.is_whole(whole, site, keyed) { whole.size == count }
+  }
+}
