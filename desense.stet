@@ -47,6 +47,7 @@ LoadError is Shown {
 }
 
 claim never uses SiteFolder.read except [load_site]
+claim never uses Keying.keyed except [flag_products]
 
 // Loads the folder's .json files as one site. It fails if any of them is unreadable or wrong.
 export fn load_site() waits -> Site fails LoadError uses SiteFolder {
@@ -94,6 +95,14 @@ export fn load_site() waits -> Site fails LoadError uses SiteFolder {
 // carriers.
 export fn flag_products(site: Site, limit: Size?) -> Report uses Keying {
   claim Keying.keyed.calls.size == 1
+
+  // The daemon may name any of the site's transmitters.
+  claim before Keying.keyed(known) {
+    every name: Text {
+      known.has(name) == site.transmitters.any(each => each.name == name)
+    }
+  }
+
   claim every Keying.keyed returned keyed {
     (every name in keyed {
       site.transmitters.any(transmitter => transmitter.name == name)

@@ -66,3 +66,62 @@ pub spec fn is_given(loss: Loss?, couplings: [Coupling], a: Text, b: Text) -> Bo
       if joins(coupling, a, b) { loss == coupling.isolation_db }
     }
 }
+
+// A site is the same in whatever order its entries are listed, and in whichever of its files.
+pub proof fn listing_order_is_ignored(a: Site, a_files: [SiteFile], b: Site, b_files: [SiteFile]) {
+  require is_made_of(a, a_files), is_made_of(b, b_files)
+  require is_permutation(
+    a_files.flat_map(file => file.transmitters),
+    b_files.flat_map(file => file.transmitters),
+  )
+  require is_permutation(
+    a_files.flat_map(file => file.receivers),
+    b_files.flat_map(file => file.receivers),
+  )
+  require is_permutation(
+    a_files.flat_map(file => file.couplings),
+    b_files.flat_map(file => file.couplings),
+  )
+
+  claim identical(a.transmitters, b.transmitters) and identical(a.receivers, b.receivers)
+  claim every receiver in a.receivers {
+    every transmitter in a.transmitters {
+      a.isolation(transmitter, receiver) == b.isolation(transmitter, receiver)
+    }
+  }
+
+  permutation_sorted(
+    a.transmitters,
+    b.transmitters,
+    (x, y) => (x.frequency_hz, x.name) < (y.frequency_hz, y.name),
+  )
+  permutation_sorted(a.receivers, b.receivers, (x, y) => x.name < y.name)
+  prove every receiver in a.receivers {
+    every transmitter in a.transmitters {
+      a.isolation(transmitter, receiver) == b.isolation(transmitter, receiver)
+    }
+  } by {
+    losses_agree(
+      a.isolation(transmitter, receiver),
+      a_files.flat_map(file => file.couplings),
+      b.isolation(transmitter, receiver),
+      b_files.flat_map(file => file.couplings),
+      transmitter.antenna,
+      receiver.antenna,
+    )
+  }
+}
+
+proof fn losses_agree(
+  loss: Loss?,
+  couplings: [Coupling],
+  other_loss: Loss?,
+  reordered: [Coupling],
+  a: Text,
+  b: Text,
+) {
+  require is_given(loss, couplings, a, b), is_given(other_loss, reordered, a, b)
+  require is_permutation(couplings, reordered)
+
+  claim loss == other_loss
+}
