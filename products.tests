@@ -178,3 +178,19 @@ test "random sites agree with the plain rules, in whatever order they're listed"
   rng.shuffle(edit receivers)
   expect flag(site_of(transmitters, receivers), names) == Report { products, left_out: 0 }
 }
+
+// No proof says that a call doesn't overflow, or that its levels fit.
+test "a site at the edges of every range is flagged by the same rules" {
+  top: Hertz = 3_000_000_000_000
+  (channel, bandwidth): (Hertz, Hertz) = each((1, 1), (top, 1), (top, top), (top / 2 + 1, top))
+  (power, loss, intercept) = each((1000.0, 0.0, -1000.0), (-1000.0, 1000.0, 1000.0))
+  transmitters = [on_mast("a", 1, power), on_mast("b", top - 1, power), on_mast("c", top, power)]
+  receiver = Receiver { ..on_roof("fire", channel, bandwidth, 1, top), iip3_dbm: intercept }
+  site = Site.of([
+    SiteFile { transmitters, receivers: [receiver], couplings: [coupling("mast", "roof", loss)] },
+  ])
+
+  products = flag(site, site.transmitter_names()).products
+  expect lines(products).sorted() == plain_lines(transmitters, receiver).keys().sorted()
+  expect products.any(product => product.order == 5)
+}

@@ -29,6 +29,52 @@ test "a file lists transmitters, receivers and couplings" {
 
 test "a file needn't have every list" { expect parse("\{}") == SiteFile {} }
 
+test "a receiver's intercepts are read, and the fifth-order one has no default of its own" {
+  expect parse(sample).receivers[0].iip5_dbm is none
+  receiver = parse(sample.replace("12500", `12500, "iip3_dbm": 15, "iip5_dbm": -2.5`)).receivers[0]
+  expect receiver.iip3_dbm == 15.0 and receiver.iip5_dbm == -2.5
+}
+
+test "a long file keeps every entry" {
+  one = parse(sample)
+  long = SiteFile {
+    transmitters: List.filled_by(2000, at => Transmitter { ..one.transmitters[0], name: "t{at}" }),
+    receivers: List.filled_by(2000, at => Receiver { ..one.receivers[0], name: "r{at}" }),
+    couplings: List.filled_by(2000, at => Coupling {
+      ..one.couplings[0],
+      antennas: ("a{at}", "b"),
+    }),
+  }
+
+  expect parse(json.encode(long)) == long
+}
+
+test "a file that's cut off, or gives a list twice, isn't taken for a smaller one" {
+  whole = sample.trim()
+  for size in 0..whole.size { expect parse(whole[..size]) fails _ }
+  expect parse(whole + whole) fails _
+  expect parse(sample.replace(`"couplings"`, `"transmitters": [], "couplings"`)) fails _
+}
+
+test "each limit is allowed, and what's just past it isn't" {
+  (before, limit, past) = each(
+    ("152480000", "1", "0"),
+    ("152480000", "3000000000000", "3000000000001"),
+    ("46.9897", "1000", "1000.01"),
+    ("46.9897", "-1000", "-1000.01"),
+    ("55", "0", "-0.01"),
+    ("55", "1000", "1000.01"),
+    ("12500", "1", "0"),
+    ("12500", "308559999", "308560000"),
+    ("156000000", "152000000", "151999999"),
+    ("12500", `1, "iip3_dbm": 1000`, `1, "iip3_dbm": 1000.01`),
+    ("12500", `1, "iip5_dbm": -1000`, `1, "iip5_dbm": -1000.01`),
+  )
+
+  expect complaint(before, limit) == "accepted"
+  expect complaint(before, past) != "accepted"
+}
+
 test complaint {
   "152480000", "152.48"         => `"transmitters[0].frequency_hz": must be a whole number`
   "152480000", "0"              => `"transmitters[0].frequency_hz": must be 1 to 3000000000000`

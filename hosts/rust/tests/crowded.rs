@@ -1,13 +1,14 @@
 use std::fs;
 use std::path::PathBuf;
+use std::process::Command;
 
 use monitor::{DiskFolder, OnAir};
 use stet_desense::{flag_products, load_site, stet::block_on};
 
 const CHANNEL: i64 = 152_500_000;
 
-fn write_site(frequencies: &[i64]) -> PathBuf {
-    let folder = PathBuf::from(env!("CARGO_TARGET_TMPDIR")).join("crowded");
+fn write_site(name: &str, frequencies: &[i64]) -> PathBuf {
+    let folder = PathBuf::from(env!("CARGO_TARGET_TMPDIR")).join(name);
     fs::create_dir_all(&folder).unwrap();
     for (at, frequency) in frequencies.iter().enumerate() {
         let power = 40 + at % 13;
@@ -62,11 +63,31 @@ fn a_hundred_carriers_in_one_passband_are_all_accounted_for() {
     let frequencies: Vec<i64> = (0..100)
         .map(|at| 150_000_000 + at * at * 37 % 797 * 6250)
         .collect();
-    let site = block_on(load_site(&DiskFolder(write_site(&frequencies)))).unwrap();
+    let folder = write_site("crowded", &frequencies);
+    let site = block_on(load_site(&DiskFolder(folder))).unwrap();
     let report = flag_products(&site, Some(1000), &OnAir::All).unwrap();
     assert_eq!(report.products.len(), 1000);
     assert_eq!(1000 + report.left_out, count_products(&frequencies));
     assert!(report
         .products
         .is_sorted_by(|a, b| a.level_dbm >= b.level_dbm));
+}
+
+#[test]
+fn the_caller_prints_the_strongest_fifty_and_counts_the_rest() {
+    let frequencies: Vec<i64> = (0..12).map(|at| CHANNEL + (at - 5) * 25_000).collect();
+    let folder = write_site("busy", &frequencies);
+    let mut monitor = Command::new(env!("CARGO_BIN_EXE_monitor"));
+    let output = monitor.arg(&folder).output().unwrap();
+    assert!(output.status.success());
+    let printed = String::from_utf8(output.stdout).unwrap();
+    let lines: Vec<&str> = printed.lines().collect();
+
+    let site = block_on(load_site(&DiskFolder(folder))).unwrap();
+    let whole = flag_products(&site, None, &OnAir::All).unwrap();
+    for (line, product) in lines.iter().zip(&whole.products[..50]) {
+        assert!(line.starts_with(&format!("{} dBm on fire", product.level_dbm)));
+    }
+    let rest = count_products(&frequencies) - 50;
+    assert_eq!(lines[50..], [format!("and {rest} more, none stronger")]);
 }
