@@ -48,14 +48,7 @@ fn ways_to_arise(order: Int, parts: [Part]) -> F64 {
   claim identical(result, level_rules.ways(parts.map(part => part.coefficient), factorials[order]))
 
   var ways = factorials[order]
-  for at, part in parts {
-    invariant identical(
-      ways,
-      level_rules.ways(parts.map(each => each.coefficient)[..at], factorials[order]),
-    )
-
-    ways /= factorials[part.coefficient.abs()]
-  }
+  for part in parts { ways /= factorials[part.coefficient.abs()] }
 
   ways
 }

@@ -132,7 +132,6 @@ fn flag_in(site: Site, keyed: Set<Text>, receiver: Receiver, limit: Size?) -> Re
   products = ranked.map(each => describe(receiver, carriers, each.parts, each.level_dbm))
 
   spec found = ranked.map(each => each.parts)
-  prove every i in 0..found.size { lands_in(found[i], receiver, carriers) }
   prove every i in 0..found.size {
     rules.is_generated(products[i].terms, receiver, site, keyed)
   } by {
@@ -171,7 +170,6 @@ fn flag_in(site: Site, keyed: Set<Text>, receiver: Receiver, limit: Size?) -> Re
   } by {
     generated_lands(terms, carriers, receiver, site, keyed)
     prove all.map(each => each.parts).has(parts_of(terms, carriers))
-    levels_agree(parts_of(terms, carriers), carriers, input_dbm, receiver, site)
     sums_agree(parts_of(terms, carriers), carriers)
     prove every at in 0..all.size {
       if all[at].parts == parts_of(terms, carriers) {
@@ -180,9 +178,6 @@ fn flag_in(site: Site, keyed: Set<Text>, receiver: Receiver, limit: Size?) -> Re
     } by {
       prove rules.rank_for(terms, receiver, site) == rank_of(all[at], receiver)
       prove if at >= products.size { rules.outranks_none(rank_of(all[at], receiver), products) }
-      prove if at >= products.size {
-        ahead_of(rank_of(all[at], receiver), products) == products.size
-      }
     }
   }
 
@@ -231,7 +226,6 @@ fn rank(take found: List<Combination>, receiver: Receiver, input_dbm: [F64]) -> 
   estimates.reserve(found.size)
   for at, parts in take found {
     invariant estimates.map(each => each.parts) == (old found)[..at]
-    invariant every each in estimates { has_its_level(each, receiver, input_dbm) }
 
     level_dbm = estimate_level(receiver, input_dbm, parts)
     estimates.push(Estimate { parts, level_dbm })
@@ -239,19 +233,10 @@ fn rank(take found: List<Combination>, receiver: Receiver, input_dbm: [F64]) -> 
 
   spec unsorted = estimates
   prove every i in 0..unsorted.size { unsorted[i].parts == (old found)[i] }
-  prove unsorted.sorted((a, b) => mixing.order_of(a.parts) < mixing.order_of(b.parts))
 
   // Unlike a plain negation, this key can't overflow.
   estimates.sort_by_int(each => -1 - each.level_dbm.units)
-  prove every j in 0..estimates.size {
-    every i in 0..j {
-      if estimates[i].level_dbm == estimates[j].level_dbm {
-        mixing.order_of(estimates[i].parts) <= mixing.order_of(estimates[j].parts)
-      }
-    }
-  }
 
-  proof permutation_map(estimates, unsorted, each => each.parts)
   estimates
 }
 

@@ -82,12 +82,6 @@ proof fn counts_add(so_far: Int, more: Int, at: Int, site: Site, keyed: Set<Text
   require is_count_in(more, site.receivers[at], site, keyed)
 
   claim is_count_for(so_far + more, site.receivers[..at + 1], site, keyed)
-
-  prove every whole: List<Product> {
-    count_for(whole, site.receivers[..at + 1])
-      == count_for(whole, site.receivers[..at])
-        + whole.count(product => product.receiver == site.receivers[at].name)
-  }
 }
 
 proof fn all_are_counted(count: Int, site: Site, keyed: Set<Text>) {

@@ -84,9 +84,6 @@ proof fn generated_lands(
   claim terms_of(parts_of(terms, carriers), carriers) == terms
 
   spec parts = parts_of(terms, carriers)
-  prove every i in 0..terms.size {
-    parts[i].carrier < carriers.size and is_term_of(terms[i], carriers[parts[i].carrier])
-  }
 
   prove terms_of(parts, carriers) == terms
   sums_agree(parts, carriers)

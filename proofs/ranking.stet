@@ -72,14 +72,6 @@ proof fn those_ahead_come_first(products: [Product], rank: rules.Rank, size: Int
   require rules.is_ranked(products), 0 <= size <= ahead_of(rank, products)
 
   claim size <= products.size and rules.outranks_none(rank, products[..size])
-
-  prove every i in 0..size {
-    if rules.outranks(rank, rules.rank_of(products[i])) { false }
-  } by {
-    prove every product in products[i..] { rules.outranks(rank, rules.rank_of(product)) }
-    prove ahead_of(rank, products[i..]) == 0
-    prove ahead_of(rank, products) == ahead_of(rank, products[..i]) + ahead_of(rank, products[i..])
-  }
 }
 
 proof fn first_are_strongest(
@@ -104,7 +96,6 @@ proof fn first_are_strongest(
 
   if not rules.lists(unsorted, receiver, terms)
       and rules.rank_for(terms, receiver, site) is some(rank) {
-    prove ahead_of(rank, sorted) == ahead_of(rank, unsorted)
     those_ahead_come_first(sorted, rank, kept.size)
   }
 }
