@@ -65,13 +65,8 @@ pub fn flag(site: Site, keyed: Set<Text>, limit: Size? = none) -> Report {
     invariant is_count_for(products.size + left_out, site.receivers[..at], site, keyed)
 
     report = flag_in(site, keyed, receiver, limit)
-    proof counts_add(
-      products.size + left_out,
-      report.products.size + report.left_out,
-      at,
-      site,
-      keyed,
-    )
+    spec more = report.products.size + report.left_out
+    proof counts_add(products.size + left_out, more, at, site, keyed)
     prove every i in 0..at + 1 {
       covers(products + report.products, site.receivers[i], site, keyed, limit)
     } by {
@@ -89,16 +84,7 @@ pub fn flag(site: Site, keyed: Set<Text>, limit: Size? = none) -> Report {
   products.sort_with((a, b) => a.level_dbm > b.level_dbm)
   spec sorted = products
   left_out += keep_first(edit products, limit)
-  prove every receiver in site.receivers {
-    every terms: List<Term> {
-      if rules.is_generated(terms, receiver, site, keyed) {
-        rules.is_listed_or_last(products, receiver, terms, site)
-      }
-    }
-  } by {
-    first_are_strongest(unsorted, sorted, products, receiver, terms, site, limit)
-  }
-
+  proof first_are_strongest(unsorted, sorted, products, site, keyed, limit)
   Report { products, left_out }
 }
 
@@ -130,57 +116,7 @@ fn flag_in(site: Site, keyed: Set<Text>, receiver: Receiver, limit: Size?) -> Re
   proof combinations_are_counted(all.map(each => each.parts), carriers, receiver, site, keyed)
   left_out = keep_first(edit ranked, limit)
   products = ranked.map(each => describe(receiver, carriers, each.parts, each.level_dbm))
-
-  spec found = ranked.map(each => each.parts)
-  prove every i in 0..found.size {
-    rules.is_generated(products[i].terms, receiver, site, keyed)
-  } by {
-    landing_is_generated(found[i], carriers, receiver, site, keyed)
-  }
-
-  prove every i in 0..found.size {
-    rules.level_of(products[i].terms, receiver, site) == products[i].level_dbm
-  } by {
-    levels_agree(found[i], carriers, input_dbm, receiver, site)
-  }
-
-  prove every i in 0..found.size { rules.rank_of(products[i]) == rank_of(ranked[i], receiver) } by {
-    sums_agree(found[i], carriers)
-  }
-
-  prove every i in 0..found.size {
-    every j in 0..i { products[i].terms != products[j].terms }
-  } by {
-    terms_identify_parts(found[i], found[j], carriers)
-  }
-
-  prove every terms: List<Term> {
-    if left_out == 0 and rules.is_generated(terms, receiver, site, keyed) {
-      rules.lists(products, receiver, terms)
-    }
-  } by {
-    generated_lands(terms, carriers, receiver, site, keyed)
-    prove found.has(parts_of(terms, carriers))
-  }
-
-  prove every terms: List<Term> {
-    if rules.is_generated(terms, receiver, site, keyed) {
-      is_covered(products, receiver, terms, site, limit)
-    }
-  } by {
-    generated_lands(terms, carriers, receiver, site, keyed)
-    prove all.map(each => each.parts).has(parts_of(terms, carriers))
-    sums_agree(parts_of(terms, carriers), carriers)
-    prove every at in 0..all.size {
-      if all[at].parts == parts_of(terms, carriers) {
-        is_covered(products, receiver, terms, site, limit)
-      }
-    } by {
-      prove rules.rank_for(terms, receiver, site) == rank_of(all[at], receiver)
-      prove if at >= products.size { rules.outranks_none(rank_of(all[at], receiver), products) }
-    }
-  }
-
+  proof first_make_a_report(products, all, carriers, input_dbm, receiver, site, keyed, limit)
   Report { products, left_out }
 }
 
@@ -231,12 +167,10 @@ fn rank(take found: List<Combination>, receiver: Receiver, input_dbm: [F64]) -> 
     estimates.push(Estimate { parts, level_dbm })
   }
 
-  spec unsorted = estimates
-  prove every i in 0..unsorted.size { unsorted[i].parts == (old found)[i] }
+  prove every i in 0..estimates.size { estimates[i].parts == (old found)[i] }
 
   // Unlike a plain negation, this key can't overflow.
   estimates.sort_by_int(each => -1 - each.level_dbm.units)
-
   estimates
 }
 

@@ -35,11 +35,7 @@ proof fn combinations_are_counted(
 ) {
   require any each in site.receivers { identical(each, receiver) }
   require are_those_reaching(carriers, receiver, site, keyed), carriers.size <= 1 << 48
-  require found.all_distinct(parts => parts),
-    every parts in found { lands_in(parts, receiver, carriers) }
-  require every parts: Combination {
-    if lands_in(parts, receiver, carriers) { found.has(parts) }
-  }
+  require are_those_landing(found, receiver, carriers)
 
   claim is_count_in(found.size, receiver, site, keyed)
 

@@ -25,6 +25,18 @@ spec fn lands_in(parts: [Part], receiver: Receiver, carriers: [Transmitter]) -> 
   mixing.lands(parts, frequencies, receiver.channel_hz - reach, receiver.channel_hz + reach)
 }
 
+spec fn are_those_landing(
+  found: [Combination],
+  receiver: Receiver,
+  carriers: [Transmitter],
+) -> Bool {
+  found.all_distinct(parts => parts)
+    and (every parts in found { lands_in(parts, receiver, carriers) })
+    and every parts: Combination {
+      if lands_in(parts, receiver, carriers) { found.has(parts) }
+    }
+}
+
 spec fn term_of(part: Part, carriers: [Transmitter]) -> Term {
   carrier = carriers.get(part.carrier)
     else return Term { transmitter: "", frequency_hz: 1, coefficient: 0 }
