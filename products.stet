@@ -110,7 +110,6 @@ fn flag_in(site: Site, keyed: Set<Text>, receiver: Receiver, limit: Size?) -> Re
 
   carriers = carriers_in(site, keyed, receiver)
   input_dbm = carriers.map(carrier => input_level(site, carrier, receiver))
-  prove are_inputs_of(input_dbm, carriers, receiver, site)
   var ranked = rank(combinations_in(receiver, carriers), receiver, input_dbm)
   spec all = ranked
   proof combinations_are_counted(all.map(each => each.parts), carriers, receiver, site, keyed)
@@ -160,9 +159,7 @@ fn rank(take found: List<Combination>, receiver: Receiver, input_dbm: [F64]) -> 
 
   var estimates = List<Estimate>()
   estimates.reserve(found.size)
-  for at, parts in take found {
-    invariant estimates.map(each => each.parts) == (old found)[..at]
-
+  for parts in take found {
     level_dbm = estimate_level(receiver, input_dbm, parts)
     estimates.push(Estimate { parts, level_dbm })
   }

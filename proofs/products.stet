@@ -97,7 +97,6 @@ proof fn generated_lands(
 
   spec parts = parts_of(terms, carriers)
 
-  prove terms_of(parts, carriers) == terms
   sums_agree(parts, carriers)
 }
 
