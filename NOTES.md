@@ -19,15 +19,18 @@
 3. No combination of carriers and coefficients is counted twice for a receiver, and the order in
    which carriers are listed changes nothing.
 4. No third- or fifth-order product of the keyed carriers that meets rules 1 and 2 is missed.
-5. The strongest products come first.
+5. The strongest products come first. A limit drops only the weakest, and I'm told how many.
 6. Only keyed carriers are blamed, and a report that names a carrier that isn't in the site files is
    refused.
 7. Loading never holds up the daemon while it waits for a file, and never gives it part of a site.
+8. A product's level comes from its own carriers, and their couplings to that receiver.
 
 ## Other rules that a user would notice
 - Hidden files and subfolders aren't read, and `.json` may be in either case. A folder with no site
   files is refused.
+- The Rust caller follows links, and a broken one that's named like a site file fails the load.
 - A field that the format doesn't have is refused, so that a misspelling can't hide a transmitter.
+  So is one that's given twice.
 - A frequency or a bandwidth is 1 Hz to 3,000 GHz, and a channel has to lie above 0 Hz. A power or an
   intercept is -1,000 to 1,000 dBm, and an isolation is 0 to 1,000 dB.
 - Names are compared exactly, and can't be blank. No two transmitters share one, nor two receivers.

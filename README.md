@@ -23,7 +23,8 @@ The site's pager would land there too, as 2 roads - pager, but it's outside the 
 Add `stet_desense = { path = "dist/rust" }` to your dependencies, and implement its two traits.
 `SiteFolder` lists and reads the folder with your runtime's own async calls, and `Keying` reports
 which transmitters are keyed. [hosts/rust/src/lib.rs](hosts/rust/src/lib.rs) has one of each, and
-`in_background`, which you can copy. They work with any runtime.
+`in_background`, which you can copy. They work with any runtime. A `SiteFolder` of your own has to
+list every file, and leave out subfolders.
 
 ```rust
 let site = load_site(&DiskFolder("hilltop".into())).await?;
@@ -85,20 +86,39 @@ That's adjusted for how many ways the product arises, so A + B - C is 6 dB above
 overstates a level once carriers come near the intercept, and treats the passband as flat.
 
 ## What's proved
-For any loaded site and keyed report, if `flag_products` returns:
+**Loading.** These start from what your `SiteFolder` answers, and from what the parser makes of each
+file. Neither of those is proved.
+- If `load_site` gives a site, it has read every site file that was listed, and no other. The site
+  has just the transmitters and receivers in those files, and the isolations between them are the
+  ones that the files give.
+- It returns a `LoadError` only if the listing fails or has no site file, a file can't be read or
+  parsed, a name is repeated, or a coupling is contradicted or missing. It gives no site then.
+- A site has a coupling wherever a receiver's preselector passes a transmitter, so `flag_products`
+  never panics for want of one.
+- The same entries give the same transmitters, receivers and isolations, in whatever order and in
+  whichever files they're listed.
+
+**Flagging.** For any loaded site, keyed report and limit, if `flag_products` returns:
 - Every carrier in a flagged product is one of the site's transmitters, is keyed, and is inside that
   receiver's preselector passband.
 - The product is of the third or fifth order. Its frequency is exactly what its carriers add up to,
   and is within the channel's edges, inclusive.
+- Its level is the formula above, worked out in floating point from its own carriers' powers, their
+  couplings to that receiver, and that receiver's intercept.
 - No combination of carriers and coefficients is listed twice for a receiver, in any order.
-- No such product is missed, unless `left_out` says that some were. That only happens when the list
-  has reached your limit.
-- The list is in order of its estimated levels, strongest first.
+- The list is strongest first. Ties go by the receiver's name, and then third order before fifth.
+- A product is left out only when the list has reached your limit, and never if it would rank ahead
+  of one that's listed. `left_out` is exactly how many were.
 
-Joining the parsed files into a site is proved to keep each transmitter and receiver.
+**Checked on every call:** the keyed report names only transmitters in the site files. It's proved
+that any of those may be named.
 
-**Checked on every call:** the keyed report names only transmitters in the site files.
-
-**Only tested:** reading and parsing the files, that loading doesn't block, finding couplings, the
-levels themselves, that a limit keeps the strongest and counts the rest exactly, that the order of
-the files' entries doesn't change how ties are ranked, that calls don't panic, and the Rust caller.
+**Only tested:**
+- Parsing a file, with its ranges and defaults, and which `LoadError` a bad folder gets.
+- That loading doesn't block.
+- That the formula is a fair model. It's compared with a simulated front end, for products of one
+  order.
+- That the order of the files' entries doesn't change how products are ranked when they tie in
+  level, receiver and order.
+- That calls don't panic for another reason, such as an overflow.
+- The Rust caller, including that it lists every file in the folder.
