@@ -91,6 +91,47 @@ fn a_link_is_followed_and_a_broken_one_fails_the_load() {
     ));
 }
 
+/// Points the link `current` at the folder `new` as soon as a file has been read through it.
+struct Replaced(DiskFolder);
+
+impl SiteFolder for Replaced {
+    async fn list(&self) -> Result<SiteFolderList, BoxError> {
+        self.0.list().await
+    }
+
+    async fn read(&self, name: String) -> Result<SiteFolderRead, BoxError> {
+        let contents = self.0.read(name).await;
+        let DiskFolder(current) = &self.0;
+        symlink("new", current.with_file_name("next"))?;
+        fs::rename(current.with_file_name("next"), current)?;
+        contents
+    }
+}
+
+// Both folders have the taxi, but the old a.json and the new b.json don't.
+#[test]
+fn a_folder_that_is_replaced_during_a_load_does_not_give_part_of_a_site() {
+    let folder = empty_folder("replaced");
+    let taxi = r#"{"transmitters": [{"name": "taxi", "antenna": "mast",
+                     "frequency_hz": 150000000, "power_dbm": 40}]}"#;
+    for (version, a, b) in [("old", "{}", taxi), ("new", taxi, "{}")] {
+        fs::create_dir(folder.join(version)).unwrap();
+        fs::write(folder.join(version).join("a.json"), a).unwrap();
+        fs::write(folder.join(version).join("b.json"), b).unwrap();
+    }
+    symlink("old", folder.join("current")).unwrap();
+
+    let current = Replaced(DiskFolder(folder.join("current")));
+    let error = block_on(load_site(&current)).unwrap_err();
+    assert_eq!(
+        error.to_string(),
+        "the site folder changed while it was being read"
+    );
+
+    let site = block_on(load_site(&current)).unwrap();
+    flag_products(&site, None, &OnAir::Only(["taxi".into()].into())).unwrap();
+}
+
 /// Lists one file at once, so that a load's first wait is for that file.
 struct OneFile(DiskFolder);
 
