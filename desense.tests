@@ -1,5 +1,7 @@
+import json
 import sim
 import tasks
+import ./samples { on_mast }
 
 const county: [u8] = embed "hosts/rust/hilltop/county.json"
 const tenants: [u8] = embed "hosts/rust/hilltop/tenants.json"
@@ -90,6 +92,60 @@ test "loads that overlap each give the whole site or fail, whichever reads are l
       expect loaded.transmitters.size == 4 and loaded.receivers.size == 1
     })
   })
+}
+
+// Where a version of a folder has each of three transmitters, if it has it at all.
+type FileName = a | b | c
+type Layout = [FileName?; 3]
+
+fn folder_with(layout: Layout) -> Map<Text, List<u8>> {
+  var files = Map<Text, SiteFile>()
+  files["empty.json"] = SiteFile {}
+  for at, place in layout {
+    name = place else continue
+    files.get_or_insert("{name}.json", SiteFile {}).transmitters.push(on_mast("t{at}", 1000))
+  }
+
+  Map.of_pairs(files.map((name, file) => (name, json.encode(file).into_bytes())))
+}
+
+fn names_in(layout: Layout) -> Set<Text> {
+  var names = Set<Text>()
+  for at, place in layout {
+    if place is not none { names.add("t{at}") }
+  }
+
+  names
+}
+
+// It answers `calls_left` calls from the old version, and the rest from the new one.
+shared type ChangingFolder { old_layout: Layout, new_layout: Layout, calls_left: Int }
+
+fn ChangingFolder.next_files(edit self) -> Map<Text, List<u8>> {
+  @calls_left -= 1
+  folder_with(if @calls_left >= 0 { @old_layout } else { @new_layout })
+}
+
+ChangingFolder is SiteFolder {
+  fn list(edit self) -> SiteFolder.list { :ok(@next_files().keys()) }
+
+  fn read(edit self, name: Str) -> SiteFolder.read {
+    :ok(@next_files().get(name) else return :failed("no such file"))
+  }
+}
+
+test "a site is one version of a folder that changes" (old_layout: Layout, new_layout: Layout) {
+  calls_left = each(0..=10)
+  with SiteFolder = ChangingFolder { old_layout, new_layout, calls_left } {
+    names = load_site().transmitter_names() catch problem {
+      // Each version is a good site, so only a change during the load can fail it.
+      expect old_layout != new_layout and 0 < calls_left < 10
+      expect problem is not :inconsistent(_)
+      return
+    }
+
+    expect names == names_in(old_layout) or names == names_in(new_layout)
+  }
 }
 
 test "the daemon is told the site's transmitters, and only those that it reports make products" {
