@@ -28,6 +28,8 @@
 ## Other rules that a user would notice
 - Hidden files and subfolders aren't read, and `.json` may be in either case. A folder with no site
   files is refused.
+- A load fails if a site file comes, goes or changes while it runs, and isn't retried. Other files
+  may change.
 - The Rust caller follows links, and a broken one that's named like a site file fails the load.
 - A field that the format doesn't have is refused, so that a misspelling can't hide a transmitter.
   So is one that's given twice.

@@ -36,7 +36,9 @@ for product in &report.products {
 
 - **`load_site`** gives the whole site, or a `LoadError` that says what's wrong. It has no time
   limit, so drop the future to give up. Parsing runs on the thread that polls it, and takes about
-  1 ms for 2,000 couplings. A `Site` never changes, and threads can share it.
+  1 ms for 2,000 couplings. It reads the folder twice, and returns `LoadError::Changed` if the two
+  differ, so load again then. It can't tell that you're between two edits, so to change several files
+  together, point a link at a new folder. A `Site` never changes, and threads can share it.
 - **`flag_products`** returns the strongest products, up to your limit, and counts the rest in
   `left_out`. Pass `None` for all of them. If the keyed report has a name that isn't in the site
   files, the call returns an `Aborted` error, and the site stays usable.
@@ -91,8 +93,11 @@ file. Neither of those is proved.
 - If `load_site` gives a site, it has read every site file that was listed, and no other. The site
   has just the transmitters and receivers in those files, and the isolations between them are the
   ones that the files give.
-- It returns a `LoadError` only if the listing fails or has no site file, a file can't be read or
-  parsed, a name is repeated, or a coupling is contradicted or missing. It gives no site then.
+- Those files were the same in two listings, and each held the same before and after the second. A
+  change that's undone between the two looks isn't noticed.
+- It returns a `LoadError` only if a listing fails or has no site file, a file can't be read or
+  parsed, the folder changes, a name is repeated, or a coupling is contradicted or missing. It gives
+  no site then.
 - A site has a coupling wherever a receiver's preselector passes a transmitter, so `flag_products`
   never panics for want of one.
 - The same entries give the same transmitters, receivers and isolations, in whatever order and in

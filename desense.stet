@@ -33,6 +33,7 @@ pub type LoadError =
   | unreadable_file(name: Text, reason: Text)
   | invalid_file(name: Text, reason: Text)
   | inconsistent(SiteError)
+  | changed
 
 LoadError is Shown {
   fn text(self) -> Text {
@@ -42,16 +43,19 @@ LoadError is Shown {
       :unreadable_file(name, reason) => "can't read {name}: {reason}"
       :invalid_file(name, reason) => "{name}: {reason}"
       :inconsistent(problem) => "{problem}"
+      :changed => "the site folder changed while it was being read"
     }
   }
 }
 
+claim never uses SiteFolder.list except [load_site]
 claim never uses SiteFolder.read except [load_site]
 claim never uses Keying.keyed except [flag_products]
 
-// Loads the folder's .json files as one site. It fails if any of them is unreadable or wrong.
+// Loads the folder's .json files as one site. It fails if any of them is unreadable or wrong, or if
+// they change during the load. To tell, it lists the folder twice, and reads each file twice.
 export fn load_site() waits -> Site fails LoadError uses SiteFolder {
-  claim SiteFolder.list.calls.size == 1
+  claim SiteFolder.list.calls.size <= 2
 
   // The site is all that the folder's site files hold, and nothing else.
   claim if succeeds {
@@ -60,9 +64,12 @@ export fn load_site() waits -> Site fails LoadError uses SiteFolder {
     }
   }
 
+  // The second listing comes between the two reads of each file.
+  claim before SiteFolder.list() { SiteFolder.read.calls.size == files_listed(0).size }
+
   // A good folder is never refused.
   claim if fails {
-    has_nothing_to_load() or has_bad_file() or any files: List<SiteFile> {
+    has_nothing_to_load() or has_bad_file() or has_changed() or any files: List<SiteFile> {
       is_whole_folder(files) and not site_rules.describe_a_site(files)
     }
   }
@@ -77,14 +84,41 @@ export fn load_site() waits -> Site fails LoadError uses SiteFolder {
   // The wrong folder would otherwise look like a site with nothing to flag.
   if names.is_empty() { fail :no_site_files }
 
-  var files = List<SiteFile>()
+  var first_reads = List<List<u8>>()
   for at, name in names {
-    invariant were_read(files)
-    invariant SiteFolder.read.calls.map(call => Text(call.args.name)) == names[..at]
+    invariant first_reads.size == at and SiteFolder.read.calls.size == at
+    invariant every i in 0..at { was_read(i, names[i], first_reads[i]) }
 
-    files.push(read_site_file(name))
+    first_reads.push(read_file(name))
   }
 
+  // Files that are read one by one may never have been in the folder together. If each is the same
+  // before and after this listing, they're taken to be what the folder holds at that moment.
+  names_now = list_site_files()
+  prove is_permutation(names, files_listed(0)) and is_permutation(names_now, files_listed(1))
+  proof sorted_names_agree(names, names_now)
+  prove if names_now != names { has_changed() }
+  if names_now != names { fail :changed }
+
+  var files = List<SiteFile>()
+  for at, name in names {
+    invariant files.size == at and SiteFolder.read.calls.size == names.size + at
+    invariant every i in 0..names.size { was_read(i, names[i], first_reads[i]) }
+    invariant every i in 0..at {
+      was_read(names.size + i, names[i], first_reads[i]) and parses_as(first_reads[i], files[i])
+    }
+
+    contents = read_file(name)
+    prove SiteFolder.read.calls.size == names.size + at + 1
+    prove was_read(at, names[at], first_reads[at])
+    prove was_read(names.size + at, name, contents)
+    prove if contents != first_reads[at] { has_changed() }
+    if contents != first_reads[at] { fail :changed }
+    files.push(site_file.parse(contents) catch e { fail :invalid_file(name, "{e}") })
+  }
+
+  prove SiteFolder.read.calls.map(call => Text(call.args.name))[..files.size] == names
+  prove is_whole_folder(files)
   Site.of(files) catch problem { fail :inconsistent(problem) }
 }
 
@@ -138,19 +172,48 @@ export fn flag_products(site: Site, limit: Size?) -> Report uses Keying {
   products.flag(site, Keying.keyed(site.transmitter_names()), limit)
 }
 
-// `files` has what was read from each site file that the folder listed, of which there are some.
+// The site files in the listing at this position.
+spec fn files_listed(position: Int) -> [Text] {
+  listing = SiteFolder.list.calls.get(position)
+  if listing is some(call) and call.result is some(:ok(listed)) {
+    listed.filter(name => site_rules.names_a_site_file(name))
+  } else {
+    []
+  }
+}
+
+// Both listings had the same site files, of which there are some. Each of those was read twice, and
+// gave the same contents, which are what `files` has.
 spec fn is_whole_folder(files: [SiteFile]) -> Bool {
-  asked = SiteFolder.read.calls.map(call => Text(call.args.name))
+  reads = SiteFolder.read.calls
+  asked = reads.map(call => Text(call.args.name))
   files.size > 0
-    and were_read(files)
-    and any SiteFolder.list returned :ok(listed) {
-      is_permutation(asked, listed.filter(name => site_rules.names_a_site_file(name)))
+    and reads.size == 2 * files.size
+    and is_permutation(asked[..files.size], files_listed(0))
+    and is_permutation(asked[..files.size], files_listed(1))
+    and every i in 0..files.size {
+      reads[i].result is some(:ok(contents))
+        and was_read(files.size + i, asked[i], contents)
+        and parses_as(contents, files[i])
     }
 }
 
+// The read at this position asked for `name`, and was given `contents`.
+spec fn was_read(position: Int, name: Str, contents: [u8]) -> Bool {
+  reads = SiteFolder.read.calls
+  0 <= position < reads.size
+    and reads[position].args.name == name
+    and reads[position].result is some(:ok(given))
+    and given == contents
+}
+
+spec fn parses_as(contents: [u8], file: SiteFile) -> Bool {
+  site_file.parse(contents) returns parsed and identical(parsed, file)
+}
+
 spec fn has_nothing_to_load() -> Bool {
-  not any SiteFolder.list returned :ok(listed) {
-    listed.any(name => site_rules.names_a_site_file(name))
+  any SiteFolder.list returned answer {
+    not (answer is :ok(listed) and listed.any(name => site_rules.names_a_site_file(name)))
   }
 }
 
@@ -160,14 +223,23 @@ spec fn has_bad_file() -> Bool {
   }
 }
 
-// Each read was answered, and these are what the answers hold.
-spec fn were_read(files: [SiteFile]) -> Bool {
+// The folder gave two answers to one question.
+spec fn has_changed() -> Bool {
   reads = SiteFolder.read.calls
-  files.size == reads.size and every i in 0..files.size {
-    reads[i].result is some(:ok(contents))
-      and site_file.parse(contents) returns file
-      and identical(file, files[i])
-  }
+  (SiteFolder.list.calls.size == 2 and not is_permutation(files_listed(0), files_listed(1)))
+    or any i in 0..reads.size {
+      any j in 0..i {
+        reads[j].args.name == reads[i].args.name and reads[j].result != reads[i].result
+      }
+    }
+}
+
+proof fn sorted_names_agree(a: [Text], b: [Text]) {
+  require a.sorted((x, y) => x < y), b.sorted((x, y) => x < y)
+
+  claim if is_permutation(a, b) { a == b }
+
+  if is_permutation(a, b) { permutation_sorted(a, b, (x, y) => x < y) }
 }
 
 const no_answer = "there was no answer"
@@ -180,9 +252,9 @@ fn list_site_files() -> List<Text> fails LoadError {
   }
 }
 
-fn read_site_file(name: Str) -> SiteFile fails LoadError {
+fn read_file(name: Str) -> List<u8> fails LoadError {
   match SiteFolder.read(name) {
-    :ok(contents) => site_file.parse(contents) catch e { fail :invalid_file(name, "{e}") }
+    :ok(contents) => contents
     :failed(reason) => fail :unreadable_file(name, reason)
     :timed_out | :canceled | :malformed => fail :unreadable_file(name, no_answer)
   }

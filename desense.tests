@@ -25,6 +25,13 @@ fn hilltop() -> FakeFolder {
   FakeFolder { files }
 }
 
+fn hilltop_with_county(contents: [u8]) -> FakeFolder {
+  var files = Map<Text, List<u8>>()
+  files["tenants.json"] = tenants
+  files["county.json"] = contents
+  FakeFolder { files }
+}
+
 with SiteFolder = hilltop()
 
 test "the site files are loaded, and other files aren't read" {
@@ -34,21 +41,21 @@ test "the site files are loaded, and other files aren't read" {
 }
 
 test "a folder of a thousand files is loaded whole, or not at all" {
-  var names = List<Text>()
+  var files = Map<Text, List<u8>>()
   for at in 1000..2000 {
-    names.push("{at}.json")
     transmitter = `{"name": "tN", "antenna": "mast", "frequency_hz": N, "power_dbm": 40}`
     contents = `{"transmitters": [` + transmitter.replace("N", "{at}") + "]}"
-    SiteFolder.read.answer_next(:ok(copy contents.bytes))
+    files["{at}.json"] = copy contents.bytes
   }
 
-  SiteFolder.list.answer_next(:ok(names))
-  expect load_site().transmitters.map(each => Int(each.frequency_hz))
-    == List.filled_by(1000, at => 1000 + at)
+  with SiteFolder = FakeFolder { files } {
+    expect load_site().transmitters.map(each => Int(each.frequency_hz))
+      == List.filled_by(1000, at => 1000 + at)
 
-  for _ in 0..999 { SiteFolder.read.answer_next(:ok(copy "\{}".bytes)) }
-  SiteFolder.list.answer_next(:ok(names))
-  expect load_site() fails :unreadable_file("1999.json", "no such file")
+    for _ in 0..999 { SiteFolder.read.answer_next(:ok(copy "\{}".bytes)) }
+    SiteFolder.read.answer_next(:failed("no such file"))
+    expect load_site() fails :unreadable_file("1999.json", "no such file")
+  }
 }
 
 test "a read that's never answered fails the load" {
@@ -66,13 +73,24 @@ test "a folder that can't be listed, or has no site files, isn't a clean site" {
 test "a file that's unreadable or wrong is named" {
   SiteFolder.list.answer_next(:ok(["county.json", "gone.json"]))
   expect load_site() fails :unreadable_file("gone.json", "no such file")
-  SiteFolder.read.answer_next(:ok(copy county[..40]))
-  expect load_site() fails :invalid_file("county.json", _)
+  with SiteFolder = hilltop_with_county(county[..40]) {
+    expect load_site() fails :invalid_file("county.json", _)
+  }
 }
 
 test "files that contradict each other are refused" {
-  SiteFolder.read.answer_next(:ok(tenants))
-  expect load_site() fails :inconsistent(:repeated_transmitter("taxi"))
+  with SiteFolder = hilltop_with_county(tenants) {
+    expect load_site() fails :inconsistent(:repeated_transmitter("taxi"))
+  }
+}
+
+test "a site file that's added or rewritten fails the load, and any other file doesn't" {
+  SiteFolder.list.answer_next(:ok(["county.json"]))
+  expect load_site() fails :changed
+  SiteFolder.read.answer_next(:ok(copy county[..40]))
+  expect load_site() fails :changed
+  SiteFolder.list.answer_next(:ok(["county.json", ".county.json.swp", "tenants.json"]))
+  expect load_site() succeeds
 }
 
 fn message(problem: LoadError) -> Text { "{problem}" }
@@ -83,6 +101,7 @@ test message {
   :unreadable_file("a.json", "denied")      => "can't read a.json: denied"
   :invalid_file("a.json", "is cut off")     => "a.json: is cut off"
   :inconsistent(:repeated_receiver("fire")) => "two receivers are named fire"
+  :changed                                  => "the site folder changed while it was being read"
 }
 
 test "loads that overlap each give the whole site or fail, whichever reads are lost" {

@@ -161,7 +161,11 @@ fn the_event_loop_runs_while_a_read_is_stuck() {
     }
 
     block_on(load_site(&DiskFolder("hilltop".into()))).unwrap();
-    fs::write(pipe, "{}").unwrap();
+    fs::write(&pipe, "{}").unwrap();
+
+    // The load reads the file a second time.
+    fs::remove_file(&pipe).unwrap();
+    fs::write(&pipe, "{}").unwrap();
     block_on(loading).unwrap();
 }
 
