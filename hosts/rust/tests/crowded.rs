@@ -3,7 +3,8 @@ use std::path::PathBuf;
 use std::process::Command;
 
 use monitor::{DiskFolder, OnAir};
-use stet_desense::{flag_products, load_site, stet::block_on};
+use stet_desense::stet::{block_on, Limits};
+use stet_desense::{flag_products, load_site};
 
 const CHANNEL: i64 = 152_500_000;
 
@@ -71,6 +72,17 @@ fn a_hundred_carriers_in_one_passband_are_all_accounted_for() {
     assert!(report
         .products
         .is_sorted_by(|a, b| a.level_dbm >= b.level_dbm));
+}
+
+// A trunked system has its carriers on one raster, so that millions of products land.
+#[test]
+fn the_strongest_fifty_of_millions_fit_in_a_megabyte() {
+    let frequencies: Vec<i64> = (0..100).map(|at| CHANNEL + (at - 50) * 25_000).collect();
+    let folder = write_site("trunked", &frequencies);
+    let site = block_on(load_site(&DiskFolder(folder))).unwrap();
+    let flag = || flag_products(&site, Some(50), &OnAir::All);
+    let report = Limits::new().memory(1 << 20).run(flag).unwrap();
+    assert_eq!(50 + report.left_out, count_products(&frequencies));
 }
 
 #[test]
