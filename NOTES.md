@@ -24,6 +24,8 @@
    refused.
 7. Loading never holds up the daemon while it waits for a file, and never gives it part of a site.
 8. A product's level comes from its own carriers, and their couplings to that receiver.
+9. With a limit, a report's memory follows that limit and the site's size, however many products
+   land.
 
 ## Other rules that a user would notice
 - Hidden files and subfolders aren't read, and `.json` may be in either case. A folder with no site

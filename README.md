@@ -43,15 +43,17 @@ for product in &report.products {
   `left_out`. Pass `None` for all of them. If the keyed report has a name that isn't in the site
   files, the call returns an `Aborted` error, and the site stays usable.
 
-`flag_products` computes on the calling thread, so keep it off your event loop. These figures are
-for 20 receivers with 12.5 kHz channels and 5 MHz passbands, and a limit of 50. Without a limit,
-each product takes nearly 1 KB.
+`flag_products` computes on the calling thread, and can't be stopped early, so keep it off your event
+loop. It holds up to your limit of products for each receiver, at about 1 KB each, but it visits
+every one to count it. These figures are for 20 receivers with 12.5 kHz channels and 5 MHz
+passbands, and a limit of 50.
 
 | Keyed carriers in each passband | Products | Time | Memory |
 |-:|-:|-:|-:|
-| 20 | 5,900 | 0.01 s | 13 MB |
-| 60 | 1.7 million | 1.5 s | 20 MB |
-| 100 | 22 million | 21 s | 250 MB |
+| 20 | 8,700 | 0.01 s | 4 MB |
+| 60 | 2.5 million | 0.6 s | 4 MB |
+| 100 | 34 million | 7 s | 4 MB |
+| 200 | 1.1 billion | 200 s | 4 MB |
 
 ## Site files
 The folder's `.json` files together describe one site. Each may have any of these three lists.
@@ -120,7 +122,7 @@ that any of those may be named.
 
 **Only tested:**
 - Parsing a file, with its ranges and defaults, and which `LoadError` a bad folder gets.
-- That loading doesn't block.
+- That loading doesn't block, and that a limit keeps memory small.
 - That the formula is a fair model. It's compared with a simulated front end, for products of one
   order.
 - That the order of the files' entries doesn't change how products are ranked when they tie in

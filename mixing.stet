@@ -1,6 +1,8 @@
-// Finds the sums and differences of frequencies that land in a range. It knows nothing of sites.
+// Finds the sums and differences of frequencies that land in a range.
 
 part proofs/mixing
+
+import ./shortlist { Shortlist }
 
 // Radio ends at 3,000 GHz.
 pub type Hertz = Int where 1 <= it <= 3_000_000_000_000
@@ -36,123 +38,105 @@ pub spec fn lands(parts: [Part], frequencies: [Hertz], low: Int, high: Int) -> B
     and low <= sum_of(parts, frequencies) <= high
 }
 
-pub spec fn is_third_order_first(found: [Combination]) -> Bool {
-  found.sorted((a, b) => order_of(a) < order_of(b))
-}
-
 type Count = Int where 0 <= it <= 5
 
-// Returns each third- and fifth-order combination whose sum is from `low` to `high`. Those of
-// the third order come first, which is how ties are ranked.
+// Offers the shortlist each third- and fifth-order combination whose sum is from `low` to `high`.
 //
 // A combination and its negation are the same signal. Since `low` is positive, only the one with a
-// positive sum is returned.
-pub fn products_between(frequencies: [Hertz], low: Int, high: Int) -> List<Combination> {
+// positive sum is offered.
+pub fn offer_products(frequencies: [Hertz], low: Int, high: Int, edit best: Shortlist) {
   require low > 0
   proved require is_rising(frequencies)
 
-  claim every parts in result { lands(parts, frequencies, low, high) }
   claim every parts: Combination {
-    if lands(parts, frequencies, low, high) { result.has(parts) }
+    best.times_offered(parts)
+      == (old best).times_offered(parts) + Int(lands(parts, frequencies, low, high))
   }
 
-  claim result.all_distinct(parts => parts)
-  claim is_third_order_first(result)
-
-  search_order(frequencies, 3, low, high) + search_order(frequencies, 5, low, high)
+  search_order(frequencies, 3, low, high, edit best)
+  search_order(frequencies, 5, low, high, edit best)
 }
 
 // Tries each way to split the order between carriers that are added and those that are subtracted.
-fn search_order(frequencies: [Hertz], order: Count, low: Int, high: Int) -> List<Combination> {
+fn search_order(frequencies: [Hertz], order: Count, low: Int, high: Int, edit best: Shortlist) {
   proved require is_rising(frequencies)
 
-  claim every parts in result {
-    order_of(parts) == order and is_within(parts, frequencies, frequencies.size, low, high)
-  }
-
   claim every parts: Combination {
-    if order_of(parts) == order and is_within(parts, frequencies, frequencies.size, low, high) {
-      result.has(parts)
-    }
+    best.times_offered(parts)
+      == (old best).times_offered(parts) + Int(
+        is_within(parts, frequencies, frequencies.size, low, high) and order_of(parts) == order
+      )
   }
 
-  claim result.all_distinct(parts => parts)
-
-  var found = List<Combination>()
   for added in 0..order + 1 {
-    invariant every parts in found {
-      added_in(parts) < added
-        and order_of(parts) == order
-        and is_within(parts, frequencies, frequencies.size, low, high)
-    }
-
     invariant every parts: Combination {
-      if added_in(parts) < added
-          and order_of(parts) == order
-          and is_within(parts, frequencies, frequencies.size, low, high) {
-        found.has(parts)
-      }
+      best.times_offered(parts)
+        == (old best).times_offered(parts) + Int(
+          is_within(parts, frequencies, frequencies.size, low, high)
+            and order_of(parts) == order
+            and added_in(parts) < added
+        )
     }
 
-    found.append(search(frequencies, Goal {
-      below: frequencies.size,
-      added,
-      subtracted: order - added,
-      low,
-      high,
-    }))
+    var chosen = Combination()
+    goal = Goal { below: frequencies.size, added, subtracted: order - added, low, high }
+    search(frequencies, goal, edit chosen, edit best)
   }
-
-  found
 }
 
 // What a search is for: combinations of the carriers before `below`, whose positive coefficients
 // come to `added`, whose negative ones come to `subtracted`, and whose sum is from `low` to `high`.
 data Goal { below: Size, added: Count, subtracted: Count, low: Int, high: Int }
 
-// Returns each combination that meets the goal. It chooses the last part, and then searches the
-// carriers below that one for the rest.
-fn search(frequencies: [Hertz], goal: Goal) -> List<Combination> {
+// Offers each combination that meets the goal, followed by the parts that are already `chosen`. It
+// chooses the last part, and then searches the carriers below that one for the rest.
+fn search(frequencies: [Hertz], goal: Goal, edit chosen: Combination, edit best: Shortlist) {
   proved require is_rising(frequencies), goal.below <= frequencies.size
 
-  claim every parts in result { meets(parts, frequencies, goal) }
+  claim chosen == old chosen
   claim every parts: Combination {
-    if meets(parts, frequencies, goal) { result.has(parts) }
+    best.times_offered(parts)
+      == (old best).times_offered(parts) + Int(completes(parts, chosen, frequencies, goal))
   }
-
-  claim result.all_distinct(parts => parts)
 
   if goal.added + goal.subtracted == 0 {
-    return if goal.low <= 0 <= goal.high { [[]] } else { [] }
+    if goal.low <= 0 <= goal.high { best.offer(chosen) }
+    return
   }
 
-  var found = List<Combination>()
   for coefficient in -goal.subtracted..goal.added + 1 {
-    invariant has_those_before(found, frequencies, goal, coefficient, 0)
+    invariant chosen == old chosen
+    invariant has_those_before(best, old best, chosen, frequencies, goal, coefficient, 0)
 
     if coefficient == 0 { continue }
     (first, end) = candidates(frequencies, goal, coefficient)
     for carrier in first..end {
-      invariant has_those_before(found, frequencies, goal, coefficient, carrier)
+      invariant chosen == old chosen
+      invariant has_those_before(best, old best, chosen, frequencies, goal, coefficient, carrier)
 
-      found.append(search_ending(frequencies, goal, Part { carrier, coefficient }))
+      search_ending(frequencies, goal, Part { carrier, coefficient }, edit chosen, edit best)
     }
   }
-
-  found
 }
 
-// Returns each combination that meets the goal and ends with `last`.
-fn search_ending(frequencies: [Hertz], goal: Goal, last: Part) -> List<Combination> {
+// Does the same for just the combinations that end with `last`.
+fn search_ending(
+  frequencies: [Hertz],
+  goal: Goal,
+  last: Part,
+  edit chosen: Combination,
+  edit best: Shortlist,
+) {
   proved require is_rising(frequencies), last.carrier < goal.below <= frequencies.size
   proved require last.coefficient != 0, -goal.subtracted <= last.coefficient <= goal.added
 
-  claim every parts in result { meets(parts, frequencies, goal) and ends_with(parts, last) }
+  claim chosen == old chosen
   claim every parts: Combination {
-    if meets(parts, frequencies, goal) and ends_with(parts, last) { result.has(parts) }
+    best.times_offered(parts)
+      == (old best).times_offered(parts) + Int(
+        completes(parts, chosen, frequencies, goal) and ends_with(start_of(parts, chosen), last)
+      )
   }
-
-  claim result.all_distinct(parts => parts)
 
   share = last.coefficient * frequencies[last.carrier]
   rest = Goal {
@@ -163,22 +147,14 @@ fn search_ending(frequencies: [Hertz], goal: Goal, last: Part) -> List<Combinati
     high: goal.high - share,
   }
 
-  var found = search(frequencies, rest)
-  spec starts = found
   prove every start: Combination {
     meets(start + [last], frequencies, goal) == meets(start, frequencies, rest)
   }
 
-  prove every parts: Combination {
-    if meets(parts, frequencies, goal) and ends_with(parts, last) {
-      parts == parts[..parts.size - 1] + [last]
-        and meets(parts[..parts.size - 1], frequencies, rest)
-        and starts.has(parts[..parts.size - 1])
-    }
-  }
-
-  for edit parts in found { parts.push(last) }
-  found
+  proof choosing_a_part(last, chosen, frequencies, goal, rest)
+  chosen.insert(0, last)
+  search(frequencies, rest, edit chosen, edit best)
+  _ = chosen.remove(0)
 }
 
 // Returns the range of carriers that could be a combination's last part. The other parts lie

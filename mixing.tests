@@ -1,9 +1,13 @@
+import ./samples { on_roof }
+
 // Returns each combination as one coefficient for each carrier.
 fn coefficients(frequencies: [Hertz], low: Hertz, high: Hertz) -> List<List<Int>> {
-  products_between(frequencies, low, high)
-    .map(combination => {
+  var all = Shortlist.new(on_roof("fire", 980), List.filled(frequencies.size, 0.0), none)
+  offer_products(frequencies, low, high, edit all)
+  all.kept
+    .map(each => {
       var row = List<Int>.filled(frequencies.size, 0)
-      for part in combination { row[part.carrier] += part.coefficient }
+      for part in each.parts { row[part.carrier] += part.coefficient }
       row
     })
     .sorted()

@@ -2,10 +2,11 @@
 
 part proofs/products, proofs/ranking, proofs/counting
 
-import ./level { Level, estimate_level }
+import ./level { Level }
 import ./level_rules
 import ./mixing { Coefficient, Combination, Hertz, Part }
 import ./rules
+import ./shortlist { Estimate, Shortlist }
 import ./site { Site, is_in_order }
 import ./site_file { Receiver, Transmitter }
 import ./site_rules
@@ -80,7 +81,7 @@ pub fn flag(site: Site, keyed: Set<Text>, limit: Size? = none) -> Report {
   proof all_are_counted(products.size + left_out, site, keyed)
   spec unsorted = products
 
-  // The sorts are stable, so ties stay by the receiver's name, with third order before fifth.
+  // The sort is stable, so ties stay by the receiver's name, with third order before fifth.
   products.sort_with((a, b) => a.level_dbm > b.level_dbm)
   spec sorted = products
   left_out += keep_first(edit products, limit)
@@ -88,8 +89,7 @@ pub fn flag(site: Site, keyed: Set<Text>, limit: Size? = none) -> Report {
   Report { products, left_out }
 }
 
-// A crowded receiver has millions of products, so those past the limit are dropped while they're
-// still small combinations.
+// Returns one receiver's products, or just the `limit` strongest.
 fn flag_in(site: Site, keyed: Set<Text>, receiver: Receiver, limit: Size?) -> Report {
   proved require any each in site.receivers { identical(each, receiver) }
 
@@ -110,13 +110,18 @@ fn flag_in(site: Site, keyed: Set<Text>, receiver: Receiver, limit: Size?) -> Re
 
   carriers = carriers_in(site, keyed, receiver)
   input_dbm = carriers.map(carrier => input_level(site, carrier, receiver))
-  var ranked = rank(combinations_in(receiver, carriers), receiver, input_dbm)
-  spec all = ranked
+  (low, high) = receiver.channel_edges()
+  var best = Shortlist.new(receiver, input_dbm, limit)
+  mixing.offer_products(carriers.map(carrier => carrier.frequency_hz), low, high, edit best)
+  best.trim()
+
+  spec all = best.kept + best.dropped
+  proof offers_are_those_landing(best, receiver, carriers)
   proof combinations_are_counted(all.map(each => each.parts), carriers, receiver, site, keyed)
-  left_out = keep_first(edit ranked, limit)
-  products = ranked.map(each => describe(receiver, carriers, each.parts, each.level_dbm))
-  proof first_make_a_report(products, all, carriers, input_dbm, receiver, site, keyed, limit)
-  Report { products, left_out }
+  products =
+    best.kept.map(each => describe(receiver, carriers, each.parts, each.strength.level_dbm))
+  proof first_make_a_report(products, all, carriers, best.input_dbm, receiver, site, keyed, limit)
+  Report { products, left_out: best.left_out }
 }
 
 // Returns the carriers that reach the receiver's front end.
@@ -131,48 +136,8 @@ fn carriers_in(site: Site, keyed: Set<Text>, receiver: Receiver) -> List<Transmi
   })
 }
 
-fn combinations_in(receiver: Receiver, carriers: [Transmitter]) -> List<Combination> {
-  proved require is_in_order(carriers)
-
-  claim every parts in result { lands_in(parts, receiver, carriers) }
-  claim every parts: Combination {
-    if lands_in(parts, receiver, carriers) { result.has(parts) }
-  }
-
-  claim result.all_distinct(parts => parts)
-  claim mixing.is_third_order_first(result)
-
-  (low, high) = receiver.channel_edges()
-  mixing.products_between(carriers.map(carrier => carrier.frequency_hz), low, high)
-}
-
-data Estimate { parts: Combination, level_dbm: Level }
-
-// Returns the combinations with their levels, strongest first.
-fn rank(take found: List<Combination>, receiver: Receiver, input_dbm: [F64]) -> List<Estimate> {
-  proved require mixing.is_third_order_first(found)
-  proved require every parts in found { mixing.order_of(parts) is 3 | 5 }
-
-  claim is_permutation(result.map(each => each.parts), old found)
-  claim every each in result { has_its_level(each, receiver, input_dbm) }
-  claim result.sorted((a, b) => rules.outranks(rank_of(a, receiver), rank_of(b, receiver)))
-
-  var estimates = List<Estimate>()
-  estimates.reserve(found.size)
-  for parts in take found {
-    level_dbm = estimate_level(receiver, input_dbm, parts)
-    estimates.push(Estimate { parts, level_dbm })
-  }
-
-  prove every i in 0..estimates.size { estimates[i].parts == (old found)[i] }
-
-  // Unlike a plain negation, this key can't overflow.
-  estimates.sort_by_int(each => -1 - each.level_dbm.units)
-  estimates
-}
-
 // Returns how many items it removed.
-fn keep_first<T: Owned>(edit items: List<T>, limit: Size?) -> Int {
+fn keep_first(edit items: List<Product>, limit: Size?) -> Int {
   before = items.size
   if limit is some(size) { items.truncate(size) }
   before - items.size

@@ -27,24 +27,44 @@ spec fn ends_before(parts: [Part], coefficient: Int, carrier: Int) -> Bool {
   last.coefficient < coefficient or (last.coefficient == coefficient and last.carrier < carrier)
 }
 
+// The parts that come before those that are chosen.
+spec fn start_of(parts: [Part], chosen: [Part]) -> [Part] {
+  parts[..max(parts.size - chosen.size, 0)]
+}
+
+spec fn completes(parts: [Part], chosen: [Part], frequencies: [Hertz], goal: Goal) -> Bool {
+  parts == start_of(parts, chosen) + chosen and meets(start_of(parts, chosen), frequencies, goal)
+}
+
 // `search` goes through the last parts by coefficient, and then by carrier. This is how far it's
 // got.
 spec fn has_those_before(
-  found: [Combination],
+  best: Shortlist,
+  at_first: Shortlist,
+  chosen: [Part],
   frequencies: [Hertz],
   goal: Goal,
   coefficient: Int,
   carrier: Int,
 ) -> Bool {
-  found.all_distinct(parts => parts)
-    and (every parts in found {
-      meets(parts, frequencies, goal) and ends_before(parts, coefficient, carrier)
-    })
-    and every parts: Combination {
-      if meets(parts, frequencies, goal) and ends_before(parts, coefficient, carrier) {
-        found.has(parts)
-      }
-    }
+  every parts: Combination {
+    best.times_offered(parts)
+      == at_first.times_offered(parts) + Int(
+        completes(parts, chosen, frequencies, goal)
+          and ends_before(start_of(parts, chosen), coefficient, carrier)
+      )
+  }
+}
+
+proof fn choosing_a_part(last: Part, chosen: [Part], frequencies: [Hertz], goal: Goal, rest: Goal) {
+  require every start: Combination {
+    meets(start + [last], frequencies, goal) == meets(start, frequencies, rest)
+  }
+
+  claim every parts: Combination {
+    completes(parts, [last] + chosen, frequencies, rest)
+      == (completes(parts, chosen, frequencies, goal) and ends_with(start_of(parts, chosen), last))
+  }
 }
 
 proof fn sum_is_bounded(parts: [Part], frequencies: [Hertz], lowest: Int, highest: Int) {

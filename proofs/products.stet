@@ -37,6 +37,17 @@ spec fn are_those_landing(
     }
 }
 
+proof fn offers_are_those_landing(best: Shortlist, receiver: Receiver, carriers: [Transmitter]) {
+  require every parts: Combination {
+    best.times_offered(parts) == Int(lands_in(parts, receiver, carriers))
+  }
+
+  spec found = (best.kept + best.dropped).map(each => each.parts)
+  claim are_those_landing(found, receiver, carriers)
+
+  prove every parts: Combination { found.count_of(parts) == best.times_offered(parts) }
+}
+
 spec fn term_of(part: Part, carriers: [Transmitter]) -> Term {
   carrier = carriers.get(part.carrier)
     else return Term { transmitter: "", frequency_hz: 1, coefficient: 0 }

@@ -12,14 +12,10 @@ spec fn has_ties_in_order(products: [Product]) -> Bool {
 
 spec fn rank_of(estimate: Estimate, receiver: Receiver) -> rules.Rank {
   rules.Rank {
-    level_dbm: estimate.level_dbm,
+    level_dbm: estimate.strength.level_dbm,
     receiver: receiver.name,
     order: mixing.order_of(estimate.parts),
   }
-}
-
-spec fn has_its_level(estimate: Estimate, receiver: Receiver, input_dbm: [F64]) -> Bool {
-  level_rules.level_of(level.arrivals_of(estimate.parts, input_dbm), receiver) == estimate.level_dbm
 }
 
 // Returns how many of the products may come before one of this rank.
@@ -126,7 +122,8 @@ proof fn covered_is_listed_or_last(
   }
 }
 
-// `all` is a receiver's combinations in order of rank, and `products` describes the first of them.
+// `all` is a receiver's combinations, and `products` describes the first of them. Those are in
+// order of rank, and none of the rest should come before them.
 proof fn first_make_a_report(
   products: [Product],
   all: [Estimate],
@@ -140,13 +137,18 @@ proof fn first_make_a_report(
   require are_those_reaching(carriers, receiver, site, keyed), carriers.size <= 1 << 48
   require are_inputs_of(input_dbm, carriers, receiver, site)
   require are_those_landing(all.map(each => each.parts), receiver, carriers)
-  require every each in all { has_its_level(each, receiver, input_dbm) }
-  require all.sorted((a, b) => rules.outranks(rank_of(a, receiver), rank_of(b, receiver)))
+  require every each in all { shortlist.is_right(each, receiver, input_dbm) }
   require products.size == min(limit else all.size, all.size)
+  require every i in 0..products.size {
+    every j in i..all.size {
+      not rules.outranks(rank_of(all[j], receiver), rank_of(all[i], receiver))
+    }
+  }
+
   require every at, product in products {
     product.receiver == receiver.name
       and product.terms == terms_of(all[at].parts, carriers)
-      and product.level_dbm == all[at].level_dbm
+      and product.level_dbm == all[at].strength.level_dbm
       and product.order == rules.order_of(product.terms)
       and product.frequency_hz == rules.frequency_of(product.terms)
   }
