@@ -1,4 +1,6 @@
+use std::ffi::OsStr;
 use std::future::Future;
+use std::os::unix::ffi::OsStrExt;
 use std::os::unix::fs::symlink;
 use std::path::PathBuf;
 use std::pin::pin;
@@ -89,6 +91,26 @@ fn a_link_is_followed_and_a_broken_one_fails_the_load() {
         failure(folder),
         LoadError::InvalidFile { name, .. } if name == "b.json"
     ));
+}
+
+// An old archive or a file share may spell "café" in Latin-1.
+#[test]
+fn the_caller_reads_a_folder_and_a_file_whose_names_are_not_utf8() {
+    let folder = empty_folder("latin1").join(OsStr::from_bytes(b"caf\xE9"));
+    fs::create_dir(&folder).unwrap();
+    fs::copy("hilltop/county.json", folder.join("county.json")).unwrap();
+    let tenants = folder.join(OsStr::from_bytes(b"caf\xE9.json"));
+    fs::copy("hilltop/tenants.json", tenants).unwrap();
+    block_on(load_site(&DiskFolder(folder.clone()))).unwrap();
+
+    let monitor = || process::Command::new(env!("CARGO_BIN_EXE_monitor"));
+    let expected = monitor().arg("hilltop").output().unwrap();
+    assert_eq!(monitor().arg(&folder).output().unwrap(), expected);
+
+    // No transmitter can have such a name.
+    let keyed = OsStr::from_bytes(b"caf\xE9");
+    let refusal = monitor().arg(&folder).arg(keyed).output().unwrap();
+    assert_eq!(refusal.status.code(), Some(2));
 }
 
 /// Points the link `current` at the folder `new` as soon as a file has been read through it.
