@@ -1,3 +1,4 @@
+use std::collections::BTreeSet;
 use std::ffi::OsStr;
 use std::future::Future;
 use std::os::unix::ffi::OsStrExt;
@@ -91,6 +92,35 @@ fn a_link_is_followed_and_a_broken_one_fails_the_load() {
         failure(folder),
         LoadError::InvalidFile { name, .. } if name == "b.json"
     ));
+}
+
+// These have each byte that a name may have, and the ways that a program might spell that byte.
+#[test]
+fn each_file_is_read_as_itself_whatever_is_in_its_name() {
+    let mut stems = BTreeSet::from(["\u{FFFD}".as_bytes().to_vec()]);
+    for byte in (1..=u8::MAX).filter(|&byte| byte != b'/') {
+        stems.insert(vec![byte]);
+        stems.insert(vec![b'\\', byte, 0xFF]);
+        stems.insert(char::from(byte).to_string().into_bytes());
+        stems.insert(format!("\\x{byte:02X}").into_bytes());
+        stems.insert(format!("%{byte:02X}").into_bytes());
+    }
+
+    let folder = empty_folder("spelled");
+    let mut names = BTreeSet::new();
+    for (at, stem) in stems.iter().enumerate() {
+        let file = format!(
+            r#"{{"transmitters": [{{"name": "t{at}", "antenna": "mast",
+                   "frequency_hz": 150000000, "power_dbm": 40}}]}}"#
+        );
+        let name = [b"a", &stem[..], b".json"].concat();
+        fs::write(folder.join(OsStr::from_bytes(&name)), file).unwrap();
+        names.insert(format!("t{at}"));
+    }
+    let site = block_on(load_site(&DiskFolder(folder))).unwrap();
+
+    // This would be refused if the site lacked any of them.
+    flag_products(&site, None, &OnAir::Only(names)).unwrap();
 }
 
 // An old archive or a file share may spell "café" in Latin-1.
