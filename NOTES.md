@@ -33,6 +33,7 @@
 - A load fails if a site file comes, goes or changes while it runs, and isn't retried. Other files
   may change.
 - The Rust caller follows links, and a broken one that's named like a site file fails the load.
+- A file's name needn't be UTF-8. The Rust caller shows such a byte, or a backslash, as in `\xE9`.
 - A field that the format doesn't have is refused, so that a misspelling can't hide a transmitter.
   So is one that's given twice.
 - A frequency or a bandwidth is 1 Hz to 3,000 GHz, and a channel has to lie above 0 Hz. A power or an

@@ -1,7 +1,9 @@
 //! What a daemon gives the library. It needs no async runtime, and works with any.
 
 use std::collections::BTreeSet;
+use std::ffi::{OsStr, OsString};
 use std::future::{poll_fn, Future};
+use std::os::unix::ffi::{OsStrExt, OsStringExt};
 use std::panic::{catch_unwind, resume_unwind, AssertUnwindSafe};
 use std::path::PathBuf;
 use std::sync::{Arc, Mutex};
@@ -54,7 +56,7 @@ impl SiteFolder for DiskFolder {
 
                 // Only a folder is left out. A broken link is listed, so that it fails the load.
                 if !entry.path().is_dir() {
-                    names.push(entry.file_name().to_string_lossy().into_owned());
+                    names.push(escape(&entry.file_name()));
                 }
             }
             io::Result::Ok(names)
@@ -66,12 +68,38 @@ impl SiteFolder for DiskFolder {
     }
 
     async fn read(&self, name: String) -> Result<SiteFolderRead, BoxError> {
-        let path = self.0.join(name);
+        let path = self
+            .0
+            .join(unescape(&name).ok_or("that name wasn't listed")?);
         Ok(match in_background(move || fs::read(path)).await {
             Ok(contents) => SiteFolderRead::Ok(contents),
             Err(error) => SiteFolderRead::Failed(error.to_string()),
         })
     }
+}
+
+/// The library takes names as text, but a file's may be any bytes. This writes each byte that isn't
+/// UTF-8 as in `\xE9`, and a backslash too, so that no two files get the same name.
+fn escape(name: &OsStr) -> String {
+    let mut text = String::new();
+    for chunk in name.as_bytes().utf8_chunks() {
+        text += &chunk.valid().replace('\\', r"\x5C");
+        for byte in chunk.invalid() {
+            text += &format!(r"\x{byte:02X}");
+        }
+    }
+    text
+}
+
+fn unescape(text: &str) -> Option<OsString> {
+    let mut pieces = text.split(r"\x");
+    let mut name = Vec::from(pieces.next()?);
+    for piece in pieces {
+        let (digits, rest) = piece.split_at_checked(2)?;
+        name.push(u8::from_str_radix(digits, 16).ok()?);
+        name.extend(rest.bytes());
+    }
+    Some(OsString::from_vec(name))
 }
 
 /// The transmitters that are on the air.

@@ -1,7 +1,9 @@
 //! Prints a site's strongest products: monitor FOLDER [KEYED...].
 //! With no names, every transmitter is keyed.
 
+use std::collections::BTreeSet;
 use std::error::Error;
+use std::ffi::OsString;
 use std::io::{self, Write};
 use std::path::PathBuf;
 use std::{env, process::ExitCode};
@@ -12,14 +14,16 @@ use stet_desense::{flag_products, load_site, stet::block_on, Product};
 const SHOWN: usize = 50;
 
 fn main() -> ExitCode {
-    let mut args = env::args().skip(1);
-    let Some(folder) = args.next() else {
+    let mut args = env::args_os().skip(1);
+    let folder = args.next();
+    let keyed: Result<BTreeSet<String>, _> = args.map(OsString::into_string).collect();
+    let (Some(folder), Ok(keyed)) = (folder, keyed) else {
         eprintln!("usage: monitor FOLDER [KEYED...]");
         return ExitCode::from(2);
     };
-    let on_air = match args.len() {
+    let on_air = match keyed.len() {
         0 => OnAir::All,
-        _ => OnAir::Only(args.collect()),
+        _ => OnAir::Only(keyed),
     };
 
     match block_on(print_report(folder.into(), on_air)) {
