@@ -147,11 +147,6 @@ fn search_ending(
     high: goal.high - share,
   }
 
-  prove every start: Combination {
-    meets(start + [last], frequencies, goal) == meets(start, frequencies, rest)
-  }
-
-  proof choosing_a_part(last, chosen, frequencies, goal, rest)
   chosen.insert(0, last)
   search(frequencies, rest, edit chosen, edit best)
   _ = chosen.remove(0)

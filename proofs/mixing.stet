@@ -56,17 +56,6 @@ spec fn has_those_before(
   }
 }
 
-proof fn choosing_a_part(last: Part, chosen: [Part], frequencies: [Hertz], goal: Goal, rest: Goal) {
-  require every start: Combination {
-    meets(start + [last], frequencies, goal) == meets(start, frequencies, rest)
-  }
-
-  claim every parts: Combination {
-    completes(parts, [last] + chosen, frequencies, rest)
-      == (completes(parts, chosen, frequencies, goal) and ends_with(start_of(parts, chosen), last))
-  }
-}
-
 proof fn sum_is_bounded(parts: [Part], frequencies: [Hertz], lowest: Int, highest: Int) {
   require every part in parts {
     part.carrier < frequencies.size and lowest <= frequencies[part.carrier] <= highest

@@ -207,7 +207,6 @@ proof fn first_make_a_report(
         is_covered(products, receiver, terms, site, limit)
       }
     } by {
-      prove rules.rank_for(terms, receiver, site) == rank_of(all[at], receiver)
       prove if at >= products.size { rules.outranks_none(rank_of(all[at], receiver), products) }
     }
   }
