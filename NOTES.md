@@ -5,6 +5,19 @@
   linear a receiver is. We use the usual intercept-point model. A receiver may give its intercepts,
   and one that doesn't is taken to have +10 dBm for both orders. That's a guess, which moves
   fifth-order products against third-order ones, but never changes which are flagged.
+- **What should a level be once the front end is overloaded?** We keep to the formula, with no
+  warning. With 30 dB of isolation, the sample site's products come out at up to +39 dBm, from
+  carriers of +20 dBm at most, and its fifth-order one is ranked first. We could cap a level, or
+  mark the receiver as overloaded.
+- **Does a limited report need an exact count of the rest?** We give one, by visiting every product.
+  That takes over three minutes for 200 keyed carriers and 20 receivers, and can't be stopped. A
+  report that only said "there are more" could skip the weak ones.
+- **Should a site with no receivers be refused?** We load it, and flag nothing. So a site whose
+  receivers are in a file that isn't read, such as `fire.json.txt`, looks clean.
+- **Should a report that names an unknown carrier say which?** The guarded claim aborts the call
+  without naming it. The daemon can find it, since `Keying` is given the known names.
+- **Is `155010000.0` a whole number of hertz?** We refuse a point or an exponent, though a script
+  may well write one.
 - **Is one carrier a combination?** We say yes: its third and fifth harmonics are flagged, if the
   preselector passes the carrier itself.
 - **Are a preselector's edges inside its passband?** The spec says "inclusive" only of the channel.

@@ -23,8 +23,8 @@ The site's pager would land there too, as 2 roads - pager, but it's outside the 
 Add `stet_desense = { path = "dist/rust" }` to your dependencies, and implement its two traits.
 `SiteFolder` lists and reads the folder with your runtime's own async calls, and `Keying` reports
 which transmitters are keyed. [hosts/rust/src/lib.rs](hosts/rust/src/lib.rs) has one of each, and
-`in_background`, which you can copy. They work with any runtime. A `SiteFolder` of your own has to
-list every file, and leave out subfolders.
+`in_background`, which you can copy. They work on Unix, with any runtime. A `SiteFolder` of your own
+has to list every file, and leave out subfolders.
 
 ```rust
 let site = load_site(&DiskFolder("hilltop".into())).await?;
@@ -36,16 +36,18 @@ for product in &report.products {
 
 - **`load_site`** gives the whole site, or a `LoadError` that says what's wrong. It has no time
   limit, so drop the future to give up. Parsing runs on the thread that polls it, and takes about
-  1 ms for 2,000 couplings. It reads the folder twice, and returns `LoadError::Changed` if the two
-  differ, so load again then. It can't tell that you're between two edits, so to change several files
-  together, point a link at a new folder. A `Site` never changes, and threads can share it.
+  1 ms for 2,000 couplings. A `Site` never changes, and threads can share it.
+  It reads the folder twice, and returns `LoadError::Changed` if the two differ, so load again then.
+  It can't tell that you're between two edits, so to change several files together, point a link at
+  a new folder.
 - **`flag_products`** returns the strongest products, up to your limit, and counts the rest in
-  `left_out`. Pass `None` for all of them. If the keyed report has a name that isn't in the site
-  files, the call returns an `Aborted` error, and the site stays usable.
+  `left_out`. Pass `None` for all of them, since a limit over 2^56 is refused. If the keyed
+  report has a name that isn't in the site files, the call returns an `Aborted` error, and the site
+  stays usable.
 
-`flag_products` computes on the calling thread, and can't be stopped early, so keep it off your event
-loop. It holds up to your limit of products for each receiver, at about 1 KB each, but it visits
-every one to count it. These figures are for 20 receivers with 12.5 kHz channels and 5 MHz
+`flag_products` computes on the calling thread, and can't be stopped early, so keep it off your
+event loop. It holds up to your limit of products for each receiver, at about 1 KB each, but it
+visits every one to count it. These figures are for 20 receivers with 12.5 kHz channels and 5 MHz
 passbands, and a limit of 50.
 
 | Keyed carriers in each passband | Products | Time | Memory |
@@ -95,8 +97,8 @@ file. Neither of those is proved.
 - If `load_site` gives a site, it has read every site file that was listed, and no other. The site
   has just the transmitters and receivers in those files, and the isolations between them are the
   ones that the files give.
-- Those files were the same in two listings, and each held the same before and after the second. A
-  change that's undone between the two looks isn't noticed.
+- The folder listed the same site files twice, and each held the same before and after the second
+  listing. A change that's made and undone between two reads isn't noticed.
 - It returns a `LoadError` only if a listing fails or has no site file, a file can't be read or
   parsed, the folder changes, a name is repeated, or a coupling is contradicted or missing. It gives
   no site then.
