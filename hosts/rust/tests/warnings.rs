@@ -1,0 +1,55 @@
+//! What the small caller tells an engineer whose site or command isn't right.
+
+use std::fs;
+use std::path::{Path, PathBuf};
+use std::process::Command;
+
+/// Copies the sample site, and changes each `(before, after)` in its files.
+fn hilltop_with(name: &str, changes: &[(&str, &str)]) -> PathBuf {
+    let folder = PathBuf::from(env!("CARGO_TARGET_TMPDIR")).join(name);
+    fs::create_dir_all(&folder).unwrap();
+    for file in ["county.json", "tenants.json"] {
+        let mut text = fs::read_to_string(Path::new("hilltop").join(file)).unwrap();
+        for (before, after) in changes {
+            text = text.replace(before, after);
+        }
+        fs::write(folder.join(file), text).unwrap();
+    }
+    folder
+}
+
+/// Returns the exit code, the standard output and the standard error.
+fn monitor(folder: &Path, keyed: &[&str]) -> (i32, String, String) {
+    let mut monitor = Command::new(env!("CARGO_BIN_EXE_monitor"));
+    let output = monitor.arg(folder).args(keyed).output().unwrap();
+    (
+        output.status.code().unwrap(),
+        String::from_utf8(output.stdout).unwrap(),
+        String::from_utf8(output.stderr).unwrap(),
+    )
+}
+
+fn report(lines: &str) -> (i32, String, String) {
+    (0, lines.into(), String::new())
+}
+
+#[test]
+fn overloads_are_printed_before_products_and_without_any() {
+    let folder = hilltop_with("overloaded", &[(": 65}", ": 30}"), (": 70}", ": 30}")]);
+    assert_eq!(
+        monitor(&folder, &["sheriff"]),
+        report("overload: sheriff reaches fire at 20.00 dBm\n")
+    );
+    assert_eq!(monitor(&folder, &["pager"]), report(""));
+    assert_eq!(
+        monitor(&folder, &[]),
+        report(
+            "overload: sheriff reaches fire at 20.00 dBm\n\
+             overload: roads reaches fire at 17.00 dBm\n\
+             overload: taxi reaches fire at 14.00 dBm\n\
+             39.00 dBm on fire at 154280000 Hz: +3 roads -2 taxi\n\
+             37.02 dBm on fire at 154280000 Hz: +1 sheriff +1 roads -1 taxi\n\
+             37.00 dBm on fire at 154280000 Hz: +2 sheriff -1 roads\n"
+        )
+    );
+}
