@@ -144,6 +144,8 @@ export fn flag_products(site: Site, limit: Size?) -> Report uses Keying {
       and if result.left_out == 0 { rules.misses_nothing(result.products, site, keyed) }
   }
 
+  claim every Keying.keyed returned keyed { rules.are_the_overloads(result.overloads, site, keyed) }
+  claim rules.are_ranked_once_each(result.overloads)
   claim rules.counts_each_once(result.products)
   claim rules.is_ranked(result.products)
   claim rules.keeps_to(result, limit)

@@ -7,6 +7,9 @@ import ./site_file { Receiver }
 // A level in dBm. It's rounded to a hundredth, so that products that are equally strong tie.
 pub type Level = Decimal(2)
 
+// Finer than any measurement, and coarser than the error in a difference of two floats.
+pub type FineLevel = Decimal(9)
+
 // Returns the level of a signal at the receiver's input that would be as strong as the product.
 // `input_dbm` is the level there of each carrier that a part may refer to.
 pub fn estimate_level(receiver: Receiver, input_dbm: [F64], parts: [Part]) -> Level {

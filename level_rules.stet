@@ -1,6 +1,7 @@
-// The formula for a level, as README.md gives it. It calls none of the code that it judges.
+// The formulas for a level and an overload point, as README.md gives them. They call none of the
+// code that they judge.
 
-import ./level { Level }
+import ./level { FineLevel, Level }
 import ./mixing { Coefficient }
 import ./site_file { Receiver }
 
@@ -35,4 +36,21 @@ pub spec fn ways(coefficients: [Coefficient], orderings: F64) -> F64 {
     5 => 120.0
     else => 1.0
   }
+}
+
+// It's 10 dB below the lower of the two intercepts.
+pub spec fn overload_point(receiver: Receiver) -> Level? {
+  lower_dbm = if receiver.iip5_dbm is some(iip5_dbm) and iip5_dbm < receiver.iip3_dbm {
+    iip5_dbm
+  } else {
+    receiver.iip3_dbm
+  }
+
+  to_hundredths(lower_dbm - 10.0)
+}
+
+// Rounds to nine places, and then to two. A half goes to the even one.
+pub spec fn to_hundredths(dbm: F64) -> Level? {
+  fine = FineLevel.from_float(dbm, :half_even) else return none
+  Level.from_decimal(fine, :half_even)
 }

@@ -26,10 +26,21 @@ pub data Product {
   terms: List<Term>,
 }
 
+// A carrier that's too strong for a receiver's front end, so that the levels of that receiver's
+// products can't be trusted.
+pub data Overload {
+  receiver: Text,
+  transmitter: Text,
+  // The carrier's level at the receiver's input.
+  level_dbm: Level,
+}
+
 pub data Report {
+  // Every overload, whatever the caller's limit, strongest first.
+  overloads: List<Overload>,
   // The strongest products, strongest first.
   products: List<Product>,
-  // How many weaker ones were left out, to keep to the caller's limit.
+  // How many weaker products were left out, to keep to the caller's limit.
   left_out: Int,
 }
 
@@ -42,6 +53,8 @@ pub fn flag(site: Site, keyed: Set<Text>, limit: Size? = none) -> Report {
   claim rules.counts_each_once(result.products)
   claim rules.is_ranked(result.products)
   claim rules.keeps_to(result, limit)
+  claim rules.are_the_overloads(result.overloads, site, keyed)
+  claim rules.are_ranked_once_each(result.overloads)
 
   var products = List<Product>(), left_out = 0
   for at, receiver in site.receivers {
@@ -86,7 +99,7 @@ pub fn flag(site: Site, keyed: Set<Text>, limit: Size? = none) -> Report {
   spec sorted = products
   left_out += keep_first(edit products, limit)
   proof first_are_strongest(unsorted, sorted, products, site, keyed, limit)
-  Report { products, left_out }
+  Report { overloads: [], products, left_out }
 }
 
 // Returns one receiver's products, or just the `limit` strongest.
@@ -121,7 +134,7 @@ fn flag_in(site: Site, keyed: Set<Text>, receiver: Receiver, limit: Size?) -> Re
   products =
     best.kept.map(each => describe(receiver, carriers, each.parts, each.strength.level_dbm))
   proof first_make_a_report(products, all, carriers, best.input_dbm, receiver, site, keyed, limit)
-  Report { products, left_out: best.left_out }
+  Report { overloads: [], products, left_out: best.left_out }
 }
 
 // Returns the carriers that reach the receiver's front end.

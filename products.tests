@@ -171,12 +171,16 @@ test "random sites agree with the plain rules, in whatever order they're listed"
   expect products.map(product => -product.level_dbm).is_sorted()
 
   limit = rng.below(products.size + 2)
-  expect flag(site_of(transmitters, receivers), names, limit)
-    == Report { products: products.first_items(limit), left_out: max(products.size - limit, 0) }
+  expect flag(site_of(transmitters, receivers), names, limit) == Report {
+    overloads: [],
+    products: products.first_items(limit),
+    left_out: max(products.size - limit, 0),
+  }
 
   rng.shuffle(edit transmitters)
   rng.shuffle(edit receivers)
-  expect flag(site_of(transmitters, receivers), names) == Report { products, left_out: 0 }
+  expect flag(site_of(transmitters, receivers), names)
+    == Report { overloads: [], products, left_out: 0 }
 }
 
 // No proof says that a call doesn't overflow, or that its levels fit.
@@ -193,4 +197,87 @@ test "a site at the edges of every range is flagged by the same rules" {
   products = flag(site, site.transmitter_names()).products
   expect lines(products).sorted() == plain_lines(transmitters, receiver).keys().sorted()
   expect products.any(product => product.order == 5)
+}
+
+// The rule for overloads, in whole thousandths of a dB, so that it shares no float's error.
+fn plain_overloads(site: Site, keyed: Set<Text>) -> List<Overload> {
+  var found = List<(Level, Text, Text)>()
+  for receiver in site.receivers {
+    intercepts = [receiver.iip3_dbm, receiver.iip5_dbm else receiver.iip3_dbm].map(thousandths)
+    point = rounded(min(intercepts[0], intercepts[1]) - 10_000)
+    for carrier in site.transmitters {
+      if not keyed.has(carrier.name) { continue }
+      if carrier.frequency_hz < receiver.preselector.low_hz { continue }
+      if carrier.frequency_hz > receiver.preselector.high_hz { continue }
+      loss = site.isolation(carrier, receiver) else panic("it's in the passband")
+      level = rounded(thousandths(carrier.power_dbm) - thousandths(loss))
+      if level >= point { found.push((-level, receiver.name, carrier.name)) }
+    }
+  }
+
+  found.sorted().map(((negated, receiver, transmitter)) => {
+    Overload { receiver, transmitter, level_dbm: -negated }
+  })
+}
+
+fn thousandths(db: F64) -> Int { (db * 1000.0).round().to_int() else panic("it's in range") }
+
+fn rounded(units: Int) -> Level {
+  Level.from_ratio(units, 1000, :half_even) else panic("it fits")
+}
+
+// Returns `db`, or up to three steps of 0.005 to either side, as a file would give it.
+fn near(db: Int, edit rng: random.Rng) -> F64 { F64(1000 * db + 5 * (rng.below(7) - 3)) / 1000.0 }
+
+test "overloads agree with the plain rule, at and around the overload point, whatever the limit" {
+  var rng = random.new(each(0..200))
+  var file = SiteFile {}, keyed = Set<Text>()
+  (point, loss) = (rng.below(41) - 20, 20 + rng.below(60))
+  for at in 0..5 {
+    frequency = [899, 900, 990, 1000, 1100, 1101][rng.below(6)]
+    transmitter = on_mast("t{at}", frequency, near(point + loss, edit rng))
+    file.transmitters.push(Transmitter { ..transmitter, antenna: "m{rng.below(2)}" })
+    if rng.below(4) > 0 { keyed.add(transmitter.name) }
+  }
+
+  for at in 0..3 {
+    (lower, higher) = (near(point + 10, edit rng), near(point + 15, edit rng))
+    receiver = Receiver { ..on_roof("r{at}", 980 + at * 10), antenna: "r{at}", iip3_dbm: lower }
+    file.receivers.push(match rng.below(3) {
+      0 => receiver
+      1 => Receiver { ..receiver, iip5_dbm: higher }
+      else => Receiver { ..receiver, iip3_dbm: higher, iip5_dbm: lower }
+    })
+
+    for mast in ["m0", "m1"] {
+      file.couplings.push(coupling(mast, "r{at}", near(loss, edit rng)))
+    }
+  }
+
+  site = Site.of([file])
+  limits: List<Size?> = [none, 0, 1]
+  for limit in limits {
+    expect flag(site, keyed, limit).overloads == plain_overloads(site, keyed)
+  }
+}
+
+// The channel is so wide that products of every shape land, up to those of five different carriers.
+test "where no overload is listed, a product is weaker than the strongest of its own carriers" {
+  intercepts: List<(F64, F64?)> = [(10.0, none), (-8.0, 25.0), (25.0, -8.0), (-900.0, 900.0)]
+  (iip3_dbm, iip5_dbm) = intercepts[each(0..4)]
+  strongest = min(iip3_dbm, iip5_dbm else iip3_dbm) - each(40.0, 10.006, 10.0, 5.0, 0.0, -20.0)
+  step = each(0.0, 7.0)
+  transmitters = List.filled_by(5, at => {
+    on_mast("t{at}", 1000 + at * at, strongest - step * F64(at) + 60.0)
+  })
+
+  site = site_of(transmitters, [Receiver { ..on_roof("fire", 3000, 5000), iip3_dbm, iip5_dbm }])
+  report = flag(site, site.transmitter_names())
+  expect report.products.any(product => product.terms.size == 5)
+  for product in report.products {
+    expect not report.overloads.is_empty() or transmitters.any(carrier => {
+      product.terms.any(term => term.transmitter == carrier.name)
+        and F64(product.level_dbm) < carrier.power_dbm - 60.0
+    })
+  }
 }

@@ -3,9 +3,9 @@
 
 import ./level { Level }
 import ./level_rules { Arrival }
-import ./products { Product, Report, Term }
+import ./products { Overload, Product, Report, Term }
 import ./site { Site }
-import ./site_file { Receiver }
+import ./site_file { Receiver, Transmitter }
 
 // The term is one of the site's transmitters, which is keyed and which the preselector passes.
 pub spec fn reaches(term: Term, receiver: Receiver, site: Site, keyed: Set<Text>) -> Bool {
@@ -154,4 +154,51 @@ pub spec fn keeps_to(report: Report, limit: Size?) -> Bool {
   report.left_out >= 0
     and (if limit is some(size) { report.products.size <= size })
     and if report.left_out > 0 { limit is some(size) and report.products.size == size }
+}
+
+// The transmitter is keyed, the preselector passes it, and it arrives at this level, which is at or
+// above the receiver's overload point.
+pub spec fn overloads_at(
+  level_dbm: Level,
+  transmitter: Transmitter,
+  receiver: Receiver,
+  site: Site,
+  keyed: Set<Text>,
+) -> Bool {
+  keyed.has(transmitter.name)
+    and receiver.preselector.low_hz <= transmitter.frequency_hz <= receiver.preselector.high_hz
+    and site.isolation(transmitter, receiver) is some(loss)
+    and level_rules.to_hundredths(transmitter.power_dbm - loss) == level_dbm
+    and level_rules.overload_point(receiver) is some(point)
+    and level_dbm >= point
+}
+
+pub spec fn is_overload_of(
+  overload: Overload,
+  receiver: Receiver,
+  site: Site,
+  keyed: Set<Text>,
+) -> Bool {
+  overload.receiver == receiver.name and any transmitter in site.transmitters {
+    overload.transmitter == transmitter.name
+      and overloads_at(overload.level_dbm, transmitter, receiver, site, keyed)
+  }
+}
+
+// Every overload is listed, and nothing else is.
+pub spec fn are_the_overloads(overloads: [Overload], site: Site, keyed: Set<Text>) -> Bool {
+  every overload: Overload {
+    overloads.has(overload)
+      == any receiver in site.receivers { is_overload_of(overload, receiver, site, keyed) }
+  }
+}
+
+// The strongest come first. Ties go by the receiver's name, and then the transmitter's.
+pub spec fn are_ranked_once_each(overloads: [Overload]) -> Bool {
+  overloads.all_distinct(overload => (overload.receiver, overload.transmitter))
+    and overloads.sorted((a, b) => {
+      a.level_dbm > b.level_dbm
+        or (a.level_dbm == b.level_dbm
+          and (a.receiver, a.transmitter) < (b.receiver, b.transmitter))
+    })
 }
