@@ -5,10 +5,6 @@
   linear a receiver is. We use the usual intercept-point model. A receiver may give its intercepts,
   and one that doesn't is taken to have +10 dBm for both orders. That's a guess, which moves
   fifth-order products against third-order ones, but never changes which are flagged.
-- **What should a level be once the front end is overloaded?** We keep to the formula, with no
-  warning. With 30 dB of isolation, the sample site's products come out at up to +39 dBm, from
-  carriers of +20 dBm at most, and its fifth-order one is ranked first. We could cap a level, or
-  mark the receiver as overloaded.
 - **Does a limited report need an exact count of the rest?** We give one, by visiting every product.
   That takes over three minutes for 200 keyed carriers and 20 receivers, and can't be stopped. A
   report that only said "there are more" could skip the weak ones.
@@ -39,6 +35,10 @@
 8. A product's level comes from its own carriers, and their couplings to that receiver.
 9. With a limit, a report's memory follows that limit and the site's size, however many products
    land.
+10. I'm told of every keyed carrier that overloads a receiver through its preselector, and of no
+    other, whatever my limit.
+11. On a receiver with no overload, every product is weaker than the strongest of its own carriers
+    as it arrives.
 
 ## Other rules that a user would notice
 - Hidden files and subfolders aren't read, and `.json` may be in either case. A folder with no site
@@ -60,3 +60,5 @@
 - A combination and its negation are one product, shown with the signs that make it positive.
 - Levels are rounded to 0.01 dB, and none is too weak to flag. Ties go by the receiver's name, and
   then third order before fifth.
+- To find overloads, an arriving level and an overload point are rounded to nine places, and then to
+  0.01 dB, with a half going to the even hundredth. So a carrier that's exactly at the point counts.

@@ -3,6 +3,7 @@
 A library for a radio site's monitoring daemon, in Rust. It loads a folder of site files without
 blocking, and flags the third- and fifth-order products that each receiver's own front end makes on
 its channel, strongest first. A product isn't flagged if the preselector stops any of its carriers.
+It also warns of each carrier that's strong enough to overload a receiver.
 
 ## Try it
     stet release desense.stet --lib rust -o dist/rust
@@ -17,6 +18,7 @@ them after the folder, as in `hilltop sheriff roads`.
     -146.00 dBm on fire at 154280000 Hz: +3 roads -2 taxi
 
 The site's pager would land there too, as 2 roads - pager, but it's outside the preselector.
+Any overloads are printed first, each as `overload: sheriff reaches fire at 20.00 dBm`.
 `cargo test` runs the caller's tests.
 
 ## Call it
@@ -29,6 +31,9 @@ has to list every file, and leave out subfolders.
 ```rust
 let site = load_site(&DiskFolder("hilltop".into())).await?;
 let report = in_background(move || flag_products(&site, Some(50), &OnAir::All)).await?;
+for overload in &report.overloads {
+    println!("{} overloads {}", overload.transmitter, overload.receiver);
+}
 for product in &report.products {
     println!("{} dBm on {}: {:?}", product.level_dbm, product.receiver, product.terms);
 }
@@ -44,11 +49,16 @@ for product in &report.products {
   `left_out`. Pass `None` for all of them, since a limit over 2^56 is refused. If the keyed
   report has a name that isn't in the site files, the call returns an `Aborted` error, and the site
   stays usable.
+  The report's `overloads` each give a receiver, a transmitter and its arriving level, strongest
+  first. They're listed whether or not a product lands, and the limit neither drops nor counts them.
+  **An overloaded receiver's levels can't be trusted,** and nor can its products' places in the
+  ranking. It may be deaf even if it has no products.
 
 `flag_products` computes on the calling thread, and can't be stopped early, so keep it off your
 event loop. It holds up to your limit of products for each receiver, at about 1 KB each, but it
-visits every one to count it. These figures are for 20 receivers with 12.5 kHz channels and 5 MHz
-passbands, and a limit of 50.
+visits every one to count it. It also holds every overload, and each transmitter may overload each
+receiver. These figures are for 20 receivers with 12.5 kHz channels and 5 MHz passbands, and a limit
+of 50.
 
 | Keyed carriers in each passband | Products | Time | Memory |
 |-:|-:|-:|-:|
@@ -91,6 +101,10 @@ its carriers' levels, each as many times as its coefficient's size, less n - 1 t
 That's adjusted for how many ways the product arises, so A + B - C is 6 dB above 2A - B. The model
 overstates a level once carriers come near the intercept, and treats the passband as flat.
 
+A receiver's overload point is 10 dB below the lower of its two intercepts. A carrier overloads it
+if it's keyed, is inside the preselector's passband, and arrives at or above that point. The level
+and the point are both rounded to 0.01 dB first.
+
 ## What's proved
 **Loading.** These start from what your `SiteFolder` answers, and from what the parser makes of each
 file. Neither of those is proved.
@@ -118,6 +132,11 @@ file. Neither of those is proved.
 - The list is strongest first. Ties go by the receiver's name, and then third order before fifth.
 - A product is left out only when the list has reached your limit, and never if it would rank ahead
   of one that's listed. `left_out` is exactly how many were.
+- The overloads are exactly the keyed carriers that are inside a receiver's passband and arrive at
+  or above its overload point, each with its arriving level. The level and the point are worked out
+  in floating point, and then rounded.
+- Each overload is listed once, strongest first. Ties go by the receiver's name, and then the
+  transmitter's.
 
 **Checked on every call:** the keyed report names only transmitters in the site files. It's proved
 that any of those may be named.
@@ -127,6 +146,8 @@ that any of those may be named.
 - That loading doesn't block, and that a limit keeps memory small.
 - That the formula is a fair model. It's compared with a simulated front end, for products of one
   order.
+- That on a receiver with no overload, every product is weaker than the strongest of its carriers.
+- That floating point doesn't move a carrier to the wrong side of the overload point.
 - That the order of the files' entries doesn't change how products are ranked when they tie in
   level, receiver and order.
 - That calls don't panic for another reason, such as an overflow.

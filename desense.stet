@@ -120,7 +120,8 @@ export fn load_site() waits -> Site fails LoadError uses SiteFolder {
 }
 
 // Asks which transmitters are keyed, and returns the products that they make on each receiver's
-// channel, strongest first. With a `limit`, it returns that many at most, and counts the rest.
+// channel, strongest first. With a `limit`, it returns that many at most, and counts the rest. It
+// also lists every carrier that overloads a receiver, whatever the limit.
 //
 // It computes on the calling thread, which takes a while if a preselector passes dozens of keyed
 // carriers.

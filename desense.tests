@@ -176,3 +176,82 @@ test "the daemon is told the site's transmitters, and only those that it reports
   Keying.keyed.answer_next(Set<Text>())
   expect flag_products(loaded, none).products.is_empty()
 }
+
+// The sample site as one file, for a test to change. Its transmitters begin with sheriff and roads,
+// and its couplings with north to top.
+fn sample() -> SiteFile {
+  var file = site_file.parse(county)
+  more = site_file.parse(tenants)
+  file.transmitters += more.transmitters
+  file.couplings += more.couplings
+  file
+}
+
+fn report_on(
+  file: SiteFile,
+  keyed: [Text] = ["sheriff", "roads", "taxi", "pager"],
+  limit: Size? = none,
+) -> Report {
+  Keying.keyed.answer_next(Set.of(keyed))
+  flag_products(Site.of([file]), limit)
+}
+
+fn overloads(report: Report) -> List<Text> {
+  report.overloads.map(each => "{each.receiver} by {each.transmitter} at {each.level_dbm}")
+}
+
+test "the sample site has no overload" { expect report_on(sample()).overloads.is_empty() }
+
+test "overloads are listed whatever the limit, and whether or not a product lands" {
+  var file = sample()
+  for edit coupling in file.couplings { coupling.isolation_db = 30.0 }
+  report = report_on(file)
+  expect overloads(report)
+    == ["fire by sheriff at 20.00", "fire by roads at 17.00", "fire by taxi at 14.00"]
+  expect report.products.map(product => "{product.level_dbm}") == ["39.00", "37.02", "37.00"]
+  expect report_on(file, limit: 0) == Report { ..report, products: [], left_out: 3 }
+
+  alone = report_on(file, ["sheriff"])
+  expect overloads(alone) == ["fire by sheriff at 20.00"] and alone.products.is_empty()
+  expect report_on(file, ["pager"]) == Report { overloads: [], products: [], left_out: 0 }
+}
+
+fn overloads_with_north_at(isolation_db: site_file.Loss) -> List<Text> {
+  var file = sample()
+  file.couplings[0].isolation_db = isolation_db
+  overloads(report_on(file))
+}
+
+test overloads_with_north_at {
+  50.0   => ["fire by sheriff at 0.00"]
+  50.004 => ["fire by sheriff at 0.00"]
+  50.006 => []
+  50.01  => []
+}
+
+test "the lower intercept sets the overload point" {
+  var file = sample()
+  file.receivers[0].iip5_dbm = -8.0
+  expect overloads(report_on(file)) == ["fire by sheriff at -15.00", "fire by roads at -18.00"]
+}
+
+test "a carrier that's exactly at the overload point overloads, even on half a hundredth" {
+  var file = sample()
+  file.transmitters[0].power_dbm = 30.005
+  file.couplings[0].isolation_db = 30.0
+  file.receivers[0].iip3_dbm = 10.005
+  expect overloads(report_on(file, ["sheriff"])) == ["fire by sheriff at 0.00"]
+}
+
+test "overloads that tie go by the receiver's name, and then the transmitter's" {
+  var file = sample()
+  file.couplings[0].isolation_db = 50.0
+  file.transmitters[1].power_dbm = 50.0
+  file.receivers.push(site_file.Receiver { ..file.receivers[0], name: "ambulance" })
+  expect overloads(report_on(file)) == [
+    "ambulance by roads at 0.00",
+    "ambulance by sheriff at 0.00",
+    "fire by roads at 0.00",
+    "fire by sheriff at 0.00",
+  ]
+}

@@ -1,4 +1,4 @@
-// Estimates how strong a product is, by the intercept-point model.
+// Estimates how strong a product is, by the intercept-point model, and says where that model ends.
 
 import ./level_rules { Arrival }
 import ./mixing { Part }
@@ -35,6 +35,25 @@ pub fn estimate_level(receiver: Receiver, input_dbm: [F64], parts: [Part]) -> Le
   gain_db = 20.0 * (ways_to_arise(order, parts) / two_tone_ways).log10()
   Level.from_float(carriers_dbm - F64(order - 1) * intercept_dbm + gain_db, :half_even)
     else panic("powers, losses and intercepts have limits")
+}
+
+// Returns the level from which a carrier overloads the receiver.
+pub fn overload_point(receiver: Receiver) -> Level {
+  claim level_rules.overload_point(receiver) == result
+
+  iip5_dbm = receiver.iip5_dbm else receiver.iip3_dbm
+  lower_dbm = if iip5_dbm < receiver.iip3_dbm { iip5_dbm } else { receiver.iip3_dbm }
+  round_level(lower_dbm - 10.0)
+}
+
+// As floats, 30.005 - 30 is just under 0.005 and 10.005 - 10 is just over. Rounding finely first
+// makes them equal, so that a carrier that's exactly at the overload point isn't missed.
+pub fn round_level(dbm: F64) -> Level {
+  claim level_rules.to_hundredths(dbm) == result
+
+  fine =
+    FineLevel.from_float(dbm, :half_even) else panic("powers, losses and intercepts have limits")
+  Level.from_decimal(fine, :half_even) else panic("fewer places always fit")
 }
 
 pub spec fn arrivals_of(parts: [Part], input_dbm: [F64]) -> [Arrival] {

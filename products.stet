@@ -1,4 +1,5 @@
-// Flags the products that each receiver's front end makes on its own channel.
+// Flags the products that each receiver's front end makes on its own channel, and the carriers that
+// overload it.
 
 part proofs/products, proofs/ranking, proofs/counting
 
@@ -44,7 +45,7 @@ pub data Report {
   left_out: Int,
 }
 
-// Returns the products of the keyed transmitters, or just the `limit` strongest.
+// Returns the keyed transmitters' overloads, and their products or just the `limit` strongest.
 pub fn flag(site: Site, keyed: Set<Text>, limit: Size? = none) -> Report {
   claim rules.flags_nothing_false(result.products, site, keyed)
   claim rules.keeps_the_strongest(result.products, site, keyed)
@@ -56,7 +57,7 @@ pub fn flag(site: Site, keyed: Set<Text>, limit: Size? = none) -> Report {
   claim rules.are_the_overloads(result.overloads, site, keyed)
   claim rules.are_ranked_once_each(result.overloads)
 
-  var products = List<Product>(), left_out = 0
+  var overloads = List<Overload>(), products = List<Product>(), left_out = 0
   for at, receiver in site.receivers {
     invariant every product in products {
       any i in 0..at { rules.is_true_of(product, site.receivers[i], site, keyed) }
@@ -77,6 +78,12 @@ pub fn flag(site: Site, keyed: Set<Text>, limit: Size? = none) -> Report {
 
     invariant every i in 0..at { covers(products, site.receivers[i], site, keyed, limit) }
     invariant is_count_for(products.size + left_out, site.receivers[..at], site, keyed)
+    invariant overloads.all_distinct(overload => (overload.receiver, overload.transmitter))
+    invariant every overload: Overload {
+      overloads.has(overload) == any i in 0..at {
+        rules.is_overload_of(overload, site.receivers[i], site, keyed)
+      }
+    }
 
     report = flag_in(site, keyed, receiver, limit)
     spec more = report.products.size + report.left_out
@@ -89,7 +96,10 @@ pub fn flag(site: Site, keyed: Set<Text>, limit: Size? = none) -> Report {
 
     left_out += report.left_out
     products.append(take report.products)
+    overloads.append(take report.overloads)
   }
+
+  overloads.sort_by(each => (-each.level_dbm, each.receiver[..], each.transmitter[..]))
 
   proof all_are_counted(products.size + left_out, site, keyed)
   spec unsorted = products
@@ -99,10 +109,10 @@ pub fn flag(site: Site, keyed: Set<Text>, limit: Size? = none) -> Report {
   spec sorted = products
   left_out += keep_first(edit products, limit)
   proof first_are_strongest(unsorted, sorted, products, site, keyed, limit)
-  Report { overloads: [], products, left_out }
+  Report { overloads, products, left_out }
 }
 
-// Returns one receiver's products, or just the `limit` strongest.
+// Returns one receiver's overloads, and its products or just the `limit` strongest.
 fn flag_in(site: Site, keyed: Set<Text>, receiver: Receiver, limit: Size?) -> Report {
   proved require any each in site.receivers { identical(each, receiver) }
 
@@ -120,9 +130,14 @@ fn flag_in(site: Site, keyed: Set<Text>, receiver: Receiver, limit: Size?) -> Re
   claim rules.counts_each_once(result.products)
   claim rules.is_ranked(result.products)
   claim rules.keeps_to(result, limit)
+  claim result.overloads.all_distinct(overload => overload.transmitter)
+  claim every overload: Overload {
+    result.overloads.has(overload) == rules.is_overload_of(overload, receiver, site, keyed)
+  }
 
   carriers = carriers_in(site, keyed, receiver)
   input_dbm = carriers.map(carrier => input_level(site, carrier, receiver))
+  overloads = overloads_in(site, keyed, receiver)
   (low, high) = receiver.channel_edges()
   var best = Shortlist.new(receiver, input_dbm, limit)
   mixing.offer_products(carriers.map(carrier => carrier.frequency_hz), low, high, edit best)
@@ -134,7 +149,37 @@ fn flag_in(site: Site, keyed: Set<Text>, receiver: Receiver, limit: Size?) -> Re
   products =
     best.kept.map(each => describe(receiver, carriers, each.parts, each.strength.level_dbm))
   proof first_make_a_report(products, all, carriers, best.input_dbm, receiver, site, keyed, limit)
-  Report { overloads: [], products, left_out: best.left_out }
+  Report { overloads, products, left_out: best.left_out }
+}
+
+fn overloads_in(site: Site, keyed: Set<Text>, receiver: Receiver) -> List<Overload> {
+  proved require any each in site.receivers { identical(each, receiver) }
+
+  claim result.all_distinct(overload => overload.transmitter)
+  claim every overload: Overload {
+    result.has(overload) == rules.is_overload_of(overload, receiver, site, keyed)
+  }
+
+  point = level.overload_point(receiver)
+  carriers = carriers_in(site, keyed, receiver)
+  var overloads = List<Overload>()
+  for at, carrier in carriers {
+    invariant overloads.all_distinct(overload => overload.transmitter)
+    invariant every overload: Overload {
+      overloads.has(overload)
+        == (overload.receiver == receiver.name and any i in 0..at {
+          overload.transmitter == carriers[i].name
+            and rules.overloads_at(overload.level_dbm, carriers[i], receiver, site, keyed)
+        })
+    }
+
+    level_dbm = level.round_level(input_level(site, carrier, receiver))
+    if level_dbm >= point {
+      overloads.push(Overload { receiver: receiver.name, transmitter: carrier.name, level_dbm })
+    }
+  }
+
+  overloads
 }
 
 // Returns the carriers that reach the receiver's front end.
@@ -142,6 +187,12 @@ fn carriers_in(site: Site, keyed: Set<Text>, receiver: Receiver) -> List<Transmi
   claim are_those_reaching(result, receiver, site, keyed)
   claim every carrier in result {
     any each in site.transmitters { identical(each, carrier) }
+  }
+
+  claim result.all_distinct(carrier => carrier.name)
+  claim every transmitter in site.transmitters {
+    (keyed.has(transmitter.name) and site_rules.needs_coupling(transmitter, receiver))
+      == any carrier in result { identical(carrier, transmitter) }
   }
 
   site.transmitters.filter(transmitter => {
@@ -162,6 +213,8 @@ fn input_level(site: Site, carrier: Transmitter, receiver: Receiver) -> F64 {
   proved require site_rules.needs_coupling(carrier, receiver)
 
   claim never panics
+  claim site.isolation(carrier, receiver) is some(loss)
+    and identical(result, carrier.power_dbm - loss)
   claim every term: Term {
     if is_term_of(term, carrier) { identical(result, rules.input_dbm(term, receiver, site)) }
   }

@@ -194,7 +194,8 @@ test "a site at the edges of every range is flagged by the same rules" {
     SiteFile { transmitters, receivers: [receiver], couplings: [coupling("mast", "roof", loss)] },
   ])
 
-  products = flag(site, site.transmitter_names()).products
+  Report { overloads, products, .. } = flag(site, site.transmitter_names())
+  expect overloads == plain_overloads(site, site.transmitter_names())
   expect lines(products).sorted() == plain_lines(transmitters, receiver).keys().sorted()
   expect products.any(product => product.order == 5)
 }

@@ -1,4 +1,4 @@
-//! Prints a site's strongest products: monitor FOLDER [KEYED...].
+//! Prints a site's overloads and its strongest products: monitor FOLDER [KEYED...].
 //! With no names, every transmitter is keyed.
 
 use std::collections::BTreeSet;
@@ -42,6 +42,13 @@ async fn print_report(folder: PathBuf, on_air: OnAir) -> Result<(), Box<dyn Erro
     let report = in_background(move || flag_products(&site, Some(SHOWN), &on_air)).await?;
 
     let mut out = io::stdout().lock();
+    for overload in &report.overloads {
+        writeln!(
+            out,
+            "overload: {} reaches {} at {} dBm",
+            overload.transmitter, overload.receiver, overload.level_dbm
+        )?;
+    }
     for product in &report.products {
         writeln!(out, "{}", describe(product))?;
     }
