@@ -53,3 +53,17 @@ fn overloads_are_printed_before_products_and_without_any() {
         )
     );
 }
+
+fn refusal(message: &str) -> (i32, String, String) {
+    (1, String::new(), format!("monitor: {message}\n"))
+}
+
+#[test]
+fn a_site_whose_receivers_are_in_a_file_that_is_not_read_is_refused() {
+    let folder = hilltop_with("renamed", &[]);
+    fs::rename(folder.join("county.json"), folder.join("county.json.txt")).unwrap();
+    assert_eq!(
+        monitor(&folder, &[]),
+        refusal("the site files have no receivers")
+    );
+}
