@@ -30,6 +30,7 @@ pub type Site {
   pub readonly receivers: List<Receiver>,
   isolations: Isolations,
 }
+  claim not @receivers.is_empty()
   claim is_in_order(@transmitters)
   claim @transmitters.all_distinct(transmitter => transmitter.name)
   claim @receivers.all_distinct(receiver => receiver.name)

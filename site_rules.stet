@@ -26,12 +26,13 @@ pub spec fn needs_coupling(transmitter: Transmitter, receiver: Receiver) -> Bool
   receiver.preselector.low_hz <= transmitter.frequency_hz <= receiver.preselector.high_hz
 }
 
-// The files have no repeated name, no contradiction and no gap.
+// The files have a receiver, and no repeated name, no contradiction and no gap.
 pub spec fn describe_a_site(files: [SiteFile]) -> Bool {
   transmitters = files.flat_map(file => file.transmitters)
   receivers = files.flat_map(file => file.receivers)
   couplings = files.flat_map(file => file.couplings)
-  transmitters.all_distinct(transmitter => transmitter.name)
+  not receivers.is_empty()
+    and transmitters.all_distinct(transmitter => transmitter.name)
     and receivers.all_distinct(receiver => receiver.name)
     and agree(couplings)
     and every receiver in receivers {
