@@ -8,8 +8,6 @@
 - **Does a limited report need an exact count of the rest?** We give one, by visiting every product.
   That takes over three minutes for 200 keyed carriers and 20 receivers, and can't be stopped. A
   report that only said "there are more" could skip the weak ones.
-- **Should a site with no receivers be refused?** We load it, and flag nothing. So a site whose
-  receivers are in a file that isn't read, such as `fire.json.txt`, looks clean.
 - **Should a report that names an unknown carrier say which?** The guarded claim aborts the call
   without naming it. The daemon can find it, since `Keying` is given the known names.
 - **Is `155010000.0` a whole number of hertz?** We refuse a point or an exponent, though a script
@@ -39,10 +37,12 @@
     other, whatever my limit.
 11. On a receiver with no overload, every product is weaker than the strongest of its own carriers
     as it arrives.
+12. A site that loads has at least one receiver.
 
 ## Other rules that a user would notice
 - Hidden files and subfolders aren't read, and `.json` may be in either case. A folder with no site
   files is refused.
+- A folder that has no receivers, and another fault too, gets the other fault's error.
 - A load fails if a site file comes, goes or changes while it runs, and isn't retried. Other files
   may change.
 - The Rust caller follows links, and a broken one that's named like a site file fails the load.

@@ -90,6 +90,9 @@ The folder's `.json` files together describe one site. Each may have any of thes
 }
 ```
 
+- A site needs a receiver, and is refused with `SiteError::NoReceivers` if it has none. It needn't
+  have a transmitter. The library can't tell if just some receivers are in a file that isn't read,
+  such as `fire.json.txt`. That site loads, and those receivers aren't checked.
 - Frequencies are whole hertz, and `channel_hz` is the channel's center.
 - The input intercepts are optional. `iip3_dbm` is 10 by default, and `iip5_dbm` is `iip3_dbm`.
 - A coupling is the loss between two antennas, in either direction. One is needed wherever a
@@ -114,8 +117,9 @@ file. Neither of those is proved.
 - The folder listed the same site files twice, and each held the same before and after the second
   listing. A change that's made and undone between two reads isn't noticed.
 - It returns a `LoadError` only if a listing fails or has no site file, a file can't be read or
-  parsed, the folder changes, a name is repeated, or a coupling is contradicted or missing. It gives
-  no site then.
+  parsed, the folder changes, a name is repeated, a coupling is contradicted or missing, or there's
+  no receiver. It gives no site then.
+- A site has at least one receiver.
 - A site has a coupling wherever a receiver's preselector passes a transmitter, so `flag_products`
   never panics for want of one.
 - The same entries give the same transmitters, receivers and isolations, in whatever order and in

@@ -1,7 +1,7 @@
 import json
 import sim
 import tasks
-import ./samples { on_mast }
+import ./samples { on_mast, on_roof }
 
 const county: [u8] = embed "hosts/rust/hilltop/county.json"
 const tenants: [u8] = embed "hosts/rust/hilltop/tenants.json"
@@ -25,6 +25,11 @@ fn hilltop() -> FakeFolder {
   FakeFolder { files }
 }
 
+// A file with a receiver whose preselector passes none of the tests' transmitters.
+fn lone_receiver() -> SiteFile {
+  SiteFile { receivers: [on_roof("fire", 50, low_hz: 10, high_hz: 90)] }
+}
+
 fn hilltop_with_county(contents: [u8]) -> FakeFolder {
   var files = Map<Text, List<u8>>()
   files["tenants.json"] = tenants
@@ -42,6 +47,7 @@ test "the site files are loaded, and other files aren't read" {
 
 test "a folder of a thousand files is loaded whole, or not at all" {
   var files = Map<Text, List<u8>>()
+  files["0.json"] = json.encode(lone_receiver()).into_bytes()
   for at in 1000..2000 {
     transmitter = `{"name": "tN", "antenna": "mast", "frequency_hz": N, "power_dbm": 40}`
     contents = `{"transmitters": [` + transmitter.replace("N", "{at}") + "]}"
@@ -52,7 +58,7 @@ test "a folder of a thousand files is loaded whole, or not at all" {
     expect load_site().transmitters.map(each => Int(each.frequency_hz))
       == List.filled_by(1000, at => 1000 + at)
 
-    for _ in 0..999 { SiteFolder.read.answer_next(:ok(copy "\{}".bytes)) }
+    for _ in 0..1000 { SiteFolder.read.answer_next(:ok(copy "\{}".bytes)) }
     SiteFolder.read.answer_next(:failed("no such file"))
     expect load_site() fails :unreadable_file("1999.json", "no such file")
   }
@@ -68,6 +74,24 @@ test "a folder that can't be listed, or has no site files, isn't a clean site" {
   expect load_site() fails :unreadable_folder("denied")
   SiteFolder.list.answer_next(:ok(["notes.txt"]))
   expect load_site() fails :no_site_files
+}
+
+fn folder_of(name: Str, contents: [u8]) -> FakeFolder {
+  var files = Map<Text, List<u8>>()
+  files[name] = contents
+  FakeFolder { files }
+}
+
+test "a site needs a receiver, but not a transmitter" {
+  with SiteFolder = folder_of("tenants.json", tenants) {
+    expect load_site() fails :inconsistent(:no_receivers)
+  }
+
+  listening = SiteFile { ..site_file.parse(county), transmitters: [] }
+  with SiteFolder = folder_of("county.json", json.encode(listening)) {
+    Keying.keyed.answer_next(Set<Text>())
+    expect flag_products(load_site(), none) == Report { overloads: [], products: [], left_out: 0 }
+  }
 }
 
 test "a file that's unreadable or wrong is named" {
@@ -119,7 +143,7 @@ type Layout = [FileName?; 3]
 
 fn folder_with(layout: Layout) -> Map<Text, List<u8>> {
   var files = Map<Text, SiteFile>()
-  files["empty.json"] = SiteFile {}
+  files["fire.json"] = lone_receiver()
   for at, place in layout {
     name = place else continue
     files.get_or_insert("{name}.json", SiteFile {}).transmitters.push(on_mast("t{at}", 1000))

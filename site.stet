@@ -11,6 +11,7 @@ pub type SiteError =
   | repeated_receiver(name: Text)
   | conflicting_couplings(first_antenna: Text, second_antenna: Text)
   | missing_coupling(transmitter_antenna: Text, receiver_antenna: Text)
+  | no_receivers
 
 SiteError is Shown {
   fn text(self) -> Text {
@@ -19,6 +20,7 @@ SiteError is Shown {
       :repeated_receiver(name) => "two receivers are named {name}"
       :conflicting_couplings(a, b) => "antennas {a} and {b} are given two different isolations"
       :missing_coupling(a, b) => "no coupling is given between antennas {a} and {b}"
+      :no_receivers => "the site files have no receivers"
     }
   }
 }
@@ -79,6 +81,9 @@ pub fn Site.of(files: [SiteFile]) -> Site fails SiteError {
   receivers.sort_by(receiver => receiver.name[..])
   isolations = index_couplings(files.flat_map(file => file.couplings))
   check_couplings(transmitters, receivers, isolations)
+
+  // It would look clean, with nothing checked. Any other fault in the files is reported first.
+  if receivers.is_empty() { fail :no_receivers }
   Site { transmitters, receivers, isolations }
 }
 

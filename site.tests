@@ -23,7 +23,10 @@ test "a name can't be used twice, even in different files" {
 
 test "a coupling may be repeated, but not contradicted" {
   first = coupling("mast", "roof", 60.0)
-  expect Site.of([SiteFile { couplings: [first, coupling("roof", "mast", 60.0)] }]) succeeds
+  receivers: List<Receiver> = [on_roof("fire", 980)]
+  expect Site.of([
+    SiteFile { receivers, couplings: [first, coupling("roof", "mast", 60.0)] },
+  ]) succeeds
   expect Site.of([
     SiteFile { couplings: [first, coupling("roof", "mast", 61.0)] },
   ]) fails :conflicting_couplings("mast", "roof")
@@ -71,4 +74,5 @@ test message {
   :repeated_receiver("fire")        => "two receivers are named fire"
   :conflicting_couplings("a", "b")  => "antennas a and b are given two different isolations"
   :missing_coupling("mast", "roof") => "no coupling is given between antennas mast and roof"
+  :no_receivers                     => "the site files have no receivers"
 }

@@ -23,6 +23,10 @@ fn empty_folder(name: &str) -> PathBuf {
     folder
 }
 
+/// A site needs a receiver. This one's preselector passes none of the tests' transmitters.
+const RECEIVER: &str = r#"{"receivers": [{"name": "fire", "antenna": "top", "channel_hz": 50,
+    "bandwidth_hz": 2, "preselector": {"low_hz": 10, "high_hz": 90}}]}"#;
+
 fn failure(folder: PathBuf) -> LoadError {
     match block_on(load_site(&DiskFolder(folder))) {
         Err(Error::Failed(failure)) => failure,
@@ -54,7 +58,7 @@ fn a_subfolder_is_not_read_whatever_its_name() {
     symlink("old.json", folder.join("link.json")).unwrap();
     assert_eq!(failure(folder.clone()), LoadError::NoSiteFiles);
 
-    fs::write(folder.join("a.json"), "{}").unwrap();
+    fs::write(folder.join("a.json"), RECEIVER).unwrap();
     block_on(load_site(&DiskFolder(folder))).unwrap();
 }
 
@@ -62,6 +66,7 @@ fn a_subfolder_is_not_read_whatever_its_name() {
 #[test]
 fn every_file_of_a_large_folder_is_loaded() {
     let folder = empty_folder("large");
+    fs::write(folder.join("fire.json"), RECEIVER).unwrap();
     let mut names = Vec::new();
     for at in 0..1500 {
         let file = format!(
@@ -107,6 +112,7 @@ fn each_file_is_read_as_itself_whatever_is_in_its_name() {
     }
 
     let folder = empty_folder("spelled");
+    fs::write(folder.join("fire.json"), RECEIVER).unwrap();
     let mut names = BTreeSet::new();
     for (at, stem) in stems.iter().enumerate() {
         let file = format!(
@@ -170,6 +176,7 @@ fn a_folder_that_is_replaced_during_a_load_does_not_give_part_of_a_site() {
         fs::create_dir(folder.join(version)).unwrap();
         fs::write(folder.join(version).join("a.json"), a).unwrap();
         fs::write(folder.join(version).join("b.json"), b).unwrap();
+        fs::write(folder.join(version).join("fire.json"), RECEIVER).unwrap();
     }
     symlink("old", folder.join("current")).unwrap();
 
@@ -213,11 +220,11 @@ fn the_event_loop_runs_while_a_read_is_stuck() {
     }
 
     block_on(load_site(&DiskFolder("hilltop".into()))).unwrap();
-    fs::write(&pipe, "{}").unwrap();
+    fs::write(&pipe, RECEIVER).unwrap();
 
     // The load reads the file a second time.
     fs::remove_file(&pipe).unwrap();
-    fs::write(&pipe, "{}").unwrap();
+    fs::write(&pipe, RECEIVER).unwrap();
     block_on(loading).unwrap();
 }
 
