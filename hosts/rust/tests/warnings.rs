@@ -67,3 +67,11 @@ fn a_site_whose_receivers_are_in_a_file_that_is_not_read_is_refused() {
         refusal("the site files have no receivers")
     );
 }
+
+#[test]
+fn misspelled_carriers_are_named() {
+    assert_eq!(
+        monitor(Path::new("hilltop"), &["sherif", "roads", "taxy"]),
+        refusal(r#"these transmitter names aren't in the site files: "sherif", "taxy""#)
+    );
+}
