@@ -75,3 +75,27 @@ fn misspelled_carriers_are_named() {
         refusal(r#"these transmitter names aren't in the site files: "sherif", "taxy""#)
     );
 }
+
+// The strangers are blank, in another case, a receiver, an antenna, and two names run together.
+#[test]
+fn any_mix_of_names_gets_a_report_or_is_told_of_just_its_strangers() {
+    let known = ["pager", "roads"];
+    let strangers = ["", "Sheriff", "fire", "north", "roads, taxi"];
+    let chosen = |names: &[&'static str], bits: usize| -> Vec<&str> {
+        let positions = (0..names.len()).filter(|at| bits >> at & 1 == 1);
+        positions.map(|at| names[at]).collect()
+    };
+
+    for bits in 0..1 << (known.len() + strangers.len()) {
+        let wrong = chosen(&strangers, bits >> known.len());
+        let keyed = [&wrong[..], &chosen(&known, bits), &wrong].concat();
+        let (code, printed, complaint) = monitor(Path::new("hilltop"), &keyed);
+        let quoted: Vec<&str> = complaint.split('"').skip(1).step_by(2).collect();
+        assert_eq!(quoted, wrong, "{complaint}");
+        if wrong.is_empty() {
+            assert_eq!((code, complaint.as_str()), (0, ""));
+        } else {
+            assert_eq!((code, printed.as_str()), (1, ""));
+        }
+    }
+}
