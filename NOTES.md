@@ -8,8 +8,6 @@
 - **Does a limited report need an exact count of the rest?** We give one, by visiting every product.
   That takes over three minutes for 200 keyed carriers and 20 receivers, and can't be stopped. A
   report that only said "there are more" could skip the weak ones.
-- **Should a report that names an unknown carrier say which?** The guarded claim aborts the call
-  without naming it. The daemon can find it, since `Keying` is given the known names.
 - **Is `155010000.0` a whole number of hertz?** We refuse a point or an exponent, though a script
   may well write one.
 - **Is one carrier a combination?** We say yes: its third and fifth harmonics are flagged, if the
@@ -47,6 +45,7 @@
   may change.
 - The Rust caller follows links, and a broken one that's named like a site file fails the load.
 - A file's name needn't be UTF-8. The Rust caller shows such a byte, or a backslash, as in `\xE9`.
+- The small caller gives each unknown keyed name once, in quotes and in order of name.
 - A field that the format doesn't have is refused, so that a misspelling can't hide a transmitter.
   So is one that's given twice.
 - A frequency or a bandwidth is 1 Hz to 3,000 GHz, and a channel has to lie above 0 Hz. A power or an

@@ -11,7 +11,8 @@ It also warns of each carrier that's strong enough to overload a receiver.
     cargo run --release -- hilltop
 
 That runs the small caller on a sample site, with every transmitter keyed. To key just some, name
-them after the folder, as in `hilltop sheriff roads`.
+them after the folder, as in `hilltop sheriff roads`. If any of those names aren't in the site
+files, it says which on standard error, prints no report, and exits with 1.
 
     -68.00 dBm on fire at 154280000 Hz: +2 sheriff -1 roads
     -72.98 dBm on fire at 154280000 Hz: +1 sheriff +1 roads -1 taxi
@@ -53,6 +54,16 @@ for product in &report.products {
   first. They're listed whether or not a product lands, and the limit neither drops nor counts them.
   **An overloaded receiver's levels can't be trusted,** and nor can its products' places in the
   ranking. It may be deaf even if it has no products.
+
+The `Aborted` error doesn't say which names are unknown. To find them, before the call or after it,
+compare your `BTreeSet` of keyed names with the site's:
+
+```rust
+let known = site.transmitter_names()?;
+for name in keyed.difference(&known) {
+    eprintln!("{name} isn't in the site files");
+}
+```
 
 `flag_products` computes on the calling thread, and can't be stopped early, so keep it off your
 event loop. It holds up to your limit of products for each receiver, at about 1 KB each, but it
@@ -143,7 +154,7 @@ file. Neither of those is proved.
   transmitter's.
 
 **Checked on every call:** the keyed report names only transmitters in the site files. It's proved
-that any of those may be named.
+that any of those may be named, and that `transmitter_names` gives just those.
 
 **Only tested:**
 - Parsing a file, with its ranges and defaults, and which `LoadError` a bad folder gets.

@@ -87,7 +87,8 @@ pub fn Site.of(files: [SiteFile]) -> Site fails SiteError {
   Site { transmitters, receivers, isolations }
 }
 
-pub fn Site.transmitter_names(self) -> Set<Text> {
+// Returns the names that a report of keyed transmitters may have.
+export fn Site.transmitter_names(self) -> Set<Text> {
   claim every name: Text {
     result.has(name) == @transmitters.any(each => each.name == name)
   }

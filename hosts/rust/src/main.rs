@@ -38,6 +38,21 @@ fn main() -> ExitCode {
 async fn print_report(folder: PathBuf, on_air: OnAir) -> Result<(), Box<dyn Error>> {
     let site = load_site(&DiskFolder(folder)).await?;
 
+    // The library would refuse these names too, but without saying which they are.
+    if let OnAir::Only(keyed) = &on_air {
+        let known = site.transmitter_names()?;
+        let unknown: Vec<String> = keyed
+            .difference(&known)
+            .map(|name| format!("{name:?}"))
+            .collect();
+        if !unknown.is_empty() {
+            let names = unknown.join(", ");
+            return Err(
+                format!("these transmitter names aren't in the site files: {names}").into(),
+            );
+        }
+    }
+
     // A crowded site takes a while to search, so that's kept off the event loop too.
     let report = in_background(move || flag_products(&site, Some(SHOWN), &on_air)).await?;
 
