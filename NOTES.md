@@ -1,21 +1,5 @@
 # Notes
 
-## Open questions about the spec
-- **How is a level estimated?** The spec gives no formula, and its site files say nothing of how
-  linear a receiver is. We use the usual intercept-point model. A receiver may give its intercepts,
-  and one that doesn't is taken to have +10 dBm for both orders. That's a guess, which moves
-  fifth-order products against third-order ones, but never changes which are flagged.
-- **Does a limited report need an exact count of the rest?** We give one, by visiting every product.
-  That takes over three minutes for 200 keyed carriers and 20 receivers, and can't be stopped. A
-  report that only said "there are more" could skip the weak ones.
-- **Is `155010000.0` a whole number of hertz?** We refuse a point or an exponent, though a script
-  may well write one.
-- **Is one carrier a combination?** We say yes: its third and fifth harmonics are flagged, if the
-  preselector passes the carrier itself.
-- **Are a preselector's edges inside its passband?** The spec says "inclusive" only of the channel.
-  We include them, since a filter hardly weakens a carrier at its edge.
-- **Is a folder one site or several?** We take it as one, so that carriers from different files mix.
-
 ## Rules that must always hold
 1. I'm never shown a product that my preselector already stops: every carrier in it is inside that
    receiver's passband.
@@ -24,7 +8,7 @@
 3. No combination of carriers and coefficients is counted twice for a receiver, and the order in
    which carriers are listed changes nothing.
 4. No third- or fifth-order product of the keyed carriers that meets rules 1 and 2 is missed.
-5. The strongest products come first. A limit drops only the weakest, and I'm told how many.
+5. The strongest products come first. A limit drops only the weakest, and I'm told exactly how many.
 6. Only keyed carriers are blamed, and a report that names a carrier that isn't in the site files is
    refused.
 7. Loading never holds up the daemon while it waits for a file, and never gives it part of a site.
@@ -38,6 +22,7 @@
 12. A site that loads has at least one receiver.
 
 ## Other rules that a user would notice
+- A folder is one site, so carriers from different files mix.
 - Hidden files and subfolders aren't read, and `.json` may be in either case. A folder with no site
   files is refused.
 - A folder that has no receivers, and another fault too, gets the other fault's error.
@@ -50,13 +35,17 @@
   So is one that's given twice.
 - A frequency or a bandwidth is 1 Hz to 3,000 GHz, and a channel has to lie above 0 Hz. A power or an
   intercept is -1,000 to 1,000 dBm, and an isolation is 0 to 1,000 dB.
+- A frequency with a point or an exponent is refused, even `155010000.0`.
 - Names are compared exactly, and can't be blank. No two transmitters share one, nor two receivers.
 - A coupling may be given twice if both agree.
 - An odd bandwidth puts the channel's edges on half a hertz, and they aren't rounded outward.
+- A preselector's edges are inside its passband.
 - A channel needn't be inside its own preselector's passband.
 - Two transmitters on one frequency are different carriers.
+- A single carrier's third and fifth harmonics count, if the preselector passes the carrier itself.
 - A product's order is the sum of its coefficients' sizes, so A + B - B, which is just A, isn't one.
 - A combination and its negation are one product, shown with the signs that make it positive.
+- Levels follow the intercept-point model, with intercepts of +10 dBm by default.
 - Levels are rounded to 0.01 dB, and none is too weak to flag. Ties go by the receiver's name, and
   then third order before fifth.
 - To find overloads, an arriving level and an overload point are rounded to nine places, and then to

@@ -77,6 +77,8 @@ test "each limit is allowed, and what's just past it isn't" {
 
 test complaint {
   "152480000", "152.48"         => `"transmitters[0].frequency_hz": must be a whole number`
+  "152480000", "152480000.0"    => `"transmitters[0].frequency_hz": must be a whole number, without a point`
+  "152480000", "15248e4"        => `"transmitters[0].frequency_hz": can't have an exponent`
   "152480000", "0"              => `"transmitters[0].frequency_hz": must be 1 to 3000000000000`
   "152480000", "3000000000001"  => `"transmitters[0].frequency_hz": must be 1 to 3000000000000`
   "46.9897", `"NaN"`            => `"transmitters[0].power_dbm": must be -1000 to 1000`
