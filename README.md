@@ -67,9 +67,9 @@ for name in keyed.difference(&known) {
 
 `flag_products` computes on the calling thread, and can't be stopped early, so keep it off your
 event loop. It holds up to your limit of products for each receiver, at about 1 KB each, but it
-visits every one to count it. It also holds every overload, and each transmitter may overload each
-receiver. These figures are for 20 receivers with 12.5 kHz channels and 5 MHz passbands, and a limit
-of 50.
+visits every one to count it. It also holds every overload, at about 200 bytes each, and each
+transmitter may overload each receiver. These figures are for 20 receivers with 12.5 kHz channels
+and 5 MHz passbands, and a limit of 50.
 
 | Keyed carriers in each passband | Products | Time | Memory |
 |-:|-:|-:|-:|

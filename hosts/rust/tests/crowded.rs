@@ -103,3 +103,38 @@ fn the_caller_prints_the_strongest_fifty_and_counts_the_rest() {
     let rest = count_products(&frequencies) - 50;
     assert_eq!(lines[50..], [format!("and {rest} more, none stronger")]);
 }
+
+// The channels are far below the carriers, so that no product lands.
+#[test]
+fn the_caller_prints_every_overload_of_a_site_that_has_thousands() {
+    let frequencies: Vec<i64> = (0..100).map(|at| CHANNEL + (at - 50) * 25_000).collect();
+    let folder = write_site("deafened", &frequencies);
+    let receivers: Vec<String> = (0..200)
+        .map(|at| {
+            format!(
+                r#"{{"name": "r{at}", "antenna": "top", "channel_hz": 50000000,
+                     "bandwidth_hz": 12500, "iip3_dbm": -20,
+                     "preselector": {{"low_hz": 150000000, "high_hz": 155000000}}}}"#
+            )
+        })
+        .collect();
+    let file = format!(r#"{{"receivers": [{}]}}"#, receivers.join(", "));
+    fs::write(folder.join("fire.json"), file).unwrap();
+
+    let mut overloads = Vec::new();
+    for receiver in 0..200 {
+        for at in 0..100 {
+            overloads.push((30 - at % 13, format!("r{receiver}"), format!("t{at}")));
+        }
+    }
+    overloads.sort();
+    let expected = overloads.iter().map(|(negated, receiver, transmitter)| {
+        format!("overload: {transmitter} reaches {receiver} at -{negated}.00 dBm")
+    });
+
+    let mut monitor = Command::new(env!("CARGO_BIN_EXE_monitor"));
+    let output = monitor.arg(&folder).output().unwrap();
+    assert!(output.status.success());
+    let printed = String::from_utf8(output.stdout).unwrap();
+    assert!(printed.lines().eq(expected));
+}
