@@ -11,15 +11,15 @@ It also warns of each carrier that's strong enough to overload a receiver.
     cargo run --release -- hilltop
 
 That runs the small caller on a sample site, with every transmitter keyed. To key just some, name
-them after the folder, as in `hilltop sheriff roads`. If any of those names aren't in the site
-files, it says which on standard error, prints no report, and exits with 1.
+them after the folder, as in `hilltop sheriff roads`.
 
     -68.00 dBm on fire at 154280000 Hz: +2 sheriff -1 roads
     -72.98 dBm on fire at 154280000 Hz: +1 sheriff +1 roads -1 taxi
     -146.00 dBm on fire at 154280000 Hz: +3 roads -2 taxi
 
 The site's pager would land there too, as 2 roads - pager, but it's outside the preselector.
-Any overloads are printed first, each as `overload: sheriff reaches fire at 20.00 dBm`.
+Any overloads are printed first, each as `overload: sheriff reaches fire at 20.00 dBm`. If any keyed
+names aren't in the site files, it says which on standard error, prints no report, and exits with 1.
 `cargo test` runs the caller's tests.
 
 ## Call it
