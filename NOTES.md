@@ -9,17 +9,24 @@
    which carriers are listed changes nothing.
 4. No third- or fifth-order product of the keyed carriers that meets rules 1 and 2 is missed.
 5. The strongest products come first. A limit drops only the weakest, and I'm told exactly how many.
-6. Only keyed carriers are blamed, and a report that names a carrier that isn't in the site files is
-   refused.
+6. Only keyed carriers are blamed, and a keyed report that names a carrier that isn't in the site
+   files is refused, for a plan too.
 7. Loading never holds up the daemon while it waits for a file, and never gives it part of a site.
-8. A product's level comes from its own carriers, and their couplings to that receiver.
+8. A product's level comes from its own carriers, their couplings to that receiver, and the notches
+   on that receiver that cover them.
 9. With a limit, a report's memory follows that limit and the site's size, however many products
-   land.
+   land. A plan's follows the site's size and the most cavities that I'd add.
 10. I'm told of every keyed carrier that overloads a receiver through its preselector, and of no
     other, whatever my limit.
 11. On a receiver with no overload, every product is weaker than the strongest of its own carriers
     as it arrives.
 12. A site that loads has at least one receiver.
+13. If I write a plan's cavities into the site files, up to any step, the site loads, and its full
+    report for the same keyed carriers has exactly the overloads and harmful products that the step
+    counted.
+14. No notch, fitted or planned, covers any of its receiver's channel.
+15. Adding a notch never makes a product or an overload stronger, and changes nothing for another
+    receiver.
 
 ## Other rules that a user would notice
 - A folder is one site, so carriers from different files mix.
@@ -33,8 +40,8 @@
 - The small caller gives each unknown keyed name once, in quotes and in order of name.
 - A field that the format doesn't have is refused, so that a misspelling can't hide a transmitter.
   So is one that's given twice.
-- A frequency or a bandwidth is 1 Hz to 3,000 GHz, and a channel has to lie above 0 Hz. A power or an
-  intercept is -1,000 to 1,000 dBm, and an isolation is 0 to 1,000 dB.
+- A frequency, a bandwidth or a notch's width is 1 Hz to 3,000 GHz, and a channel has to lie above
+  0 Hz. A power, an intercept or a floor is -1,000 to 1,000 dBm, and an isolation is 0 to 1,000 dB.
 - A frequency with a point or an exponent is refused, even `155010000.0`.
 - Names are compared exactly, and can't be blank. No two transmitters share one, nor two receivers.
 - A coupling may be given twice if both agree.
@@ -50,3 +57,10 @@
   then third order before fifth.
 - To find overloads, an arriving level and an overload point are rounded to nine places, and then to
   0.01 dB, with a half going to the even hundredth. So a carrier that's exactly at the point counts.
+- A floor is rounded in the same way. A product that's reported exactly at it isn't harmful.
+- An odd width puts a notch's edges on half a hertz, and they aren't rounded outward.
+- A notch needn't cover a carrier, or be inside the passband, and one that's listed twice is two.
+- Depths are added up exactly, to nine places, so the order of a receiver's notches changes nothing.
+- A notch can move a product down the ranking, and so past a limit. It's then counted as left out,
+  and another receiver's product may take its place.
+- The small caller checks the values after `--plan` before it reads the folder.
