@@ -1,7 +1,8 @@
 import json
 import sim
 import tasks
-import ./samples { on_mast, on_roof }
+import ./samples { notch, on_mast, on_roof }
+import ./site_file { Notch }
 
 const county: [u8] = embed "hosts/rust/hilltop/county.json"
 const tenants: [u8] = embed "hosts/rust/hilltop/tenants.json"
@@ -278,4 +279,41 @@ test "overloads that tie go by the receiver's name, and then the transmitter's" 
     "fire by roads at 0.00",
     "fire by sheriff at 0.00",
   ]
+}
+
+// Returns the levels of sheriff + roads - taxi, 2 sheriff - roads and 3 roads - 2 taxi.
+fn levels_on(receiver: Str, report: Report) -> Text {
+  own = report.products.filter(product => product.receiver == receiver)
+  own.sorted_by(each => (each.order, -each.terms.size)).map(each => "{each.level_dbm}").join(" ")
+}
+
+fn levels_with(notches: [Notch]) -> Text {
+  var file = sample()
+  file.receivers.push(site_file.Receiver { ..file.receivers[0], name: "ambulance" })
+  file.receivers[0].notches = notches
+  report = report_on(file)
+  expect levels_on("ambulance", report) == "-72.98 -68.00 -146.00"
+  levels_on("fire", report)
+}
+
+test levels_with {
+  [notch(155_010_000)]                                     => "-97.98 -118.00 -146.00"
+  [notch(155_110_000)]                                     => "-97.98 -118.00 -146.00"
+  [notch(154_910_000)]                                     => "-97.98 -118.00 -146.00"
+  [notch(155_110_000, 199_999)]                            => "-72.98 -68.00 -146.00"
+  [notch(154_910_000, 199_999)]                            => "-72.98 -68.00 -146.00"
+  [notch(155_010_000), notch(155_110_000, depth_db: 10.0)] => "-107.98 -138.00 -146.00"
+  [notch(157_200_000)]                                     => "-72.98 -68.00 -146.00"
+}
+
+fn overloads_with_sheriff_notched(depth_db: site_file.Depth) -> List<Text> {
+  var file = sample()
+  for edit coupling in file.couplings { coupling.isolation_db = 30.0 }
+  file.receivers[0].notches = [notch(155_010_000, depth_db: depth_db)]
+  overloads(report_on(file))
+}
+
+test overloads_with_sheriff_notched {
+  20.0  => ["fire by roads at 17.00", "fire by taxi at 14.00", "fire by sheriff at 0.00"]
+  20.01 => ["fire by roads at 17.00", "fire by taxi at 14.00"]
 }

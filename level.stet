@@ -1,8 +1,8 @@
 // Estimates how strong a product is, by the intercept-point model, and says where that model ends.
 
 import ./level_rules { Arrival }
-import ./mixing { Part }
-import ./site_file { Receiver }
+import ./mixing { Hertz, Part }
+import ./site_file { Depth, Notch, Receiver }
 
 // A level in dBm. It's rounded to a hundredth, so that products that are equally strong tie.
 pub type Level = Decimal(2)
@@ -35,6 +35,24 @@ pub fn estimate_level(receiver: Receiver, input_dbm: [F64], parts: [Part]) -> Le
   gain_db = 20.0 * (ways_to_arise(order, parts) / two_tone_ways).log10()
   Level.from_float(carriers_dbm - F64(order - 1) * intercept_dbm + gain_db, :half_even)
     else panic("powers, losses and intercepts have limits")
+}
+
+// Returns what's left of a carrier's level after the notches. Depths are added as whole numbers,
+// since a sum of floats would depend on the order in which a file lists them.
+pub fn after_notches(dbm: F64, frequency: Hertz, notches: [Notch]) -> F64 {
+  claim never panics
+  claim identical(result, level_rules.after_notches(dbm, frequency, notches))
+
+  var total: i128 = 0
+  for notch in notches {
+    if notch.covers(frequency) { total += billionths(notch.depth_db) }
+  }
+
+  dbm - F64(total) / 1e9
+}
+
+fn billionths(depth_db: Depth) -> Int {
+  (depth_db * 1e9).round().to_int() else panic("a depth has limits")
 }
 
 // Returns the level from which a carrier overloads the receiver.

@@ -1,6 +1,6 @@
 import math { tau }
 import ./mixing { Coefficient }
-import ./samples { on_roof }
+import ./samples { notch, on_roof }
 
 fn level_of(receiver: Receiver, input_dbm: [F64], coefficients: [Coefficient]) -> Level {
   var parts = List<Part>()
@@ -62,4 +62,15 @@ test "products of one order compare as they do in a simulated front end" {
 
   measured = 20.0 * (measured_amplitude(product) / measured_amplitude(two_tone)).log10()
   expect (F64(equal_carriers(product) - equal_carriers(two_tone)) - measured).abs() < 0.01
+}
+
+// As floats, 1.1 + 2.2 + 3.3 isn't 3.3 + 2.2 + 1.1.
+test "the order of notches changes no bit of a level" {
+  notches = [1.1, 2.2, 3.3, 1.7].map(depth_db => notch(1000, 10, depth_db))
+  for size in 0..=4 {
+    expect after_notches(0.0, 1000, notches[..size])
+      == after_notches(0.0, 1000, notches[..size].reversed())
+  }
+
+  expect after_notches(0.0, 1000, notches) == -8.3
 }

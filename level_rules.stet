@@ -2,8 +2,8 @@
 // code that they judge.
 
 import ./level { FineLevel, Level }
-import ./mixing { Coefficient }
-import ./site_file { Receiver }
+import ./mixing { Coefficient, Hertz }
+import ./site_file { Notch, Receiver }
 
 // A carrier of a product, and how strong it is at the receiver's input.
 pub spec data Arrival { coefficient: Coefficient, dbm: F64 }
@@ -36,6 +36,22 @@ pub spec fn ways(coefficients: [Coefficient], orderings: F64) -> F64 {
     5 => 120.0
     else => 1.0
   }
+}
+
+// The frequency is within half the notch's width of its center.
+pub spec fn is_covered(frequency: Int, notch: Notch) -> Bool {
+  2 * (frequency - notch.frequency_hz).abs() <= notch.width_hz
+}
+
+// What the notches that cover a frequency take from it, in billionths of a dB.
+pub spec fn depth_at(frequency: Hertz, notches: [Notch]) -> Int {
+  notches.sum(notch => {
+    if is_covered(frequency, notch) { (notch.depth_db * 1e9).round().to_int() else 0 } else { 0 }
+  })
+}
+
+pub spec fn after_notches(dbm: F64, frequency: Hertz, notches: [Notch]) -> F64 {
+  dbm - F64(depth_at(frequency, notches)) / 1e9
 }
 
 // It's 10 dB below the lower of the two intercepts.

@@ -214,13 +214,13 @@ fn input_level(site: Site, carrier: Transmitter, receiver: Receiver) -> F64 {
 
   claim never panics
   claim site.isolation(carrier, receiver) is some(loss)
-    and identical(result, carrier.power_dbm - loss)
+    and identical(result, rules.arriving_dbm(carrier, loss, receiver))
   claim every term: Term {
     if is_term_of(term, carrier) { identical(result, rules.input_dbm(term, receiver, site)) }
   }
 
   loss = site.isolation(carrier, receiver) else panic("a site has each coupling that's needed")
-  carrier.power_dbm - loss
+  level.after_notches(carrier.power_dbm - loss, carrier.frequency_hz, receiver.notches)
 }
 
 fn describe(

@@ -1,5 +1,5 @@
 import random
-import ./samples { coupling, on_mast, on_roof }
+import ./samples { coupling, notch, on_mast, on_roof }
 import ./site_file { SiteFile }
 
 fn site_of(transmitters: [Transmitter], receivers: [Receiver]) -> Site {
@@ -280,5 +280,50 @@ test "where no overload is listed, a product is weaker than the strongest of its
       product.terms.any(term => term.transmitter == carrier.name)
         and F64(product.level_dbm) < carrier.power_dbm - 60.0
     })
+  }
+}
+
+fn draw_notch(edit rng: random.Rng) -> site_file.Notch {
+  notch(1000 + rng.below(30), 1 + rng.below(12), near(2 + rng.below(20), edit rng))
+}
+
+test "a notch weakens just the products of the carriers that it covers, on just its receiver" {
+  var rng = random.new(each(0..100))
+  transmitters = List.filled_by(5, at => {
+    on_mast("t{at}", 1000 + rng.below(30), near(50 + rng.below(30), edit rng))
+  })
+
+  var receivers = List.filled_by(2, at => on_roof("r{at}", 985, 10, 900, 1020 + rng.below(10)))
+  keyed = Set.of(transmitters.map(each => Text(each.name)))
+  for _ in 0..6 {
+    before = flag(site_of(transmitters, receivers), keyed)
+    (at, added) = (rng.below(2), draw_notch(edit rng))
+    receivers[at].notches.insert(rng.below(receivers[at].notches.size + 1), added)
+    after = flag(site_of(transmitters, receivers), keyed)
+    covered = Set.of(transmitters.filter_map(each => {
+      is_near = 2 * (each.frequency_hz - added.frequency_hz).abs() <= added.width_hz
+      if is_near { (Text(receivers[at].name), Text(each.name)) } else { none }
+    }))
+
+    expect after.products.size == before.products.size
+    levels = Map.of(after.products, each => ((each.receiver, each.terms), each.level_dbm))
+    for was in before.products {
+      times = was.terms.sum(term => {
+        Int(covered.has((was.receiver, term.transmitter))) * term.coefficient.abs()
+      })
+
+      drop = was.level_dbm - (levels.get((was.receiver, was.terms)) else panic("it's still listed"))
+      if times == 0 { expect drop == 0.00 }
+      expect (F64(drop) - F64(times) * added.depth_db).abs() < 0.011  // Both levels are rounded.
+    }
+
+    expect after.overloads.filter(each => not covered.has((each.receiver, each.transmitter)))
+      == before.overloads.filter(each => not covered.has((each.receiver, each.transmitter)))
+    for now in after.overloads {
+      expect before.overloads.any(was => {
+        (was.receiver, was.transmitter) == (now.receiver, now.transmitter)
+          and was.level_dbm >= now.level_dbm
+      })
+    }
   }
 }

@@ -5,7 +5,7 @@ import ./level { Level }
 import ./level_rules { Arrival }
 import ./products { Overload, Product, Report, Term }
 import ./site { Site }
-import ./site_file { Receiver, Transmitter }
+import ./site_file { Loss, Receiver, Transmitter }
 
 // The term is one of the site's transmitters, which is keyed and which the preselector passes.
 pub spec fn reaches(term: Term, receiver: Receiver, site: Site, keyed: Set<Text>) -> Bool {
@@ -40,12 +40,21 @@ pub spec fn is_generated(terms: [Term], receiver: Receiver, site: Site, keyed: S
     and 2 * (frequency_of(terms) - receiver.channel_hz).abs() <= receiver.bandwidth_hz
 }
 
-// A carrier arrives at its own power, less the isolation between its antenna and the receiver's.
-// One that `reaches` the receiver has both, so the 0 is never used.
+// A carrier arrives at its own power, less the isolation between its antenna and the receiver's,
+// and less the depth of each of that receiver's notches that covers it.
+pub spec fn arriving_dbm(transmitter: Transmitter, loss: Loss, receiver: Receiver) -> F64 {
+  level_rules.after_notches(
+    transmitter.power_dbm - loss,
+    transmitter.frequency_hz,
+    receiver.notches,
+  )
+}
+
+// A term that `reaches` the receiver has a transmitter and an isolation, so the 0 is never used.
 pub spec fn input_dbm(term: Term, receiver: Receiver, site: Site) -> F64 {
   transmitter = site.transmitters.first_where(each => each.name == term.transmitter) else return 0.0
   loss = site.isolation(transmitter, receiver) else return 0.0
-  transmitter.power_dbm - loss
+  arriving_dbm(transmitter, loss, receiver)
 }
 
 pub spec fn arrivals_of(terms: [Term], receiver: Receiver, site: Site) -> [Arrival] {
@@ -168,7 +177,7 @@ pub spec fn overloads_at(
   keyed.has(transmitter.name)
     and receiver.preselector.low_hz <= transmitter.frequency_hz <= receiver.preselector.high_hz
     and site.isolation(transmitter, receiver) is some(loss)
-    and level_rules.to_hundredths(transmitter.power_dbm - loss) == level_dbm
+    and level_rules.to_hundredths(arriving_dbm(transmitter, loss, receiver)) == level_dbm
     and level_rules.overload_point(receiver) is some(point)
     and level_dbm >= point
 }

@@ -1,7 +1,7 @@
 // Short ways to describe a site in a test.
 
 import ./mixing { Hertz }
-import ./site_file { Coupling, Dbm, Loss, Passband, Receiver, Transmitter }
+import ./site_file { Coupling, Dbm, Depth, Loss, Notch, Passband, Receiver, Transmitter }
 
 pub fn on_mast(name: Str, frequency_hz: Hertz, power_dbm: Dbm = 40.0) -> Transmitter {
   Transmitter { name, antenna: "mast", frequency_hz, power_dbm }
@@ -25,4 +25,8 @@ pub fn on_roof(
 
 pub fn coupling(a: Str, b: Str, isolation_db: Loss) -> Coupling {
   Coupling { antennas: (a, b), isolation_db }
+}
+
+pub fn notch(frequency_hz: Hertz, width_hz: Hertz = 200_000, depth_db: Depth = 25.0) -> Notch {
+  Notch { frequency_hz, width_hz, depth_db }
 }

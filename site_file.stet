@@ -8,6 +8,7 @@ pub type Name = Text where not it.is_blank(), "can't be blank"
 // These ranges are far wider than any radio needs, and keep an estimated level finite.
 pub type Dbm = F64 where -1000.0 <= it <= 1000.0, "must be -1000 to 1000"
 pub type Loss = F64 where 0.0 <= it <= 1000.0, "is a loss, so it must be 0 to 1000"
+pub type Depth = F64 where 1.0 <= it <= 200.0, "must be 1 to 200"
 
 pub data Transmitter { name: Name, antenna: Name, frequency_hz: Hertz, power_dbm: Dbm }
 
@@ -15,6 +16,13 @@ pub data Passband { low_hz: Hertz, high_hz: Hertz }
   where low_hz <= high_hz, "has its low edge above its high edge"
 
 pub fn Passband.passes(self, frequency: Hertz) -> Bool { @low_hz <= frequency <= @high_hz }
+
+// A filter ahead of one receiver. It's modeled as flat across its width.
+pub data Notch { frequency_hz: Hertz, width_hz: Hertz, depth_db: Depth }
+
+pub fn Notch.covers(self, frequency: Hertz) -> Bool {
+  (frequency - @frequency_hz).abs() <= @width_hz / 2
+}
 
 pub data Receiver {
   name: Name,
@@ -24,6 +32,7 @@ pub data Receiver {
   preselector: Passband,
   iip3_dbm: Dbm = 10.0,
   iip5_dbm: Dbm? = none,  // If it isn't given, it's the same as `iip3_dbm`.
+  notches: List<Notch> = [],
 } where bandwidth_hz < 2 * channel_hz, "has a channel that reaches down to 0 Hz"
 
 // Returns the lowest and highest whole hertz in the channel. An odd bandwidth puts each edge on a

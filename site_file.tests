@@ -35,6 +35,26 @@ test "a receiver's intercepts are read, and the fifth-order one has no default o
   expect receiver.iip3_dbm == 15.0 and receiver.iip5_dbm == -2.5
 }
 
+// Returns why a receiver with this notch is refused.
+fn notch_complaint(frequency: Str, width: Str, depth: Str) -> Text {
+  fields = `"frequency_hz": ` + frequency + `, "width_hz": ` + width + `, "depth_db": ` + depth
+  complaint("12500", `12500, "notches": [{` + fields + "}]")
+    .trim_prefix(`"receivers[0].notches[0].`)
+}
+
+test notch_complaint {
+  "1", "1", "1"                           => "accepted"
+  "3000000000000", "3000000000000", "200" => "accepted"
+  "1", "1", "23.333333333333332"          => "accepted"
+  "0", "1", "1"                           => `frequency_hz": must be 1 to 3000000000000`
+  "1.0", "1", "1"                         => `frequency_hz": must be a whole number, without a point`
+  "1", "0", "1"                           => `width_hz": must be 1 to 3000000000000`
+  "1", "3000000000001", "1"               => `width_hz": must be 1 to 3000000000000`
+  "1", "2e5", "1"                         => `width_hz": can't have an exponent`
+  "1", "1", "0.5"                         => `depth_db": must be 1 to 200`
+  "1", "1", "200.01"                      => `depth_db": must be 1 to 200`
+}
+
 test "a long file keeps every entry" {
   one = parse(sample)
   long = SiteFile {
