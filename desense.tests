@@ -317,3 +317,22 @@ test overloads_with_sheriff_notched {
   20.0  => ["fire by roads at 17.00", "fire by taxi at 14.00", "fire by sheriff at 0.00"]
   20.01 => ["fire by roads at 17.00", "fire by taxi at 14.00"]
 }
+
+fn load_with_notch(frequency_hz: Int, depth_db: F64) -> Text {
+  notches = `"notches": [{"frequency_hz": F, "width_hz": 200000, "depth_db": D}], "preselector"`
+  edited = county.replace(
+    `"preselector"`,
+    notches.replace("F", "{frequency_hz}").replace("D", "{depth_db}"),
+  )
+  with SiteFolder = hilltop_with_county(edited) {
+    _ = load_site() catch problem { return "{problem}" }
+  }
+
+  "loaded"
+}
+
+test load_with_notch {
+  154_386_250, 25.0 => "the notch at 154386250 Hz covers some of fire's channel"
+  154_386_251, 25.0 => "loaded"
+  154_386_251, 0.5  => `county.json: "receivers[0].notches[0].depth_db": must be 1 to 200`
+}

@@ -1,5 +1,6 @@
 // Joins a folder's files into one site, and refuses a site that they don't fully describe.
 
+import ./mixing { Hertz }
 import ./site_file { Coupling, Loss, Receiver, SiteFile, Transmitter }
 import ./site_rules
 
@@ -12,6 +13,7 @@ pub type SiteError =
   | conflicting_couplings(first_antenna: Text, second_antenna: Text)
   | missing_coupling(transmitter_antenna: Text, receiver_antenna: Text)
   | no_receivers
+  | notch_on_channel(receiver: Text, frequency_hz: Hertz)
 
 SiteError is Shown {
   fn text(self) -> Text {
@@ -21,6 +23,7 @@ SiteError is Shown {
       :conflicting_couplings(a, b) => "antennas {a} and {b} are given two different isolations"
       :missing_coupling(a, b) => "no coupling is given between antennas {a} and {b}"
       :no_receivers => "the site files have no receivers"
+      :notch_on_channel(name, hertz) => "the notch at {hertz} Hz covers some of {name}'s channel"
     }
   }
 }
@@ -38,6 +41,7 @@ pub type Site {
   claim @receivers.all_distinct(receiver => receiver.name)
   claim @receivers.sorted((a, b) => a.name < b.name)
   claim are_coupled(@transmitters, @receivers, @isolations)
+  claim site_rules.have_open_channels(@receivers)
 
 // By frequency, and then by name.
 pub spec fn is_in_order(transmitters: [Transmitter]) -> Bool {
@@ -81,6 +85,7 @@ pub fn Site.of(files: [SiteFile]) -> Site fails SiteError {
   receivers.sort_by(receiver => receiver.name[..])
   isolations = index_couplings(files.flat_map(file => file.couplings))
   check_couplings(transmitters, receivers, isolations)
+  check_notches(receivers)
 
   // It would look clean, with nothing checked. Any other fault in the files is reported first.
   if receivers.is_empty() { fail :no_receivers }
@@ -113,6 +118,16 @@ fn check_couplings(transmitters: [Transmitter], receivers: [Receiver], isolation
       if not isolations.has(antenna_pair(transmitter.antenna, receiver.antenna)) {
         fail :missing_coupling(transmitter.antenna, receiver.antenna)
       }
+    }
+  }
+}
+
+fn check_notches(receivers: [Receiver]) fails SiteError {
+  claim succeeds == site_rules.have_open_channels(receivers)
+
+  for receiver in receivers {
+    for notch in receiver.notches {
+      if receiver.is_blocked_by(notch) { fail :notch_on_channel(receiver.name, notch.frequency_hz) }
     }
   }
 }

@@ -1,4 +1,4 @@
-import ./samples { coupling, on_mast, on_roof }
+import ./samples { coupling, notch, on_mast, on_roof }
 
 test "files are joined, and a coupling works in both directions" {
   (a, b) = each(("mast", "roof"), ("roof", "mast"))
@@ -67,6 +67,27 @@ test "a missing coupling is found, whichever receiver and transmitter lack it" {
   expect Site.of([file]) fails :missing_coupling(mast, roof)
 }
 
+test "a notch is refused just if it covers a whole hertz of its own receiver's channel" {
+  (bandwidth, width) = (each(1..=4), each(1, 2, 3, 4, 40))
+  for center in 950..=1010 {
+    fire = Receiver {
+      ..on_roof("fire", 980, bandwidth),
+      notches: [notch(1, 1), notch(center, width)],
+    }
+
+    file = SiteFile { receivers: [on_roof("ambulance", center), fire] }
+    is_on_channel = List.filled_by(100, at => 930 + at).any(hertz => {
+      2 * (hertz - 980).abs() <= bandwidth and 2 * (hertz - center).abs() <= width
+    })
+
+    if is_on_channel {
+      expect Site.of([file]) fails :notch_on_channel("fire", center)
+    } else {
+      expect Site.of([file]) succeeds
+    }
+  }
+}
+
 fn message(problem: SiteError) -> Text { "{problem}" }
 
 test message {
@@ -75,4 +96,5 @@ test message {
   :conflicting_couplings("a", "b")  => "antennas a and b are given two different isolations"
   :missing_coupling("mast", "roof") => "no coupling is given between antennas mast and roof"
   :no_receivers                     => "the site files have no receivers"
+  :notch_on_channel("fire", 980)    => "the notch at 980 Hz covers some of fire's channel"
 }

@@ -1,7 +1,9 @@
 // What a site file holds, and how it's read.
 
 import json { Json }
+import ./level_rules
 import ./mixing { Hertz }
+import ./site_rules
 
 pub type Name = Text where not it.is_blank(), "can't be blank"
 
@@ -39,6 +41,16 @@ pub data Receiver {
 // half, and the hertz beyond it is outside.
 pub fn Receiver.channel_edges(self) -> (Int, Int) {
   (@channel_hz - @bandwidth_hz / 2, @channel_hz + @bandwidth_hz / 2)
+}
+
+// Whether the notch covers any whole hertz of the channel.
+pub fn Receiver.is_blocked_by(self, notch: Notch) -> Bool {
+  claim result == not site_rules.spares_channel(notch, self)
+
+  (low, high) = @channel_edges()
+  spec nearest = max(low, min(notch.frequency_hz, high))
+  prove if site_rules.spares_channel(notch, self) { not level_rules.is_covered(nearest, notch) }
+  low - notch.width_hz / 2 <= notch.frequency_hz <= high + notch.width_hz / 2
 }
 
 // The loss between two antennas, which is the same in both directions.

@@ -1,7 +1,8 @@
 // The rules that a site is proved to keep, in terms of the files that it's made from.
 
+import ./level_rules
 import ./site { Site }
-import ./site_file { Coupling, Loss, Receiver, SiteFile, Transmitter }
+import ./site_file { Coupling, Loss, Notch, Receiver, SiteFile, Transmitter }
 
 // The name ends in .json, in either case, and isn't hidden.
 pub spec fn names_a_site_file(name: Str) -> Bool {
@@ -26,7 +27,23 @@ pub spec fn needs_coupling(transmitter: Transmitter, receiver: Receiver) -> Bool
   receiver.preselector.low_hz <= transmitter.frequency_hz <= receiver.preselector.high_hz
 }
 
-// The files have a receiver, and no repeated name, no contradiction and no gap.
+// No whole hertz is both in the receiver's channel and covered by the notch.
+pub spec fn spares_channel(notch: Notch, receiver: Receiver) -> Bool {
+  every hertz: Int {
+    if 2 * (hertz - receiver.channel_hz).abs() <= receiver.bandwidth_hz {
+      not level_rules.is_covered(hertz, notch)
+    }
+  }
+}
+
+pub spec fn have_open_channels(receivers: [Receiver]) -> Bool {
+  every receiver in receivers {
+    every notch in receiver.notches { spares_channel(notch, receiver) }
+  }
+}
+
+// The files have a receiver, and no repeated name, no contradiction, no gap and no notch on a
+// channel.
 pub spec fn describe_a_site(files: [SiteFile]) -> Bool {
   transmitters = files.flat_map(file => file.transmitters)
   receivers = files.flat_map(file => file.receivers)
@@ -34,6 +51,7 @@ pub spec fn describe_a_site(files: [SiteFile]) -> Bool {
   not receivers.is_empty()
     and transmitters.all_distinct(transmitter => transmitter.name)
     and receivers.all_distinct(receiver => receiver.name)
+    and have_open_channels(receivers)
     and agree(couplings)
     and every receiver in receivers {
       every transmitter in transmitters {
