@@ -2,8 +2,6 @@
 
 part proofs/mixing
 
-import ./shortlist { Shortlist }
-
 // Radio ends at 3,000 GHz.
 pub type Hertz = Int where 1 <= it <= 3_000_000_000_000
 
@@ -38,40 +36,56 @@ pub spec fn lands(parts: [Part], frequencies: [Hertz], low: Int, high: Int) -> B
     and low <= sum_of(parts, frequencies) <= high
 }
 
+// What's done with each combination as it's found. There may be too many to hold.
+pub trait Collector {
+  spec times_offered(self, parts: Combination) -> Int
+
+  offer(edit self, parts: Combination)
+    claim every other: Combination {
+      @times_offered(other) == (old self).times_offered(other) + Int(other == parts)
+    }
+}
+
 type Count = Int where 0 <= it <= 5
 
-// Offers the shortlist each third- and fifth-order combination whose sum is from `low` to `high`.
+// Offers the collector each third- and fifth-order combination whose sum is from `low` to `high`.
 //
 // A combination and its negation are the same signal. Since `low` is positive, only the one with a
 // positive sum is offered.
-pub fn offer_products(frequencies: [Hertz], low: Int, high: Int, edit best: Shortlist) {
+pub fn offer_products(frequencies: [Hertz], low: Int, high: Int, edit found: any Collector) {
   require low > 0
   proved require is_rising(frequencies)
 
   claim every parts: Combination {
-    best.times_offered(parts)
-      == (old best).times_offered(parts) + Int(lands(parts, frequencies, low, high))
+    found.times_offered(parts)
+      == (old found).times_offered(parts) + Int(lands(parts, frequencies, low, high))
   }
 
-  search_order(frequencies, 3, low, high, edit best)
-  search_order(frequencies, 5, low, high, edit best)
+  search_order(frequencies, 3, low, high, edit found)
+  search_order(frequencies, 5, low, high, edit found)
 }
 
 // Tries each way to split the order between carriers that are added and those that are subtracted.
-fn search_order(frequencies: [Hertz], order: Count, low: Int, high: Int, edit best: Shortlist) {
+fn search_order(
+  frequencies: [Hertz],
+  order: Count,
+  low: Int,
+  high: Int,
+  edit found: any Collector,
+) {
   proved require is_rising(frequencies)
 
   claim every parts: Combination {
-    best.times_offered(parts)
-      == (old best).times_offered(parts) + Int(
+    found.times_offered(parts)
+      == (old found).times_offered(parts) + Int(
         is_within(parts, frequencies, frequencies.size, low, high) and order_of(parts) == order
       )
   }
 
   for added in 0..order + 1 {
     invariant every parts: Combination {
-      best.times_offered(parts)
-        == (old best).times_offered(parts) + Int(
+      found.times_offered(parts)
+        == (old found).times_offered(parts) + Int(
           is_within(parts, frequencies, frequencies.size, low, high)
             and order_of(parts) == order
             and added_in(parts) < added
@@ -80,7 +94,7 @@ fn search_order(frequencies: [Hertz], order: Count, low: Int, high: Int, edit be
 
     var chosen = Combination()
     goal = Goal { below: frequencies.size, added, subtracted: order - added, low, high }
-    search(frequencies, goal, edit chosen, edit best)
+    search(frequencies, goal, edit chosen, edit found)
   }
 }
 
@@ -90,31 +104,31 @@ data Goal { below: Size, added: Count, subtracted: Count, low: Int, high: Int }
 
 // Offers each combination that meets the goal, followed by the parts that are already `chosen`. It
 // chooses the last part, and then searches the carriers below that one for the rest.
-fn search(frequencies: [Hertz], goal: Goal, edit chosen: Combination, edit best: Shortlist) {
+fn search(frequencies: [Hertz], goal: Goal, edit chosen: Combination, edit found: any Collector) {
   proved require is_rising(frequencies), goal.below <= frequencies.size
 
   claim chosen == old chosen
   claim every parts: Combination {
-    best.times_offered(parts)
-      == (old best).times_offered(parts) + Int(completes(parts, chosen, frequencies, goal))
+    found.times_offered(parts)
+      == (old found).times_offered(parts) + Int(completes(parts, chosen, frequencies, goal))
   }
 
   if goal.added + goal.subtracted == 0 {
-    if goal.low <= 0 <= goal.high { best.offer(chosen) }
+    if goal.low <= 0 <= goal.high { found.offer(chosen) }
     return
   }
 
   for coefficient in -goal.subtracted..goal.added + 1 {
     invariant chosen == old chosen
-    invariant has_those_before(best, old best, chosen, frequencies, goal, coefficient, 0)
+    invariant has_those_before(found, old found, chosen, frequencies, goal, coefficient, 0)
 
     if coefficient == 0 { continue }
     (first, end) = candidates(frequencies, goal, coefficient)
     for carrier in first..end {
       invariant chosen == old chosen
-      invariant has_those_before(best, old best, chosen, frequencies, goal, coefficient, carrier)
+      invariant has_those_before(found, old found, chosen, frequencies, goal, coefficient, carrier)
 
-      search_ending(frequencies, goal, Part { carrier, coefficient }, edit chosen, edit best)
+      search_ending(frequencies, goal, Part { carrier, coefficient }, edit chosen, edit found)
     }
   }
 }
@@ -125,15 +139,15 @@ fn search_ending(
   goal: Goal,
   last: Part,
   edit chosen: Combination,
-  edit best: Shortlist,
+  edit found: any Collector,
 ) {
   proved require is_rising(frequencies), last.carrier < goal.below <= frequencies.size
   proved require last.coefficient != 0, -goal.subtracted <= last.coefficient <= goal.added
 
   claim chosen == old chosen
   claim every parts: Combination {
-    best.times_offered(parts)
-      == (old best).times_offered(parts) + Int(
+    found.times_offered(parts)
+      == (old found).times_offered(parts) + Int(
         completes(parts, chosen, frequencies, goal) and ends_with(start_of(parts, chosen), last)
       )
   }
@@ -148,7 +162,7 @@ fn search_ending(
   }
 
   chosen.insert(0, last)
-  search(frequencies, rest, edit chosen, edit best)
+  search(frequencies, rest, edit chosen, edit found)
   _ = chosen.remove(0)
 }
 

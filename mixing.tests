@@ -1,4 +1,5 @@
 import ./samples { on_roof }
+import ./shortlist { Shortlist }
 
 // Returns each combination as one coefficient for each carrier.
 fn coefficients(frequencies: [Hertz], low: Hertz, high: Hertz) -> List<List<Int>> {

@@ -3,7 +3,7 @@
 
 import ./level { Level, estimate_level }
 import ./level_rules
-import ./mixing { Combination, Part }
+import ./mixing { Collector, Combination, Part }
 import ./site_file { Receiver }
 
 // What ranks a product among its receiver's.
@@ -47,10 +47,6 @@ pub spec fn is_right(estimate: Estimate, receiver: Receiver, input_dbm: [F64]) -
     }
 }
 
-pub spec fn Shortlist.times_offered(self, parts: Combination) -> Int {
-  @kept.count(each => each.parts == parts) + @dropped.count(each => each.parts == parts)
-}
-
 pub fn Shortlist.new(
   take receiver: Receiver,
   take input_dbm: List<F64>,
@@ -59,26 +55,28 @@ pub fn Shortlist.new(
   Shortlist { receiver, input_dbm, limit }
 }
 
-pub fn Shortlist.offer(edit self, parts: Combination) {
-  claim every other: Combination {
-    @times_offered(other) == (old self).times_offered(other) + Int(other == parts)
+pub Shortlist is Collector {
+  spec fn times_offered(self, parts: Combination) -> Int {
+    @kept.count(each => each.parts == parts) + @dropped.count(each => each.parts == parts)
   }
 
-  strength = Strength {
-    level_dbm: estimate_level(@receiver, @input_dbm, parts),
-    order: parts.sum(part => part.coefficient.abs()),
+  fn offer(edit self, parts: Combination) {
+    strength = Strength {
+      level_dbm: estimate_level(@receiver, @input_dbm, parts),
+      order: parts.sum(part => part.coefficient.abs()),
+    }
+
+    if @cutoff is some(cutoff) and not strength.beats(cutoff) {
+      @left_out += 1
+      @dropped = proof_only(@dropped + [Estimate { parts, strength }])
+      return
+    }
+
+    @kept.push(Estimate { parts, strength })
+
+    // Waiting for twice the limit spreads the cost of a sort over that many offers.
+    if @limit is some(size) and @kept.size > 2 * size { @trim() }
   }
-
-  if @cutoff is some(cutoff) and not strength.beats(cutoff) {
-    @left_out += 1
-    @dropped = proof_only(@dropped + [Estimate { parts, strength }])
-    return
-  }
-
-  @kept.push(Estimate { parts, strength })
-
-  // Waiting for twice the limit spreads the cost of a sort over that many offers.
-  if @limit is some(size) and @kept.size > 2 * size { @trim() }
 }
 
 // Puts the strongest first, and drops those past the limit. Ties stay in the order of their offers.

@@ -38,9 +38,9 @@ spec fn completes(parts: [Part], chosen: [Part], frequencies: [Hertz], goal: Goa
 
 // `search` goes through the last parts by coefficient, and then by carrier. This is how far it's
 // got.
-spec fn has_those_before(
-  best: Shortlist,
-  at_first: Shortlist,
+spec fn has_those_before<C: Collector>(
+  found: C,
+  at_first: C,
   chosen: [Part],
   frequencies: [Hertz],
   goal: Goal,
@@ -48,7 +48,7 @@ spec fn has_those_before(
   carrier: Int,
 ) -> Bool {
   every parts: Combination {
-    best.times_offered(parts)
+    found.times_offered(parts)
       == at_first.times_offered(parts) + Int(
         completes(parts, chosen, frequencies, goal)
           and ends_before(start_of(parts, chosen), coefficient, carrier)
