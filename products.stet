@@ -152,8 +152,8 @@ fn flag_in(site: Site, keyed: Set<Text>, receiver: Receiver, limit: Size?) -> Re
   Report { overloads, products, left_out: best.left_out }
 }
 
-fn overloads_in(site: Site, keyed: Set<Text>, receiver: Receiver) -> List<Overload> {
-  proved require any each in site.receivers { identical(each, receiver) }
+pub fn overloads_in(site: Site, keyed: Set<Text>, receiver: Receiver) -> List<Overload> {
+  proved require site.couples(receiver)
 
   claim result.all_distinct(overload => overload.transmitter)
   claim every overload: Overload {
@@ -183,7 +183,7 @@ fn overloads_in(site: Site, keyed: Set<Text>, receiver: Receiver) -> List<Overlo
 }
 
 // Returns the carriers that reach the receiver's front end.
-fn carriers_in(site: Site, keyed: Set<Text>, receiver: Receiver) -> List<Transmitter> {
+pub fn carriers_in(site: Site, keyed: Set<Text>, receiver: Receiver) -> List<Transmitter> {
   claim are_those_reaching(result, receiver, site, keyed)
   claim every carrier in result {
     any each in site.transmitters { identical(each, carrier) }
@@ -207,10 +207,9 @@ fn keep_first(edit items: List<Product>, limit: Size?) -> Int {
   before - items.size
 }
 
-fn input_level(site: Site, carrier: Transmitter, receiver: Receiver) -> F64 {
+pub fn input_level(site: Site, carrier: Transmitter, receiver: Receiver) -> F64 {
   proved require any each in site.transmitters { identical(each, carrier) }
-  proved require any each in site.receivers { identical(each, receiver) }
-  proved require site_rules.needs_coupling(carrier, receiver)
+  proved require site.couples(receiver), site_rules.needs_coupling(carrier, receiver)
 
   claim never panics
   claim site.isolation(carrier, receiver) is some(loss)

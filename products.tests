@@ -1,10 +1,6 @@
 import random
-import ./samples { coupling, notch, on_mast, on_roof }
+import ./samples { coupling, notch, on_mast, on_roof, site_of }
 import ./site_file { SiteFile }
-
-fn site_of(transmitters: [Transmitter], receivers: [Receiver]) -> Site {
-  Site.of([SiteFile { transmitters, receivers, couplings: [coupling("mast", "roof", 60.0)] }])
-}
 
 fn flag_all(transmitters: [Transmitter], receivers: [Receiver]) -> List<Product> {
   flag(site_of(transmitters, receivers), Set.of(transmitters.map(each => Text(each.name)))).products

@@ -1,7 +1,8 @@
 // Short ways to describe a site in a test.
 
 import ./mixing { Hertz }
-import ./site_file { Coupling, Dbm, Depth, Loss, Notch, Passband, Receiver, Transmitter }
+import ./site { Site }
+import ./site_file { Coupling, Dbm, Depth, Loss, Notch, Passband, Receiver, SiteFile, Transmitter }
 
 pub fn on_mast(name: Str, frequency_hz: Hertz, power_dbm: Dbm = 40.0) -> Transmitter {
   Transmitter { name, antenna: "mast", frequency_hz, power_dbm }
@@ -29,4 +30,8 @@ pub fn coupling(a: Str, b: Str, isolation_db: Loss) -> Coupling {
 
 pub fn notch(frequency_hz: Hertz, width_hz: Hertz = 200_000, depth_db: Depth = 25.0) -> Notch {
   Notch { frequency_hz, width_hz, depth_db }
+}
+
+pub fn site_of(transmitters: [Transmitter], receivers: [Receiver]) -> Site {
+  Site.of([SiteFile { transmitters, receivers, couplings: [coupling("mast", "roof", 60.0)] }])
 }

@@ -107,6 +107,15 @@ pub fn Site.isolation(self, transmitter: Transmitter, receiver: Receiver) -> Los
   @isolations.get(antenna_pair(transmitter.antenna, receiver.antenna))
 }
 
+// The site has each coupling that this receiver needs, though it may not be one of the site's own.
+pub spec fn Site.couples(self, receiver: Receiver) -> Bool {
+  every transmitter in @transmitters {
+    if site_rules.needs_coupling(transmitter, receiver) {
+      @isolation(transmitter, receiver) is not none
+    }
+  }
+}
+
 // Without a coupling, a carrier's products would have to be left out or given a made-up level.
 fn check_couplings(transmitters: [Transmitter], receivers: [Receiver], isolations: Isolations)
     fails SiteError {

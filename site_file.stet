@@ -35,6 +35,7 @@ pub data Receiver {
   iip3_dbm: Dbm = 10.0,
   iip5_dbm: Dbm? = none,  // If it isn't given, it's the same as `iip3_dbm`.
   notches: List<Notch> = [],
+  floor_dbm: Dbm = -120.0,  // A product is harmful if it's above this.
 } where bandwidth_hz < 2 * channel_hz, "has a channel that reaches down to 0 Hz"
 
 // Returns the lowest and highest whole hertz in the channel. An odd bandwidth puts each edge on a

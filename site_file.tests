@@ -24,6 +24,7 @@ test "a file lists transmitters, receivers and couplings" {
   ]
   expect file.receivers[0].preselector == Passband { low_hz: 152_000_000, high_hz: 156_000_000 }
   expect file.receivers[0].iip3_dbm == 10.0
+  expect file.receivers[0].floor_dbm == -120.0 and file.receivers[0].notches.is_empty()
   expect file.couplings == [Coupling { antennas: ("mast", "roof"), isolation_db: 55.0 }]
 }
 
@@ -89,6 +90,8 @@ test "each limit is allowed, and what's just past it isn't" {
     ("156000000", "152000000", "151999999"),
     ("12500", `1, "iip3_dbm": 1000`, `1, "iip3_dbm": 1000.01`),
     ("12500", `1, "iip5_dbm": -1000`, `1, "iip5_dbm": -1000.01`),
+    ("12500", `1, "floor_dbm": 1000`, `1, "floor_dbm": 1000.01`),
+    ("12500", `1, "floor_dbm": -1000`, `1, "floor_dbm": -1000.01`),
   )
 
   expect complaint(before, limit) == "accepted"
