@@ -1,12 +1,14 @@
 import random
+import ./level { Level }
 import ./products { flag }
-import ./samples { notch, on_mast, on_roof, site_of }
+import ./samples { coupling, notch, on_mast, on_roof, site_of }
+import ./site_file { SiteFile }
 
 // The pair's products are at -80.00 and -140.00 dBm.
 fn harmful_above(floor_dbm: site_file.Dbm) -> Int {
   receiver = Receiver { ..on_roof("fire", 985, 10), floor_dbm }
   site = site_of([on_mast("a", 1000), on_mast("b", 1010)], [receiver])
-  survey(site, site.transmitter_names(), receiver).harmful
+  survey(site, site.transmitter_names(), receiver, Budget(1, 25.0, 0)).0.harmful
 }
 
 test harmful_above {
@@ -38,9 +40,98 @@ test "a receiver's counts are those of the report, which its floor doesn't chang
     receiver = Receiver { ..plain, floor_dbm: F64(floor) }
     site = site_of(transmitters, [receiver])
     expect flag(site, keyed) == report
-    expect survey(site, keyed, receiver) == Counts {
+    expect survey(site, keyed, receiver, Budget(1, 25.0, 0)).0 == Counts {
       overloads: report.overloads.size,
       harmful: report.products.count(product => product.level_dbm > floor),
     }
+  }
+}
+
+// The ticket's rules with no cleverness. It writes each cavity into the site's file, loads that,
+// and reads the full report.
+data Standing { overloads: Int, overload_db: Level, harmful_db: Level, harmful: Int }
+
+fn Standing.rank(self) -> (Int, Level, Level) { (@overloads, @overload_db, @harmful_db) }
+
+fn hundredths(db: F64) -> Level {
+  thousandths = (db * 1000.0).round().to_int() else panic("it's in range")
+  Level.from_ratio(thousandths, 1000, :half_even) else panic("it fits")
+}
+
+fn standing_of(file: SiteFile, at: Int, keyed: Set<Text>) -> Standing {
+  receiver = file.receivers[at]
+  point = hundredths(min(receiver.iip3_dbm, receiver.iip5_dbm else receiver.iip3_dbm) - 10.0)
+  floor = hundredths(receiver.floor_dbm)
+  report = flag(Site.of([file]), keyed)
+  overloads = report.overloads.filter(each => each.receiver == receiver.name)
+  harmful =
+    report.products.filter(each => each.receiver == receiver.name and each.level_dbm > floor)
+  Standing {
+    overloads: overloads.size,
+    overload_db: overloads.sum(each => each.level_dbm - point),
+    harmful_db: harmful.sum(each => each.level_dbm - floor),
+    harmful: harmful.size,
+  }
+}
+
+fn keyed_in_passband(file: SiteFile, at: Int, keyed: Set<Text>) -> List<Transmitter> {
+  band = file.receivers[at].preselector
+  file.transmitters
+    .filter(each => keyed.has(each.name) and band.low_hz <= each.frequency_hz <= band.high_hz)
+    .sorted_by(each => (each.frequency_hz, each.name[..]))
+}
+
+fn plain_best(file: SiteFile, at: Int, keyed: Set<Text>, budget: Budget) -> Notch? {
+  var best: Notch? = none, rank = standing_of(file, at, keyed).rank()
+  for carrier in keyed_in_passband(file, at, keyed) {
+    cavity = notch(carrier.frequency_hz, budget.width_hz, budget.depth_db)
+    var trial = copy file
+    trial.receivers[at].notches.insert(0, cavity)
+    after = standing_of(trial, at, keyed) catch :notch_on_channel(_, _) { continue }
+    if after.rank() < rank { (best, rank) = (cavity, after.rank()) }
+  }
+
+  best
+}
+
+// Returns one of the choices, which may be off by a few steps of 0.005 dB, as a file would give it.
+fn draw_db(edit rng: random.Rng, choices: [Int], is_exact: Bool) -> F64 {
+  steps = if is_exact { 0 } else { rng.below(4) }
+  F64(1000 * choices[rng.below(choices.size)] + 5 * steps) / 1000.0
+}
+
+// A small band with the channels inside it, where carriers share frequencies and cavities, levels
+// tie, and some are at the overload point. The receivers aren't in order of name.
+fn draw_job(seed: Int) -> (SiteFile, Set<Text>, Budget) {
+  var rng = random.new(seed), file = SiteFile {}, keyed = Set<Text>()
+  (is_exact, powers) = (rng.below(2) == 0, rng.below(3))
+  for at in reverse 0..rng.below(7) {
+    power = draw_db(edit rng, [40, 40, 50, 60, 60, 70, 85][..3 + 2 * powers], is_exact)
+    file.transmitters.push(on_mast("t{at}", 1000 + 2 * rng.below(15), power))
+    if rng.below(6) > 0 { keyed.add("t{at}") }
+  }
+
+  for name in ["police", "fire"] {
+    var receiver = on_roof(name, 995 + rng.below(40), 1 + rng.below(4), 1000 + rng.below(4), 1026)
+    receiver.antenna = name
+    receiver.floor_dbm = draw_db(edit rng, [-140, -120, -80, -20, 200], is_exact)
+    if rng.below(3) == 0 { receiver.iip5_dbm = draw_db(edit rng, [0, 20], is_exact) }
+    for _ in 0..rng.below(3) {
+      fitted = notch(1000 + rng.below(30), 1 + rng.below(9), draw_db(edit rng, [1, 10], is_exact))
+      if not receiver.is_blocked_by(fitted) { receiver.notches.push(fitted) }
+    }
+
+    file.receivers.push(receiver)
+    file.couplings.push(coupling("mast", name, draw_db(edit rng, [60, 70], is_exact)))
+  }
+
+  depth = draw_db(edit rng, [1, 10, 25, 199], is_exact)
+  (file, keyed, Budget([1, 3, 4, 5, 8, 15, 30][rng.below(7)], depth, rng.below(7)))
+}
+
+test "the cavity that's chosen is the one that trying each of them finds" {
+  (file, keyed, budget) = draw_job(each(0..200))
+  for at, receiver in file.receivers {
+    expect survey(Site.of([file]), keyed, receiver, budget).1 == plain_best(file, at, keyed, budget)
   }
 }
