@@ -28,9 +28,64 @@ fn Budget.cavity_at(self, frequency_hz: Hertz) -> Notch {
 // How many overloads a receiver has in a full report, and how many products above its floor.
 pub data Counts { overloads: Int, harmful: Int }
 
-// Returns a receiver's counts, and the cavity that would help it most, if any would. The receiver
-// may have more notches than it has in the site.
-fn survey(site: Site, keyed: Set<Text>, receiver: Receiver, budget: Budget) -> (Counts, Notch?) {
+pub data Cavity {
+  // Its center.
+  frequency_hz: Hertz,
+  // The keyed carriers in the passband that it covers, by frequency and then by name.
+  carriers: List<Text>,
+  // With this cavity and those before it.
+  after: Counts,
+}
+
+// How a receiver stands with all of its cavities. It's `clear` if both counts are 0, or else
+// `needs_more` if another cavity would help.
+pub type Outcome = clear | needs_more | stuck
+
+pub data ReceiverPlan {
+  receiver: Text,
+  // With just the notches that it has.
+  before: Counts,
+  // In the order to add them.
+  cavities: List<Cavity>,
+  outcome: Outcome,
+}
+
+// Returns a plan for each receiver, in order of name.
+pub fn make(site: Site, keyed: Set<Text>, budget: Budget) -> List<ReceiverPlan> {
+  site.receivers.map(receiver => plan_for(site, keyed, receiver, budget))
+}
+
+fn plan_for(site: Site, keyed: Set<Text>, receiver: Receiver, budget: Budget) -> ReceiverPlan {
+  proved require site.couples(receiver)
+
+  carriers = carriers_in(site, keyed, receiver)
+  first = survey(site, keyed, receiver, budget)
+  var fitted = copy receiver, last = first, cavities = List<Cavity>()
+  while cavities.size < budget.most {
+    notch = last.best else break
+    fitted.notches.push(notch)
+    last = survey(site, keyed, fitted, budget)
+    covered = carriers.filter(carrier => notch.covers(carrier.frequency_hz))
+    cavities.push(Cavity {
+      frequency_hz: notch.frequency_hz,
+      carriers: covered.map(carrier => Text(carrier.name)),
+      after: last.counts,
+    })
+  }
+
+  ReceiverPlan { receiver: receiver.name, before: first.counts, cavities, outcome: last.outcome() }
+}
+
+// `best` is the cavity that would help most, if any would.
+data Survey { counts: Counts, best: Notch? }
+
+fn Survey.outcome(self) -> Outcome {
+  if @counts.overloads == 0 and @counts.harmful == 0 { return :clear }
+  if @best is none { :stuck } else { :needs_more }
+}
+
+// Takes one pass over a receiver's products. It may have more notches than it has in the site.
+fn survey(site: Site, keyed: Set<Text>, receiver: Receiver, budget: Budget) -> Survey {
   proved require site.couples(receiver)
 
   carriers = carriers_in(site, keyed, receiver)
@@ -42,7 +97,7 @@ fn survey(site: Site, keyed: Set<Text>, receiver: Receiver, budget: Budget) -> (
   var tally = Tally.new(receiver, input_dbm, choices)
   mixing.offer_products(carriers.map(carrier => carrier.frequency_hz), low, high, edit tally)
   counts = Counts { overloads: overloads_in(site, keyed, receiver).size, harmful: tally.harmful }
-  (counts, tally.choices.best())
+  Survey { counts, best: tally.choices.best() }
 }
 
 fn choices_for(site: Site, carriers: [Transmitter], receiver: Receiver, budget: Budget) -> Choices {

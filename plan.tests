@@ -8,7 +8,7 @@ import ./site_file { SiteFile }
 fn harmful_above(floor_dbm: site_file.Dbm) -> Int {
   receiver = Receiver { ..on_roof("fire", 985, 10), floor_dbm }
   site = site_of([on_mast("a", 1000), on_mast("b", 1010)], [receiver])
-  survey(site, site.transmitter_names(), receiver, Budget(1, 25.0, 0)).0.harmful
+  survey(site, site.transmitter_names(), receiver, Budget(1, 25.0, 0)).counts.harmful
 }
 
 test harmful_above {
@@ -40,7 +40,7 @@ test "a receiver's counts are those of the report, which its floor doesn't chang
     receiver = Receiver { ..plain, floor_dbm: F64(floor) }
     site = site_of(transmitters, [receiver])
     expect flag(site, keyed) == report
-    expect survey(site, keyed, receiver, Budget(1, 25.0, 0)).0 == Counts {
+    expect survey(site, keyed, receiver, Budget(1, 25.0, 0)).counts == Counts {
       overloads: report.overloads.size,
       harmful: report.products.count(product => product.level_dbm > floor),
     }
@@ -52,6 +52,8 @@ test "a receiver's counts are those of the report, which its floor doesn't chang
 data Standing { overloads: Int, overload_db: Level, harmful_db: Level, harmful: Int }
 
 fn Standing.rank(self) -> (Int, Level, Level) { (@overloads, @overload_db, @harmful_db) }
+
+fn Standing.counts(self) -> Counts { Counts { overloads: @overloads, harmful: @harmful } }
 
 fn hundredths(db: F64) -> Level {
   thousandths = (db * 1000.0).round().to_int() else panic("it's in range")
@@ -105,7 +107,7 @@ fn draw_db(edit rng: random.Rng, choices: [Int], is_exact: Bool) -> F64 {
 fn draw_job(seed: Int) -> (SiteFile, Set<Text>, Budget) {
   var rng = random.new(seed), file = SiteFile {}, keyed = Set<Text>()
   (is_exact, powers) = (rng.below(2) == 0, rng.below(3))
-  for at in reverse 0..rng.below(7) {
+  for at in reverse 0..1 + rng.below(7) {
     power = draw_db(edit rng, [40, 40, 50, 60, 60, 70, 85][..3 + 2 * powers], is_exact)
     file.transmitters.push(on_mast("t{at}", 1000 + 2 * rng.below(15), power))
     if rng.below(6) > 0 { keyed.add("t{at}") }
@@ -126,12 +128,82 @@ fn draw_job(seed: Int) -> (SiteFile, Set<Text>, Budget) {
   }
 
   depth = draw_db(edit rng, [1, 10, 25, 199], is_exact)
-  (file, keyed, Budget([1, 3, 4, 5, 8, 15, 30][rng.below(7)], depth, rng.below(7)))
+  (file, keyed, Budget([1, 3, 4, 5, 8, 15, 30][rng.below(7)], depth, rng.below(10)))
 }
 
 test "the cavity that's chosen is the one that trying each of them finds" {
   (file, keyed, budget) = draw_job(each(0..200))
   for at, receiver in file.receivers {
-    expect survey(Site.of([file]), keyed, receiver, budget).1 == plain_best(file, at, keyed, budget)
+    expect survey(Site.of([file]), keyed, receiver, budget).best
+      == plain_best(file, at, keyed, budget)
   }
+}
+
+fn plain_plan(take file: SiteFile, at: Int, keyed: Set<Text>, budget: Budget) -> ReceiverPlan {
+  var edited = file, cavities = List<Cavity>()
+  before = standing_of(edited, at, keyed).counts()
+  while cavities.size < budget.most {
+    cavity = plain_best(edited, at, keyed, budget) else break
+    edited.receivers[at].notches.insert(0, cavity)
+    covered = keyed_in_passband(edited, at, keyed)
+      .filter(each => 2 * (each.frequency_hz - cavity.frequency_hz).abs() <= budget.width_hz)
+    cavities.push(Cavity {
+      frequency_hz: cavity.frequency_hz,
+      carriers: covered.map(each => Text(each.name)),
+      after: standing_of(edited, at, keyed).counts(),
+    })
+  }
+
+  outcome: Outcome = if standing_of(edited, at, keyed).counts()
+      == Counts { overloads: 0, harmful: 0 } {
+    :clear
+  } else if plain_best(edited, at, keyed, budget) is not none {
+    :needs_more
+  } else {
+    :stuck
+  }
+
+  ReceiverPlan { receiver: edited.receivers[at].name, before, cavities, outcome }
+}
+
+test "a plan is the one that writing each cavity into the files and reading the report gives" {
+  (file, keyed, budget) = draw_job(each(0..1000))
+  expect make(Site.of([file]), keyed, budget)
+    == [1, 0].map(at => plain_plan(copy file, at, keyed, budget))
+}
+
+test "the drawn jobs end in every way, and have cavities that repeat and that cover several carriers" {
+  plans = List.filled_by(1000, draw_job)
+    .flat_map(((file, keyed, budget)) => make(Site.of([file]), keyed, budget))
+  for outcome in Outcome.all {
+    expect plans.count(plan => plan.outcome == outcome and plan.cavities.size > 1) >= 10
+  }
+
+  expect plans.count(plan => plan.before.overloads > 1 and plan.cavities.size > 1) >= 10
+  expect plans.count(plan => plan.cavities.any(cavity => cavity.carriers.size > 2)) >= 10
+  expect plans.count(
+    plan => Set.of(plan.cavities.map(each => each.frequency_hz)).size < plan.cavities.size
+  ) >= 10
+}
+
+// No proof says that a plan's totals don't overflow, or that its levels fit.
+test "a site at the edges of every range is planned by the same rules" {
+  top: Hertz = 3_000_000_000_000
+  (channel, width): (Hertz, Hertz) = each((1, 1), (top, 1), (1, top), (top, top))
+  (power, loss, intercept) = each((1000.0, 0.0, -1000.0), (-1000.0, 1000.0, 1000.0))
+  receiver = Receiver {
+    ..on_roof("fire", channel, 1, 1, top),
+    iip3_dbm: intercept,
+    floor_dbm: each(-1000.0, 1000.0),
+  }
+
+  file = SiteFile {
+    transmitters: [on_mast("a", 1, power), on_mast("b", top - 1, power), on_mast("c", top, power)],
+    receivers: [receiver],
+    couplings: [coupling("mast", "roof", loss)],
+  }
+
+  (site, budget) = (Site.of([file]), Budget(width, each(1.0, 200.0), 100))
+  keyed = site.transmitter_names()
+  expect make(site, keyed, budget) == [plain_plan(file, 0, keyed, budget)]
 }
