@@ -1,5 +1,7 @@
-// Flags the intermodulation products that a receiver's own front end makes on its channel.
+// Flags the intermodulation products that a receiver's own front end makes on its channel, and
+// plans the cavities that would stop them.
 
+import ./plan { Budget, ReceiverPlan }
 import ./products { Report }
 import ./rules
 import ./site { Site, SiteError }
@@ -50,7 +52,7 @@ LoadError is Shown {
 
 claim never uses SiteFolder.list except [load_site]
 claim never uses SiteFolder.read except [load_site]
-claim never uses Keying.keyed except [flag_products]
+claim never uses Keying.keyed except [flag_products, plan_cavities]
 
 // Loads the folder's .json files as one site. It fails if any of them is unreadable or wrong, or if
 // they change during the load. To tell, it lists the folder twice, and reads each file twice.
@@ -170,6 +172,24 @@ export fn flag_products(site: Site, limit: Size?) -> Report uses Keying {
   }
 
   products.flag(site, Keying.keyed(site.transmitter_names()), limit)
+}
+
+// Asks which transmitters are keyed, and returns the cavities to add to each receiver, in order of
+// the receivers' names. The site isn't changed.
+//
+// It computes on the calling thread. For each receiver, it goes through the products once at first,
+// and once more for each cavity.
+export fn plan_cavities(site: Site, budget: Budget) -> List<ReceiverPlan> uses Keying {
+  claim Keying.keyed.calls.size == 1
+
+  // The daemon may name any of the site's transmitters.
+  claim before Keying.keyed(known) {
+    every name: Text {
+      known.has(name) == site.transmitters.any(each => each.name == name)
+    }
+  }
+
+  plan.make(site, Keying.keyed(site.transmitter_names()), budget)
 }
 
 // The site files in the listing at this position.

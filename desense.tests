@@ -336,3 +336,97 @@ test load_with_notch {
   154_386_251, 25.0 => "loaded"
   154_386_251, 0.5  => `county.json: "receivers[0].notches[0].depth_db": must be 1 to 200`
 }
+
+// Returns lines such as "fire 1 3", "156470000 taxi 0 2" and "clear". The pairs are the counts of
+// overloads and harmful products.
+fn plan_on(
+  file: SiteFile,
+  budget: Budget = Budget(200_000, 25.0, 8),
+  keyed: [Text] = ["sheriff", "roads", "taxi", "pager"],
+) -> List<Text> {
+  Keying.keyed.answer_next(Set.of(keyed))
+  var lines = List<Text>()
+  for each in plan_cavities(Site.of([file]), budget) {
+    lines.push("{each.receiver} {each.before.overloads} {each.before.harmful}")
+    for cavity in each.cavities {
+      carriers = cavity.carriers.join(" ")
+      lines.push("{cavity.frequency_hz} {carriers} {cavity.after.overloads} {cavity.after.harmful}")
+    }
+
+    lines.push(each.outcome.name)
+  }
+
+  lines
+}
+
+test "the sample site needs two cavities, though the first changes no count" {
+  expect plan_on(sample(), Budget(200_000, 25.0, each(2, 8, 100)))
+    == ["fire 0 2", "155010000 sheriff 0 2", "155010000 sheriff 0 0", "clear"]
+  expect plan_on(sample(), Budget(200_000, 25.0, 1))
+    == ["fire 0 2", "155010000 sheriff 0 2", "needs_more"]
+  expect plan_on(sample(), Budget(200_000, 25.0, 0)) == ["fire 0 2", "needs_more"]
+}
+
+test "a plan starts from the notches that a receiver has, and takes each receiver alone" {
+  var file = sample()
+  file.receivers.push(site_file.Receiver { ..file.receivers[0], name: "ambulance" })
+  file.receivers[0].notches = [notch(155_010_000)]
+  expect plan_on(file) == [
+    "ambulance 0 2",
+    "155010000 sheriff 0 2",
+    "155010000 sheriff 0 0",
+    "clear",
+    "fire 0 2",
+    "155010000 sheriff 0 0",
+    "clear",
+  ]
+}
+
+fn plan_with_floor(floor_dbm: site_file.Dbm) -> List<Text> {
+  var file = sample()
+  file.receivers[0].floor_dbm = floor_dbm
+  plan_on(file)
+}
+
+test "the floor sets what's harmful" {
+  expect plan_with_floor(-68.0) == ["fire 0 0", "clear"]
+  expect plan_with_floor(-68.01) == ["fire 0 1", "155010000 sheriff 0 0", "clear"]
+  expect plan_with_floor(-150.0) == [
+    "fire 0 3",
+    "155010000 sheriff 0 3",
+    "155010000 sheriff 0 2",
+    "155740000 roads 0 1",
+    "155010000 sheriff 0 0",
+    "clear",
+  ]
+}
+
+test "a carrier that's exactly at the overload point is notched first" {
+  var file = sample()
+  file.couplings[1].isolation_db = 44.0
+  expect plan_on(file)
+    == ["fire 1 3", "156470000 taxi 0 2", "155010000 sheriff 0 2", "155010000 sheriff 0 0", "clear"]
+}
+
+test "overloads are cleared from the strongest down, and then the products" {
+  var file = sample()
+  for edit coupling in file.couplings { coupling.isolation_db = 30.0 }
+  expect plan_on(file) == [
+    "fire 3 3",
+    "155010000 sheriff 2 3",
+    "155740000 roads 1 3",
+    "156470000 taxi 0 3",
+    "155740000 roads 0 2",
+    "155010000 sheriff 0 2",
+    "155010000 sheriff 0 1",
+    "155010000 sheriff 0 0",
+    "clear",
+  ]
+}
+
+test "a cavity that would cover the channel isn't used, even if no other helps" {
+  expect plan_on(sample(), Budget(3_000_000, 25.0, 8))
+    == ["fire 0 2", "156470000 sheriff roads taxi 0 0", "clear"]
+  expect plan_on(sample(), Budget(3_000_000, 25.0, each(0, 8)), ["sheriff", "roads"])
+    == ["fire 0 1", "stuck"]
+}

@@ -17,7 +17,8 @@ pub type Budget {
   pub readonly most: CavityCount,
 }
 
-pub fn Budget.new(width_hz: Hertz, depth_db: Depth, most: CavityCount) -> Budget {
+// A width, a depth or a count that's out of range is refused.
+export fn Budget.new(width_hz: Hertz, depth_db: Depth, most: CavityCount) -> Budget {
   Budget { width_hz, depth_db, most }
 }
 
