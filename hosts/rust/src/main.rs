@@ -1,32 +1,37 @@
 //! Prints a site's overloads and its strongest products: monitor FOLDER [KEYED...].
-//! With no names, every transmitter is keyed.
+//! With no names, every transmitter is keyed. With `--plan WIDTH_HZ DEPTH_DB MOST` before the
+//! folder, it prints the cavities to add instead.
 
 use std::collections::BTreeSet;
 use std::error::Error;
 use std::ffi::OsString;
 use std::io::{self, Write};
 use std::path::PathBuf;
+use std::str::FromStr;
 use std::{env, process::ExitCode};
 
 use monitor::{in_background, DiskFolder, OnAir};
-use stet_desense::{flag_products, load_site, stet::block_on, Product};
+use stet_desense::stet::block_on;
+use stet_desense::{
+    flag_products, load_site, plan_cavities, Budget, Counts, Outcome, Product, Site,
+};
 
 const SHOWN: usize = 50;
 
+struct Request {
+    /// It's given for a plan, and not for a report.
+    budget: Option<Budget>,
+    folder: PathBuf,
+    on_air: OnAir,
+}
+
 fn main() -> ExitCode {
-    let mut args = env::args_os().skip(1);
-    let folder = args.next();
-    let keyed: Result<BTreeSet<String>, _> = args.map(OsString::into_string).collect();
-    let (Some(folder), Ok(keyed)) = (folder, keyed) else {
-        eprintln!("usage: monitor FOLDER [KEYED...]");
+    let Some(request) = parse(env::args_os().skip(1)) else {
+        eprintln!("usage: monitor [--plan WIDTH_HZ DEPTH_DB MOST] FOLDER [KEYED...]");
         return ExitCode::from(2);
     };
-    let on_air = match keyed.len() {
-        0 => OnAir::All,
-        _ => OnAir::Only(keyed),
-    };
 
-    match block_on(print_report(folder.into(), on_air)) {
+    match block_on(answer(request)) {
         Ok(()) => ExitCode::SUCCESS,
         Err(error) => {
             eprintln!("monitor: {error}");
@@ -35,7 +40,41 @@ fn main() -> ExitCode {
     }
 }
 
-async fn print_report(folder: PathBuf, on_air: OnAir) -> Result<(), Box<dyn Error>> {
+fn parse(args: impl Iterator<Item = OsString>) -> Option<Request> {
+    let mut args = args.peekable();
+    let mut budget = None;
+    if args.next_if(|arg| arg == "--plan").is_some() {
+        let width_hz = number(args.next()?)?;
+        let depth_db = number(args.next()?)?;
+        let most = number(args.next()?)?;
+        budget = Some(Budget::new(width_hz, depth_db, most).ok()?);
+    }
+
+    let folder = args.next()?.into();
+    let keyed: BTreeSet<String> = args
+        .map(|name| name.into_string().ok())
+        .collect::<Option<_>>()?;
+    let on_air = match keyed.len() {
+        0 => OnAir::All,
+        _ => OnAir::Only(keyed),
+    };
+    Some(Request {
+        budget,
+        folder,
+        on_air,
+    })
+}
+
+fn number<T: FromStr>(arg: OsString) -> Option<T> {
+    arg.to_str()?.parse().ok()
+}
+
+async fn answer(request: Request) -> Result<(), Box<dyn Error>> {
+    let Request {
+        budget,
+        folder,
+        on_air,
+    } = request;
     let site = load_site(&DiskFolder(folder)).await?;
 
     // The library would refuse these names too, but without saying which they are.
@@ -53,6 +92,13 @@ async fn print_report(folder: PathBuf, on_air: OnAir) -> Result<(), Box<dyn Erro
         }
     }
 
+    match budget {
+        Some(budget) => print_plan(site, budget, on_air).await,
+        None => print_report(site, on_air).await,
+    }
+}
+
+async fn print_report(site: Site, on_air: OnAir) -> Result<(), Box<dyn Error>> {
     // A crowded site takes a while to search, so that's kept off the event loop too.
     let report = in_background(move || flag_products(&site, Some(SHOWN), &on_air)).await?;
 
@@ -86,4 +132,33 @@ fn describe(product: &Product) -> String {
         product.frequency_hz,
         terms.join(" ")
     )
+}
+
+async fn print_plan(site: Site, budget: Budget, on_air: OnAir) -> Result<(), Box<dyn Error>> {
+    let plans = in_background(move || plan_cavities(&site, &budget, &on_air)).await?;
+
+    let mut out = io::stdout().lock();
+    for plan in &plans {
+        writeln!(out, "{}: {}", plan.receiver, describe_counts(&plan.before))?;
+        for cavity in &plan.cavities {
+            writeln!(
+                out,
+                "  notch {} Hz ({}): {}",
+                cavity.frequency_hz,
+                cavity.carriers.join(", "),
+                describe_counts(&cavity.after)
+            )?;
+        }
+        let outcome = match plan.outcome {
+            Outcome::Clear => "clear",
+            Outcome::NeedsMore => "needs more",
+            Outcome::Stuck => "stuck",
+        };
+        writeln!(out, "  {outcome}")?;
+    }
+    Ok(())
+}
+
+fn describe_counts(counts: &Counts) -> String {
+    format!("overloads {}, harmful {}", counts.overloads, counts.harmful)
 }

@@ -1,4 +1,4 @@
-//! What the small caller tells an engineer whose site or command isn't right.
+//! What the small caller tells an engineer whose site or command isn't right, and what to add.
 
 use std::fs;
 use std::path::{Path, PathBuf};
@@ -20,8 +20,12 @@ fn hilltop_with(name: &str, changes: &[(&str, &str)]) -> PathBuf {
 
 /// Returns the exit code, the standard output and the standard error.
 fn monitor(folder: &Path, keyed: &[&str]) -> (i32, String, String) {
+    run(&[&[folder.to_str().unwrap()], keyed].concat())
+}
+
+fn run(args: &[&str]) -> (i32, String, String) {
     let mut monitor = Command::new(env!("CARGO_BIN_EXE_monitor"));
-    let output = monitor.arg(folder).args(keyed).output().unwrap();
+    let output = monitor.args(args).output().unwrap();
     (
         output.status.code().unwrap(),
         String::from_utf8(output.stdout).unwrap(),
@@ -97,5 +101,104 @@ fn any_mix_of_names_gets_a_report_or_is_told_of_just_its_strangers() {
         } else {
             assert_eq!((code, printed.as_str()), (1, ""));
         }
+    }
+}
+
+fn plan(values: &str, folder: &Path, keyed: &[&str]) -> (i32, String, String) {
+    let values: Vec<&str> = values.split(' ').collect();
+    run(&[&["--plan"], &values[..], &[folder.to_str().unwrap()], keyed].concat())
+}
+
+#[test]
+fn a_plan_is_printed_in_place_of_the_report() {
+    let hilltop = Path::new("hilltop");
+    let lines = [
+        "fire: overloads 0, harmful 2\n",
+        "  notch 155010000 Hz (sheriff): overloads 0, harmful 2\n",
+        "  notch 155010000 Hz (sheriff): overloads 0, harmful 0\n",
+        "  clear\n",
+    ];
+    for values in ["200000 25 8", "200000 25 2", "200000 24.5 100"] {
+        assert_eq!(plan(values, hilltop, &[]), report(&lines.concat()));
+    }
+    assert_eq!(
+        plan("200000 25 1", hilltop, &[]),
+        report(&[lines[0], lines[1], "  needs more\n"].concat())
+    );
+
+    let notches = r#""notches": [{"frequency_hz": 155010000, "width_hz": 200000, "depth_db": 25}],
+        "preselector""#;
+    let notched = hilltop_with("notched", &[(r#""preselector""#, notches)]);
+    assert_eq!(
+        plan("200000 25 8", &notched, &[]),
+        report(&[lines[0], lines[2], lines[3]].concat())
+    );
+}
+
+#[test]
+fn a_plan_counts_overloads_too() {
+    let folder = hilltop_with("taxi_at_the_point", &[(": 70}", ": 44}")]);
+    assert_eq!(
+        plan("200000 25 8", &folder, &[]),
+        report(
+            "fire: overloads 1, harmful 3\n  \
+               notch 156470000 Hz (taxi): overloads 0, harmful 2\n  \
+               notch 155010000 Hz (sheriff): overloads 0, harmful 2\n  \
+               notch 155010000 Hz (sheriff): overloads 0, harmful 0\n  \
+               clear\n"
+        )
+    );
+}
+
+#[test]
+fn a_wide_cavity_names_each_carrier_that_it_covers_or_cannot_be_used() {
+    let hilltop = Path::new("hilltop");
+    assert_eq!(
+        plan("3000000 25 8", hilltop, &[]),
+        report(
+            "fire: overloads 0, harmful 2\n  \
+               notch 156470000 Hz (sheriff, roads, taxi): overloads 0, harmful 0\n  \
+               clear\n"
+        )
+    );
+    for values in ["3000000 25 8", "3000000 25 0"] {
+        assert_eq!(
+            plan(values, hilltop, &["sheriff", "roads"]),
+            report("fire: overloads 0, harmful 1\n  stuck\n")
+        );
+    }
+}
+
+#[test]
+fn a_plan_names_a_misspelled_carrier() {
+    assert_eq!(
+        plan("200000 25 8", Path::new("hilltop"), &["sherif"]),
+        refusal(r#"these transmitter names aren't in the site files: "sherif""#)
+    );
+}
+
+#[test]
+fn bad_or_missing_values_get_the_usage_message() {
+    let usage = "usage: monitor [--plan WIDTH_HZ DEPTH_DB MOST] FOLDER [KEYED...]\n";
+    for line in [
+        "",
+        "--plan",
+        "--plan hilltop",
+        "--plan 200000 25 hilltop",
+        "--plan 200000 25 8",
+        "--plan 200000 25 101 hilltop",
+        "--plan 200000 25 101 missing",
+        "--plan 200000 25 101 hilltop sherif",
+        "--plan 200000 25 -1 hilltop",
+        "--plan 200000 25 1.5 hilltop",
+        "--plan 200000 0 8 hilltop",
+        "--plan 200000 NaN 8 hilltop",
+        "--plan 200000 inf 8 hilltop",
+        "--plan 0 25 8 hilltop",
+        "--plan 200000.0 25 8 hilltop",
+        "--plan 99999999999999999999 25 8 hilltop",
+    ] {
+        let args: Vec<&str> = line.split_whitespace().collect();
+        assert_eq!(run(&args), (2, String::new(), usage.into()), "{line}");
     }
 }
