@@ -1,10 +1,10 @@
 use std::fs;
-use std::path::PathBuf;
+use std::path::{Path, PathBuf};
 use std::process::Command;
 
 use monitor::{DiskFolder, OnAir};
 use stet_desense::stet::{block_on, Limits};
-use stet_desense::{flag_products, load_site};
+use stet_desense::{flag_products, load_site, plan_cavities, Budget, Outcome};
 
 const CHANNEL: i64 = 152_500_000;
 
@@ -137,4 +137,58 @@ fn the_caller_prints_every_overload_of_a_site_that_has_thousands() {
     assert!(output.status.success());
     let printed = String::from_utf8(output.stdout).unwrap();
     assert!(printed.lines().eq(expected));
+}
+
+/// Adds fields to the receiver that `write_site` wrote.
+fn add_to_receiver(folder: &Path, fields: &str) {
+    let file = fs::read_to_string(folder.join("fire.json")).unwrap();
+    let edited = file.replace(r#""antenna""#, &format!(r#"{fields}, "antenna""#));
+    fs::write(folder.join("fire.json"), edited).unwrap();
+}
+
+#[test]
+fn a_plan_for_a_million_harmful_products_fits_in_a_quarter_of_a_megabyte() {
+    let frequencies: Vec<i64> = (0..70).map(|at| CHANNEL + (at - 35) * 25_000).collect();
+    let folder = write_site("all_harmful", &frequencies);
+    add_to_receiver(&folder, r#""floor_dbm": -1000"#);
+    let site = block_on(load_site(&DiskFolder(folder))).unwrap();
+    let budget = Budget::new(200_000, 25.0, 2).unwrap();
+    let plan = || plan_cavities(&site, &budget, &OnAir::All);
+    let plans = Limits::new().memory(1 << 18).run(plan).unwrap();
+    assert_eq!(plans[0].before.harmful, count_products(&frequencies));
+    assert!(plans[0].before.harmful > 1_000_000);
+    assert_eq!(plans[0].cavities.len(), 2);
+    assert_eq!(plans[0].outcome, Outcome::NeedsMore);
+}
+
+#[test]
+fn each_of_a_hundred_steps_is_what_the_files_give_with_those_cavities_written_in() {
+    let frequencies: Vec<i64> = (0..16).map(|at| CHANNEL + (at - 7) * 25_000).collect();
+    let load = |notches: &[String]| {
+        let folder = write_site("written_back", &frequencies);
+        let fields = format!(r#""iip3_dbm": -15, "notches": [{}]"#, notches.join(", "));
+        add_to_receiver(&folder, &fields);
+        block_on(load_site(&DiskFolder(folder))).unwrap()
+    };
+
+    let budget = Budget::new(60_000, 1.335, 100).unwrap();
+    let plan = &plan_cavities(&load(&[]), &budget, &OnAir::All).unwrap()[0];
+    assert_eq!(plan.cavities.len(), 100);
+    assert!(plan.before.overloads > plan.cavities[99].after.overloads);
+    assert!(plan.before.harmful > plan.cavities[99].after.harmful);
+
+    let mut notches = Vec::new();
+    for cavity in &plan.cavities {
+        let center = cavity.frequency_hz;
+        let notch =
+            format!(r#"{{"frequency_hz": {center}, "width_hz": 60000, "depth_db": 1.335}}"#);
+        notches.insert(0, notch);
+        let report = flag_products(&load(&notches), None, &OnAir::All).unwrap();
+        let harmful = report
+            .products
+            .iter()
+            .filter(|each| each.level_dbm.units() > -12_000);
+        assert_eq!(cavity.after.harmful, harmful.count() as i64);
+        assert_eq!(cavity.after.overloads, report.overloads.len() as i64);
+    }
 }
