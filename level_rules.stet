@@ -50,8 +50,11 @@ pub spec fn depth_at(frequency: Hertz, notches: [Notch]) -> Int {
   })
 }
 
+// The total fits for any list that code can hold, so the 0 is never used.
 pub spec fn after_notches(dbm: F64, frequency: Hertz, notches: [Notch]) -> F64 {
-  dbm - F64(depth_at(frequency, notches)) / 1e9
+  opaque
+
+  dbm - F64(i128.of(depth_at(frequency, notches)) else 0) / 1e9
 }
 
 // It's 10 dB below the lower of the two intercepts.

@@ -6,6 +6,7 @@ import ./mixing { Hertz }
 import ./products { carriers_in, input_level, overloads_in }
 import ./site { Site }
 import ./site_file { Depth, Notch, Receiver, Transmitter }
+import ./site_rules
 import ./tally { Tally }
 
 pub type CavityCount = Int where 0 <= it <= 100
@@ -102,6 +103,12 @@ fn survey(site: Site, keyed: Set<Text>, receiver: Receiver, budget: Budget) -> S
 }
 
 fn choices_for(site: Site, carriers: [Transmitter], receiver: Receiver, budget: Budget) -> Choices {
+  proved require site.couples(receiver),
+    every carrier in carriers {
+      site_rules.needs_coupling(carrier, receiver)
+        and any each in site.transmitters { identical(each, carrier) }
+    }
+
   var cavities = carriers.map(carrier => budget.cavity_at(carrier.frequency_hz))
   cavities.dedup()
   cavities.retain(cavity => not receiver.is_blocked_by(cavity))
