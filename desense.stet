@@ -2,6 +2,7 @@
 // plans the cavities that would stop them.
 
 import ./plan { Budget, ReceiverPlan }
+import ./plan_rules
 import ./products { Report }
 import ./rules
 import ./site { Site, SiteError }
@@ -189,7 +190,27 @@ export fn plan_cavities(site: Site, budget: Budget) -> List<ReceiverPlan> uses K
     }
   }
 
-  plan.make(site, Keying.keyed(site.transmitter_names()), budget)
+  claim every Keying.keyed returned keyed {
+    (every name in keyed {
+      site.transmitters.any(transmitter => transmitter.name == name)
+    }) and plan_rules.are_plans_of(result, site, keyed, budget)
+  }
+
+  // The harm, apart from those rules: the engineer is never told to buy a cavity that would notch
+  // out the middle of the channel.
+  claim every each in result {
+    every receiver in site.receivers {
+      every cavity in each.cavities {
+        each.receiver != receiver.name
+          or 2 * (cavity.frequency_hz - receiver.channel_hz).abs() > budget.width_hz
+      }
+    }
+  }
+
+  keyed = Keying.keyed(site.transmitter_names())
+  plans = plan.make(site, keyed, budget)
+  proof plan_rules.centers_are_off_channel(plans, site, keyed, budget)
+  plans
 }
 
 // The site files in the listing at this position.

@@ -57,6 +57,21 @@ pub spec fn after_notches(dbm: F64, frequency: Hertz, notches: [Notch]) -> F64 {
   dbm - F64(i128.of(depth_at(frequency, notches)) else 0) / 1e9
 }
 
+pub proof fn notch_order_is_ignored(frequency: Hertz, a: [Notch], b: [Notch]) {
+  require is_permutation(a, b)
+
+  claim every dbm: F64 {
+    identical(after_notches(dbm, frequency, a), after_notches(dbm, frequency, b))
+  }
+
+  prove depth_at(frequency, a) == depth_at(frequency, b)
+}
+
+// A product's level is above the floor, which is rounded as an overload point is.
+pub spec fn is_harmful(level_dbm: Level, receiver: Receiver) -> Bool {
+  to_hundredths(receiver.floor_dbm) is some(floor) and level_dbm > floor
+}
+
 // It's 10 dB below the lower of the two intercepts.
 pub spec fn overload_point(receiver: Receiver) -> Level? {
   lower_dbm = if receiver.iip5_dbm is some(iip5_dbm) and iip5_dbm < receiver.iip3_dbm {

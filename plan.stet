@@ -3,6 +3,7 @@
 import ./choices { Carrier, Choices }
 import ./level
 import ./mixing { Hertz }
+import ./plan_rules
 import ./products { carriers_in, input_level, overloads_in }
 import ./site { Site }
 import ./site_file { Depth, Notch, Receiver, Transmitter }
@@ -54,19 +55,44 @@ pub data ReceiverPlan {
 
 // Returns a plan for each receiver, in order of name.
 pub fn make(site: Site, keyed: Set<Text>, budget: Budget) -> List<ReceiverPlan> {
+  claim plan_rules.are_plans_of(result, site, keyed, budget)
+
   site.receivers.map(receiver => plan_for(site, keyed, receiver, budget))
 }
 
 fn plan_for(site: Site, keyed: Set<Text>, receiver: Receiver, budget: Budget) -> ReceiverPlan {
   proved require site.couples(receiver)
 
+  claim plan_rules.is_plan_of(result, receiver, site, keyed, budget)
+
   carriers = carriers_in(site, keyed, receiver)
   first = survey(site, keyed, receiver, budget)
   var fitted = copy receiver, last = first, cavities = List<Cavity>()
   while cavities.size < budget.most {
+    invariant cavities.size <= budget.most
+    invariant identical(fitted, Receiver { ..receiver, notches: fitted.notches })
+    invariant identical(fitted.notches[..], plan_rules.notches_with(cavities, receiver, budget))
+    invariant last.counts
+      == if cavities.last() is some(cavity) { cavity.after } else { first.counts }
+    invariant if last.best is some(best) { is_choice(best, receiver, site, keyed, budget) }
+    invariant every cavity in cavities {
+      plan_rules.is_usable(cavity, receiver, site, keyed, budget)
+    }
+
+    invariant every at, cavity in cavities {
+      plan_rules.are_counts_with(
+        cavity.after,
+        plan_rules.notches_with(cavities[..at + 1], receiver, budget),
+        receiver,
+        site,
+        keyed,
+      )
+    }
+
     notch = last.best else break
     fitted.notches.push(notch)
     last = survey(site, keyed, fitted, budget)
+    prove plan_rules.are_counts_with(last.counts, fitted.notches, receiver, site, keyed)
     covered = carriers.filter(carrier => notch.covers(carrier.frequency_hz))
     cavities.push(Cavity {
       frequency_hz: notch.frequency_hz,
@@ -86,9 +112,26 @@ fn Survey.outcome(self) -> Outcome {
   if @best is none { :stuck } else { :needs_more }
 }
 
+spec fn is_choice(
+  notch: Notch,
+  receiver: Receiver,
+  site: Site,
+  keyed: Set<Text>,
+  budget: Budget,
+) -> Bool {
+  site_rules.spares_channel(notch, receiver) and any each in site.transmitters {
+    keyed.has(each.name)
+      and site_rules.needs_coupling(each, receiver)
+      and identical(notch, budget.cavity_at(each.frequency_hz))
+  }
+}
+
 // Takes one pass over a receiver's products. It may have more notches than it has in the site.
 fn survey(site: Site, keyed: Set<Text>, receiver: Receiver, budget: Budget) -> Survey {
   proved require site.couples(receiver)
+
+  claim plan_rules.are_counts_with(result.counts, receiver.notches, receiver, site, keyed)
+  claim if result.best is some(best) { is_choice(best, receiver, site, keyed, budget) }
 
   carriers = carriers_in(site, keyed, receiver)
   input_dbm = carriers.map(carrier => input_level(site, carrier, receiver))
@@ -98,7 +141,9 @@ fn survey(site: Site, keyed: Set<Text>, receiver: Receiver, budget: Budget) -> S
   (low, high) = receiver.channel_edges()
   var tally = Tally.new(receiver, input_dbm, choices)
   mixing.offer_products(carriers.map(carrier => carrier.frequency_hz), low, high, edit tally)
-  counts = Counts { overloads: overloads_in(site, keyed, receiver).size, harmful: tally.harmful }
+  overloads = overloads_in(site, keyed, receiver)
+  counts = Counts { overloads: overloads.size, harmful: tally.harmful }
+  proof products.counts_are_reported(counts, overloads, tally, carriers, receiver, site, keyed)
   Survey { counts, best: tally.choices.best() }
 }
 
@@ -108,6 +153,11 @@ fn choices_for(site: Site, carriers: [Transmitter], receiver: Receiver, budget: 
       site_rules.needs_coupling(carrier, receiver)
         and any each in site.transmitters { identical(each, carrier) }
     }
+
+  claim every cavity in result.cavities {
+    site_rules.spares_channel(cavity, receiver)
+      and any carrier in carriers { identical(cavity, budget.cavity_at(carrier.frequency_hz)) }
+  }
 
   var cavities = carriers.map(carrier => budget.cavity_at(carrier.frequency_hz))
   cavities.dedup()

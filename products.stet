@@ -1,16 +1,19 @@
 // Flags the products that each receiver's front end makes on its own channel, and the carriers that
 // overload it.
 
-part proofs/products, proofs/ranking, proofs/counting
+part proofs/products, proofs/ranking, proofs/counting, proofs/recounting
 
 import ./level { Level }
 import ./level_rules
 import ./mixing { Coefficient, Combination, Hertz, Part }
+import ./plan { Counts }
+import ./plan_rules
 import ./rules
 import ./shortlist { Estimate, Shortlist }
 import ./site { Site, is_in_order }
 import ./site_file { Receiver, Transmitter }
 import ./site_rules
+import ./tally { Tally, is_harmful }
 
 // One carrier's share of a product. In 2A - B, A's coefficient is 2 and B's is -1.
 pub data Term { transmitter: Text, frequency_hz: Hertz, coefficient: Coefficient }

@@ -211,3 +211,30 @@ pub spec fn are_ranked_once_each(overloads: [Overload]) -> Bool {
           and (a.receiver, a.transmitter) < (b.receiver, b.transmitter))
     })
 }
+
+// A receiver's products and overloads don't depend on the site's other receivers, or on their
+// notches.
+pub proof fn other_receivers_are_ignored(receiver: Receiver, a: Site, b: Site, keyed: Set<Text>) {
+  require identical(a.transmitters, b.transmitters)
+  require every transmitter in a.transmitters {
+    identical(a.isolation(transmitter, receiver), b.isolation(transmitter, receiver))
+  }
+
+  claim every product: Product {
+    is_true_of(product, receiver, a, keyed) == is_true_of(product, receiver, b, keyed)
+  }
+
+  claim every overload: Overload {
+    is_overload_of(overload, receiver, a, keyed) == is_overload_of(overload, receiver, b, keyed)
+  }
+
+  prove every term: Term {
+    identical(input_dbm(term, receiver, a), input_dbm(term, receiver, b))
+  }
+
+  prove every terms: List<Term> {
+    level_of(terms, receiver, a) == level_of(terms, receiver, b)
+  } by {
+    prove identical(arrivals_of(terms, receiver, a), arrivals_of(terms, receiver, b))
+  }
+}

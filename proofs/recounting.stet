@@ -1,0 +1,235 @@
+// Why what's counted for a receiver with more notches is what a report has once the site has them.
+
+part of products
+
+pub proof fn counts_are_reported(
+  counts: Counts,
+  overloads: [Overload],
+  tally: Tally,
+  carriers: [Transmitter],
+  receiver: Receiver,
+  site: Site,
+  keyed: Set<Text>,
+) {
+  require are_those_reaching(carriers, receiver, site, keyed), carriers.size <= 1 << 48
+  require are_inputs_of(tally.input_dbm, carriers, receiver, site)
+  require identical(tally.receiver, receiver)
+  require every parts: Combination {
+    tally.times_offered(parts) == Int(lands_in(parts, receiver, carriers))
+  }
+
+  require are_overloads_in(overloads, receiver, site, keyed)
+  require counts.overloads == overloads.size, counts.harmful == tally.harmful
+
+  claim plan_rules.are_counts_with(counts, receiver.notches, receiver, site, keyed)
+
+  spec found = tally.offered.map(each => each.parts)
+  tallied_are_those_landing(tally, receiver, carriers)
+  prove counts.harmful == found.count(parts => is_harmful(parts, tally.input_dbm, receiver))
+  prove every edited: Site {
+    every fitted in edited.receivers {
+      if plan_rules.is_refit(fitted, edited, receiver.notches, receiver, site) {
+        plan_rules.are_reported(counts, fitted, edited, keyed)
+      }
+    }
+  } by {
+    refit_arrives_alike(fitted, edited, receiver, site)
+    refit_has_the_overloads(overloads, fitted, edited, receiver, site, keyed)
+    overloads_are_counted(overloads, fitted, edited, keyed)
+    refit_has_the_carriers(carriers, tally.input_dbm, fitted, edited, receiver, site, keyed)
+    refit_has_the_products(found, carriers, tally.input_dbm, fitted, receiver)
+    harmful_are_counted(found, carriers, tally.input_dbm, fitted, edited, keyed)
+  }
+}
+
+proof fn tallied_are_those_landing(tally: Tally, receiver: Receiver, carriers: [Transmitter]) {
+  require every parts: Combination {
+    tally.times_offered(parts) == Int(lands_in(parts, receiver, carriers))
+  }
+
+  spec found = tally.offered.map(each => each.parts)
+  claim are_those_landing(found, receiver, carriers)
+
+  prove every parts: Combination { found.count_of(parts) == tally.times_offered(parts) }
+}
+
+spec fn are_overloads_in(
+  overloads: [Overload],
+  receiver: Receiver,
+  site: Site,
+  keyed: Set<Text>,
+) -> Bool {
+  overloads.all_distinct(overload => overload.transmitter) and every overload: Overload {
+    overloads.has(overload) == rules.is_overload_of(overload, receiver, site, keyed)
+  }
+}
+
+spec fn arrive_alike(fitted: Receiver, edited: Site, receiver: Receiver, site: Site) -> Bool {
+  identical(fitted, Receiver { ..receiver, notches: fitted.notches })
+    and identical(edited.transmitters, site.transmitters)
+    and every transmitter in site.transmitters {
+      identical(edited.isolation(transmitter, fitted), site.isolation(transmitter, receiver))
+        and if site.isolation(transmitter, receiver) is some(loss) {
+          identical(
+            rules.arriving_dbm(transmitter, loss, fitted),
+            rules.arriving_dbm(transmitter, loss, receiver),
+          )
+        }
+    }
+}
+
+proof fn refit_arrives_alike(fitted: Receiver, edited: Site, receiver: Receiver, site: Site) {
+  require plan_rules.is_refit(fitted, edited, receiver.notches, receiver, site)
+
+  claim arrive_alike(fitted, edited, receiver, site)
+
+  prove every transmitter in site.transmitters {
+    if site.isolation(transmitter, receiver) is some(loss) {
+      identical(
+        rules.arriving_dbm(transmitter, loss, fitted),
+        rules.arriving_dbm(transmitter, loss, receiver),
+      )
+    }
+  } by {
+    level_rules.notch_order_is_ignored(transmitter.frequency_hz, fitted.notches, receiver.notches)
+  }
+}
+
+proof fn refit_has_the_overloads(
+  overloads: [Overload],
+  fitted: Receiver,
+  edited: Site,
+  receiver: Receiver,
+  site: Site,
+  keyed: Set<Text>,
+) {
+  require arrive_alike(fitted, edited, receiver, site)
+  require are_overloads_in(overloads, receiver, site, keyed)
+
+  claim are_overloads_in(overloads, fitted, edited, keyed)
+}
+
+proof fn refit_has_the_carriers(
+  carriers: [Transmitter],
+  input_dbm: [F64],
+  fitted: Receiver,
+  edited: Site,
+  receiver: Receiver,
+  site: Site,
+  keyed: Set<Text>,
+) {
+  require arrive_alike(fitted, edited, receiver, site)
+  require are_those_reaching(carriers, receiver, site, keyed)
+  require are_inputs_of(input_dbm, carriers, receiver, site)
+
+  claim are_those_reaching(carriers, fitted, edited, keyed)
+  claim are_inputs_of(input_dbm, carriers, fitted, edited)
+
+  prove every term: Term {
+    identical(rules.input_dbm(term, fitted, edited), rules.input_dbm(term, receiver, site))
+  }
+}
+
+proof fn refit_has_the_products(
+  found: [Combination],
+  carriers: [Transmitter],
+  input_dbm: [F64],
+  fitted: Receiver,
+  receiver: Receiver,
+) {
+  require identical(fitted, Receiver { ..receiver, notches: fitted.notches })
+  require are_those_landing(found, receiver, carriers)
+
+  claim are_those_landing(found, fitted, carriers)
+  claim found.count(parts => is_harmful(parts, input_dbm, fitted))
+    == found.count(parts => is_harmful(parts, input_dbm, receiver))
+
+  count_same(
+    found,
+    parts => is_harmful(parts, input_dbm, fitted),
+    parts => is_harmful(parts, input_dbm, receiver),
+  )
+}
+
+proof fn overloads_are_counted(
+  found: [Overload],
+  receiver: Receiver,
+  site: Site,
+  keyed: Set<Text>,
+) {
+  require any each in site.receivers { identical(each, receiver) }
+  require are_overloads_in(found, receiver, site, keyed)
+
+  claim plan_rules.has_overloads(found.size, receiver, site, keyed)
+
+  prove every all: List<Overload> {
+    if rules.are_the_overloads(all, site, keyed) and rules.are_ranked_once_each(all) {
+      all.count(overload => overload.receiver == receiver.name) == found.size
+    }
+  } by {
+    spec own = all.filter(overload => overload.receiver == receiver.name)
+    prove every overload in own { found.has(overload) }
+    prove every overload in found { own.has(overload) }
+    pigeonhole(own, overload => overload, found)
+    pigeonhole(found, overload => overload, own)
+  }
+}
+
+proof fn harmful_are_counted(
+  found: [Combination],
+  carriers: [Transmitter],
+  input_dbm: [F64],
+  receiver: Receiver,
+  site: Site,
+  keyed: Set<Text>,
+) {
+  require any each in site.receivers { identical(each, receiver) }
+  require are_those_reaching(carriers, receiver, site, keyed), carriers.size <= 1 << 48
+  require are_inputs_of(input_dbm, carriers, receiver, site)
+  require are_those_landing(found, receiver, carriers)
+
+  spec harmful = found.filter(parts => is_harmful(parts, input_dbm, receiver))
+  claim plan_rules.has_harmful(harmful.size, receiver, site, keyed)
+
+  prove every whole: List<Product> {
+    if rules.is_whole(whole, site, keyed) {
+      whole.count(product => {
+        product.receiver == receiver.name and level_rules.is_harmful(product.level_dbm, receiver)
+      }) == harmful.size
+    }
+  } by {
+    spec own = whole.filter(product => {
+      product.receiver == receiver.name and level_rules.is_harmful(product.level_dbm, receiver)
+    })
+
+    prove every product in own { rules.is_true_of(product, receiver, site, keyed) }
+    prove every product in own {
+      harmful.has(parts_of(product.terms, carriers))
+        and terms_of(parts_of(product.terms, carriers), carriers) == product.terms
+    } by {
+      generated_lands(product.terms, carriers, receiver, site, keyed)
+      levels_agree(parts_of(product.terms, carriers), carriers, input_dbm, receiver, site)
+    }
+
+    prove own.all_distinct(product => product.terms)
+    pigeonhole(own, product => parts_of(product.terms, carriers), harmful)
+    prove every parts in harmful {
+      own.map(product => product.terms).has(terms_of(parts, carriers))
+    } by {
+      landing_is_generated(parts, carriers, receiver, site, keyed)
+      levels_agree(parts, carriers, input_dbm, receiver, site)
+      prove rules.lists(whole, receiver, terms_of(parts, carriers))
+      prove rules.lists(own, receiver, terms_of(parts, carriers))
+    }
+
+    prove every i in 0..harmful.size {
+      every j in 0..i {
+        terms_of(harmful[i], carriers) != terms_of(harmful[j], carriers)
+      }
+    } by {
+      terms_identify_parts(harmful[i], harmful[j], carriers)
+    }
+
+    pigeonhole(harmful, parts => terms_of(parts, carriers), own.map(product => product.terms))
+  }
+}
