@@ -63,8 +63,6 @@ pub proof fn notch_order_is_ignored(frequency: Hertz, a: [Notch], b: [Notch]) {
   claim every dbm: F64 {
     identical(after_notches(dbm, frequency, a), after_notches(dbm, frequency, b))
   }
-
-  prove depth_at(frequency, a) == depth_at(frequency, b)
 }
 
 // A product's level is above the floor, which is rounded as an overload point is.

@@ -232,9 +232,5 @@ pub proof fn other_receivers_are_ignored(receiver: Receiver, a: Site, b: Site, k
     identical(input_dbm(term, receiver, a), input_dbm(term, receiver, b))
   }
 
-  prove every terms: List<Term> {
-    level_of(terms, receiver, a) == level_of(terms, receiver, b)
-  } by {
-    prove identical(arrivals_of(terms, receiver, a), arrivals_of(terms, receiver, b))
-  }
+  prove every terms: List<Term> { level_of(terms, receiver, a) == level_of(terms, receiver, b) }
 }

@@ -33,11 +33,10 @@ pub proof fn counts_are_reported(
       }
     }
   } by {
+    // The order of the notches changes no level, so the rest is the same in the edited site.
     refit_arrives_alike(fitted, edited, receiver, site)
     refit_has_the_overloads(overloads, fitted, edited, receiver, site, keyed)
     overloads_are_counted(overloads, fitted, edited, keyed)
-    refit_has_the_carriers(carriers, tally.input_dbm, fitted, edited, receiver, site, keyed)
-    refit_has_the_products(found, carriers, tally.input_dbm, fitted, receiver)
     harmful_are_counted(found, carriers, tally.input_dbm, fitted, edited, keyed)
   }
 }
@@ -109,48 +108,6 @@ proof fn refit_has_the_overloads(
   claim are_overloads_in(overloads, fitted, edited, keyed)
 }
 
-proof fn refit_has_the_carriers(
-  carriers: [Transmitter],
-  input_dbm: [F64],
-  fitted: Receiver,
-  edited: Site,
-  receiver: Receiver,
-  site: Site,
-  keyed: Set<Text>,
-) {
-  require arrive_alike(fitted, edited, receiver, site)
-  require are_those_reaching(carriers, receiver, site, keyed)
-  require are_inputs_of(input_dbm, carriers, receiver, site)
-
-  claim are_those_reaching(carriers, fitted, edited, keyed)
-  claim are_inputs_of(input_dbm, carriers, fitted, edited)
-
-  prove every term: Term {
-    identical(rules.input_dbm(term, fitted, edited), rules.input_dbm(term, receiver, site))
-  }
-}
-
-proof fn refit_has_the_products(
-  found: [Combination],
-  carriers: [Transmitter],
-  input_dbm: [F64],
-  fitted: Receiver,
-  receiver: Receiver,
-) {
-  require identical(fitted, Receiver { ..receiver, notches: fitted.notches })
-  require are_those_landing(found, receiver, carriers)
-
-  claim are_those_landing(found, fitted, carriers)
-  claim found.count(parts => is_harmful(parts, input_dbm, fitted))
-    == found.count(parts => is_harmful(parts, input_dbm, receiver))
-
-  count_same(
-    found,
-    parts => is_harmful(parts, input_dbm, fitted),
-    parts => is_harmful(parts, input_dbm, receiver),
-  )
-}
-
 proof fn overloads_are_counted(
   found: [Overload],
   receiver: Receiver,
@@ -168,8 +125,6 @@ proof fn overloads_are_counted(
     }
   } by {
     spec own = all.filter(overload => overload.receiver == receiver.name)
-    prove every overload in own { found.has(overload) }
-    prove every overload in found { own.has(overload) }
     pigeonhole(own, overload => overload, found)
     pigeonhole(found, overload => overload, own)
   }
@@ -211,13 +166,11 @@ proof fn harmful_are_counted(
       levels_agree(parts_of(product.terms, carriers), carriers, input_dbm, receiver, site)
     }
 
-    prove own.all_distinct(product => product.terms)
     pigeonhole(own, product => parts_of(product.terms, carriers), harmful)
     prove every parts in harmful {
       own.map(product => product.terms).has(terms_of(parts, carriers))
     } by {
       landing_is_generated(parts, carriers, receiver, site, keyed)
-      levels_agree(parts, carriers, input_dbm, receiver, site)
       prove rules.lists(whole, receiver, terms_of(parts, carriers))
       prove rules.lists(own, receiver, terms_of(parts, carriers))
     }
