@@ -21,6 +21,8 @@ pub type Budget {
 
 // A width, a depth or a count that's out of range is refused.
 export fn Budget.new(width_hz: Hertz, depth_db: Depth, most: CavityCount) -> Budget {
+  claim result.width_hz == width_hz and result.depth_db == depth_db and result.most == most
+
   Budget { width_hz, depth_db, most }
 }
 
