@@ -3,7 +3,8 @@
 A library for a radio site's monitoring daemon, in Rust. It loads a folder of site files without
 blocking, and flags the third- and fifth-order products that each receiver's own front end makes on
 its channel, strongest first. A product isn't flagged if the preselector stops any of its carriers.
-It also warns of each carrier that's strong enough to overload a receiver.
+It also warns of each carrier that's strong enough to overload a receiver, and plans which cavities
+to add.
 
 ## Try it
     stet release desense.stet --lib rust -o dist/rust
@@ -20,6 +21,16 @@ them after the folder, as in `hilltop sheriff roads`.
 The site's pager would land there too, as 2 roads - pager, but it's outside the preselector.
 Any overloads are printed first, each as `overload: sheriff reaches fire at 20.00 dBm`. If any keyed
 names aren't in the site files, it says which on standard error, prints no report, and exits with 1.
+
+With `--plan WIDTH_HZ DEPTH_DB MOST` before the folder, it prints a [plan](#plans) in place of the
+report. Bad or missing values get the usage message, and it exits with 2. This is what
+`cargo run --release -- --plan 200000 25 8 hilltop` prints.
+
+    fire: overloads 0, harmful 2
+      notch 155010000 Hz (sheriff): overloads 0, harmful 2
+      notch 155010000 Hz (sheriff): overloads 0, harmful 0
+      clear
+
 `cargo test` runs the caller's tests.
 
 ## Call it
@@ -78,6 +89,51 @@ and 5 MHz passbands, and a limit of 50.
 | 100 | 34 million | 7 s | 4 MB |
 | 200 | 1.1 billion | 200 s | 4 MB |
 
+## Plans
+```rust
+let budget = Budget::new(200_000, 25.0, 8)?;
+let plans = in_background(move || plan_cavities(&site, &budget, &OnAir::All)).await?;
+for plan in &plans {
+    for cavity in &plan.cavities {
+        println!("notch {} at {} Hz", plan.receiver, cavity.frequency_hz);
+    }
+}
+```
+
+A `Budget` has the width and depth of the cavity that you can buy, which have a notch's ranges, and
+the most to add to any one receiver, 0 to 100. Other values get an `InvalidArgument` error.
+`plan_cavities` asks once which transmitters are keyed, checks the names as `flag_products` does,
+and doesn't change the site.
+
+Each receiver is planned alone, from the notches that it has. A cavity is a notch that's centered on
+a keyed carrier in the passband, and covers none of the channel. A frequency may get several.
+They're added one at a time, until none helps or your most is reached. Each is the one that leaves:
+
+1. the fewest overloads;
+2. then the least total dB by which overloads exceed the overload point;
+3. then the least total dB by which harmful products exceed the floor.
+
+Totals use the rounded levels, and a tie goes to the lowest frequency. **A plan may not be the
+shortest,** since it never looks past the next cavity.
+
+There's a plan for every receiver, in order of name. It has the counts of overloads and harmful
+products `before` any cavity, and `after` each. Its `outcome` is `Clear` if both end at 0, or else
+`NeedsMore` if another cavity would help, or else `Stuck`.
+
+`plan_cavities` computes on the calling thread too, and can't be stopped early. It holds no
+products, so it goes through a receiver's once at first, and once more for each cavity. A plan of 8
+cavities therefore takes about ten times as long as a report, or thirty times if every product is
+harmful. These figures are for 20 receivers like those above, and cavities 200 kHz wide and 25 dB
+deep.
+
+| Keyed carriers in each passband | Products | Most | Floor | Time | Memory |
+|-:|-:|-:|-:|-:|-:|
+| 20 | 5,800 | 8 | -120 dBm | 0.06 s | 4 MB |
+| 60 | 1.7 million | 8 | -120 dBm | 7 s | 4 MB |
+| 60 | 1.7 million | 100, of which about 18 are used | -120 dBm | 15 s | 4 MB |
+| 100 | 23 million | 8 | -120 dBm | 75 s | 4 MB |
+| 100 | 23 million | 8 | -1,000 dBm | 260 s | 4 MB |
+
 ## Site files
 The folder's `.json` files together describe one site. Each may have any of these three lists.
 
@@ -94,7 +150,9 @@ The folder's `.json` files together describe one site. Each may have any of thes
       "bandwidth_hz": 12500,
       "preselector": {"low_hz": 153000000, "high_hz": 157000000},
       "iip3_dbm": 15,
-      "iip5_dbm": 12
+      "iip5_dbm": 12,
+      "floor_dbm": -115,
+      "notches": [{"frequency_hz": 155010000, "width_hz": 200000, "depth_db": 25}]
     }
   ],
   "couplings": [{"antennas": ["north", "top"], "isolation_db": 65}]
@@ -106,14 +164,24 @@ The folder's `.json` files together describe one site. Each may have any of thes
   such as `fire.json.txt`. That site loads, and those receivers aren't checked.
 - Frequencies are whole hertz, and `channel_hz` is the channel's center.
 - The input intercepts are optional. `iip3_dbm` is 10 by default, and `iip5_dbm` is `iip3_dbm`.
+- `floor_dbm` is -120 by default. A product is harmful if its reported level is above the floor,
+  rounded to 0.01 dB. Only a plan uses it.
+- `notches` is optional, and a depth is 1 to 200 dB. A notch covers the carriers within half its
+  width of its center, edges included. If it covers any whole hertz of its receiver's channel, the
+  site is refused with `SiteError::NotchOnChannel`.
 - A coupling is the loss between two antennas, in either direction. One is needed wherever a
   receiver's preselector passes a transmitter. If they share an antenna, name it twice, and give the
   duplexer's isolation.
 
-A carrier arrives at its power less the isolation. The level of a product of order n is the sum of
-its carriers' levels, each as many times as its coefficient's size, less n - 1 times the intercept.
-That's adjusted for how many ways the product arises, so A + B - C is 6 dB above 2A - B. The model
-overstates a level once carriers come near the intercept, and treats the passband as flat.
+A carrier arrives at its power less the isolation, and less the depth of each of that receiver's
+notches that covers it. **Notches are modeled as flat,** with their full depth across their width
+and no loss outside it, so give the width over which your cavity really has that depth. A notch
+weakens a product, but never takes it off the report.
+
+The level of a product of order n is the sum of its carriers' levels, each as many times as its
+coefficient's size, less n - 1 times the intercept. That's adjusted for how many ways the product
+arises, so A + B - C is 6 dB above 2A - B. The model overstates a level once carriers come near the
+intercept, and treats the passband as flat.
 
 A receiver's overload point is 10 dB below the lower of its two intercepts. A carrier overloads it
 if it's keyed, is inside the preselector's passband, and arrives at or above that point. The level
@@ -128,9 +196,9 @@ file. Neither of those is proved.
 - The folder listed the same site files twice, and each held the same before and after the second
   listing. A change that's made and undone between two reads isn't noticed.
 - It returns a `LoadError` only if a listing fails or has no site file, a file can't be read or
-  parsed, the folder changes, a name is repeated, a coupling is contradicted or missing, or there's
-  no receiver. It gives no site then.
-- A site has at least one receiver.
+  parsed, the folder changes, a name is repeated, a coupling is contradicted or missing, a notch
+  covers some of its channel, or there's no receiver. It gives no site then.
+- A site has at least one receiver, and no notch covers a whole hertz of its receiver's channel.
 - A site has a coupling wherever a receiver's preselector passes a transmitter, so `flag_products`
   never panics for want of one.
 - The same entries give the same transmitters, receivers and isolations, in whatever order and in
@@ -142,7 +210,7 @@ file. Neither of those is proved.
 - The product is of the third or fifth order. Its frequency is exactly what its carriers add up to,
   and is within the channel's edges, inclusive.
 - Its level is the formula above, worked out in floating point from its own carriers' powers, their
-  couplings to that receiver, and that receiver's intercept.
+  couplings to that receiver, and that receiver's notches and intercept.
 - No combination of carriers and coefficients is listed twice for a receiver, in any order.
 - The list is strongest first. Ties go by the receiver's name, and then third order before fifth.
 - A product is left out only when the list has reached your limit, and never if it would rank ahead
@@ -152,13 +220,29 @@ file. Neither of those is proved.
   in floating point, and then rounded.
 - Each overload is listed once, strongest first. Ties go by the receiver's name, and then the
   transmitter's.
+- A receiver's notches change none of another's products or overloads, and the order of its own
+  changes no level. With a limit, they can change which products make the list.
+
+**Planning.** For any loaded site, keyed report and budget, if `plan_cavities` returns:
+- It asked once what's keyed, and has a plan for each receiver, in order of name.
+- Take any loaded site with the same transmitters and couplings, where the receiver also has the
+  plan's cavities up to some step, in any order. Its full report for the same keyed carriers has
+  exactly as many overloads and harmful products on that receiver as the step counted.
+- Each cavity is centered on a keyed carrier in the passband, and covers no whole hertz of the
+  channel. It lists just the keyed carriers in the passband that it covers, by frequency and name.
+- No receiver gets more than your most. It's `Clear` just if both counts end at 0, and is only
+  `NeedsMore` if it has had your most.
 
 **Checked on every call:** the keyed report names only transmitters in the site files. It's proved
 that any of those may be named, and that `transmitter_names` gives just those.
 
 **Only tested:**
 - Parsing a file, with its ranges and defaults, and which `LoadError` a bad folder gets.
-- That loading doesn't block, and that a limit keeps memory small.
+- That loading doesn't block, that a limit keeps memory small, and that a plan's memory is small.
+- That each cavity is the best by the ranking, and that a receiver is `Stuck` just when none would
+  help. Plans are compared with a model that tries each cavity in the files and reads the report.
+- That the files still load once a plan's cavities are written into them.
+- That adding a notch never makes a product or an overload stronger, once levels are rounded.
 - That the formula is a fair model. It's compared with a simulated front end, for products of one
   order.
 - That on a receiver with no overload, every product is weaker than the strongest of its carriers.

@@ -47,7 +47,7 @@ test "a receiver's counts are those of the report, which its floor doesn't chang
   }
 }
 
-// The ticket's rules with no cleverness. It writes each cavity into the site's file, loads that,
+// A plan's rules, with no cleverness. It writes each cavity into the site's file, loads that,
 // and reads the full report.
 data Standing { overloads: Int, overload_db: Level, harmful_db: Level, harmful: Int }
 

@@ -1,5 +1,5 @@
-// The rules that a plan is proved to keep. They're worded from the ticket, in terms of the reports
-// that the site would give, and call none of the code that they judge.
+// The rules that a plan is proved to keep. They're worded in terms of the reports that the site
+// would give, and call none of the code that they judge.
 
 import ./level { Level }
 import ./level_rules
