@@ -1,5 +1,11 @@
 # Notes
 
+## Open question
+- **What should a retune do if one of the receiver's own notches covers some of the new channel?**
+  The ticket has the receiver keep its notches, and doesn't list this refusal, but rule 14 forbids
+  such a site, and its files wouldn't load. So it's refused, and the refusal gives the receiver and
+  the first such notch. To try that channel, take the notch out of a copy of the files.
+
 ## Rules that must always hold
 1. I'm never shown a product that my preselector already stops: every carrier in it is inside that
    receiver's passband.
@@ -21,12 +27,16 @@
 11. On a receiver with no overload, every product is weaker than the strongest of its own carriers
     as it arrives.
 12. A site that loads has at least one receiver.
-13. If I write a plan's cavities into the site files, up to any step, the site loads, and its full
-    report for the same keyed carriers has exactly the overloads and harmful products that the step
-    counted.
-14. No notch, fitted or planned, covers any of its receiver's channel.
+13. If I write a plan's cavities into the site files, up to any step, with any channels that I
+    retuned for it, the site loads, and its full report for the same keyed carriers has exactly the
+    overloads and harmful products that the step counted.
+14. No notch, fitted or planned, covers any of its receiver's channel, even after a retune.
 15. Adding a notch never makes a product or an overload stronger, and changes nothing for another
     receiver.
+16. The site that I started from gives the same answers after a retune, whether or not it was
+    refused.
+17. A retune moves only the center of one receiver's channel. It changes no other receiver's
+    products or plan, and no overload.
 
 ## Other rules that a user would notice
 - A folder is one site, so carriers from different files mix.
@@ -59,8 +69,15 @@
   0.01 dB, with a half going to the even hundredth. So a carrier that's exactly at the point counts.
 - A floor is rounded in the same way. A product that's reported exactly at it isn't harmful.
 - An odd width puts a notch's edges on half a hertz, and they aren't rounded outward.
+- There's no limit on how many notches a receiver has.
 - A notch needn't cover a carrier, or be inside the passband, and one that's listed twice is two.
 - Depths are added up exactly, to nine places, so the order of a receiver's notches changes nothing.
 - A notch can move a product down the ranking, and so past a limit. It's then counted as left out,
   and another receiver's product may take its place.
-- The small caller checks the values after `--plan` before it reads the folder.
+- A retune can likewise change which of another receiver's products make a list that has a limit.
+- A retune that has several faults is refused for the first of these: the center's range, the name,
+  a channel that reaches 0 Hz, a notch.
+- The small caller checks the values after `--retune` and `--plan` before it reads the folder.
+- It gives its usage message for a `--retune` that's repeated or follows `--plan`, and for `--plan`
+  in place of the receiver's name.
+- If a retune is refused, the small caller says just that, even if a keyed name is unknown too.
