@@ -1,4 +1,5 @@
-// Joins a folder's files into one site, and refuses a site that they don't fully describe.
+// Joins a folder's files into one site, and refuses a site that they don't fully describe. It also
+// makes a second site from one, with a receiver on another channel.
 
 import ./mixing { Hertz }
 import ./site_file { Coupling, Loss, Receiver, SiteFile, Transmitter }
@@ -24,6 +25,23 @@ SiteError is Shown {
       :missing_coupling(a, b) => "no coupling is given between antennas {a} and {b}"
       :no_receivers => "the site files have no receivers"
       :notch_on_channel(name, hertz) => "the notch at {hertz} Hz covers some of {name}'s channel"
+    }
+  }
+}
+
+// Why a receiver wasn't retuned.
+pub type RetuneError =
+  | unknown_receiver(name: Text)
+  | channel_reaches_zero(receiver: Text)
+  | notch_on_channel(receiver: Text, frequency_hz: Hertz)
+
+RetuneError is Shown {
+  fn text(self) -> Text {
+    match self {
+      :unknown_receiver(name) => "no receiver is named \"{name}\""
+      :channel_reaches_zero(name) => "{name}'s channel would reach down to 0 Hz"
+      :notch_on_channel(name, hertz) =>
+        "the notch at {hertz} Hz would cover some of {name}'s channel"
     }
   }
 }
@@ -99,6 +117,22 @@ export fn Site.transmitter_names(self) -> Set<Text> {
   }
 
   Set.of(@transmitters.map(transmitter => Text(transmitter.name)))
+}
+
+// Returns a second site, where the receiver with this name has its channel centered on
+// `channel_hz`. All else is the same, and this site isn't changed.
+export fn Site.retune(self, name: Str, channel_hz: Hertz) -> Site fails RetuneError uses nothing {
+  at = @receivers.find_where(each => each.name == name) else fail :unknown_receiver(name)
+  if @receivers[at].bandwidth_hz >= 2 * channel_hz { fail :channel_reaches_zero(name) }
+
+  retuned = Receiver { ..@receivers[at], channel_hz }
+  if retuned.notches.first_where(each => retuned.is_blocked_by(each)) is some(notch) {
+    fail :notch_on_channel(name, notch.frequency_hz)
+  }
+
+  var receivers = copy @receivers
+  receivers[at] = retuned
+  Site { ..self, receivers }
 }
 
 // Returns the loss from a transmitter to a receiver. There always is one if the receiver's

@@ -98,3 +98,11 @@ test message {
   :no_receivers                     => "the site files have no receivers"
   :notch_on_channel("fire", 980)    => "the notch at 980 Hz covers some of fire's channel"
 }
+
+fn retune_message(problem: RetuneError) -> Text { "{problem}" }
+
+test retune_message {
+  :unknown_receiver("fier")      => `no receiver is named "fier"`
+  :channel_reaches_zero("fire")  => "fire's channel would reach down to 0 Hz"
+  :notch_on_channel("fire", 980) => "the notch at 980 Hz would cover some of fire's channel"
+}
