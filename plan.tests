@@ -1,3 +1,4 @@
+import json
 import random
 import ./level { Level }
 import ./products { flag }
@@ -206,4 +207,76 @@ test "a site at the edges of every range is planned by the same rules" {
   (site, budget) = (Site.of([file]), Budget(width, each(1.0, 200.0), 100))
   keyed = site.transmitter_names()
   expect make(site, keyed, budget) == [plain_plan(file, 0, keyed, budget)]
+}
+
+// These centers reach 0 Hz, and cross the drawn carriers, notches and passbands.
+const trial_centers: List<Hertz> = [1, 2, 3] + List.filled_by(25, at => Hertz(990 + 2 * at))
+
+// A retune, with no cleverness. It writes the center into the site's file, and loads that.
+fn plain_retune(file: SiteFile, receiver: Receiver, channel_hz: Hertz) -> Site? {
+  field = "\"antenna\":\"{receiver.antenna}\",\"channel_hz\":"
+  edited = json.encode(file).replace("{field}{receiver.channel_hz},", "{field}{channel_hz},")
+  Site.of([site_file.parse(edited)]) catch _ { return none }
+}
+
+test "a retuned site answers as its edited files do, and is refused just if they would be" {
+  (file, keyed, budget) = draw_job(each(0..100))
+  (first, receiver) = (Site.of([file]), file.receivers[each(0, 1)])
+  for center in trial_centers {
+    edited = plain_retune(file, receiver, center) else {
+      expect first.retune(receiver.name, center) fails :channel_reaches_zero(_)
+        | :notch_on_channel(_, _)
+      continue
+    }
+
+    second = first.retune(receiver.name, center)
+    expect flag(second, keyed) == flag(edited, keyed)
+    expect make(second, keyed, budget) == make(edited, keyed, budget)
+  }
+}
+
+// The site's overloads, and the products and plans of all its receivers but one.
+fn answers_beside(
+  name: Str,
+  site: Site,
+  keyed: Set<Text>,
+  budget: Budget,
+) -> (List<products.Overload>, List<products.Product>, List<ReceiverPlan>) {
+  report = flag(site, keyed)
+  (
+    report.overloads,
+    report.products.filter(product => product.receiver != name),
+    make(site, keyed, budget).filter(plan => plan.receiver != name),
+  )
+}
+
+test "no run of retunes changes an overload, or another receiver's products or plan" {
+  (file, keyed, budget) = draw_job(each(0..100))
+  name = each("fire", "police")
+  var site = Site.of([file])
+  before = answers_beside(name, site, keyed, budget)
+  for center in trial_centers {
+    site = site.retune(name, center) catch :channel_reaches_zero(_) | :notch_on_channel(_, _) {
+      continue
+    }
+
+    expect answers_beside(name, site, keyed, budget) == before
+  }
+}
+
+test "the drawn retunes are refused in both ways, and change plans" {
+  var ends = Map<Text, Int>()
+  for (file, keyed, budget) in List.filled_by(100, draw_job) {
+    first = Site.of([file])
+    for center in trial_centers {
+      second = first.retune("fire", center) catch problem {
+        ends.increment(if problem is :notch_on_channel(_, _) { "notch" } else { "zero" })
+        continue
+      }
+
+      if make(second, keyed, budget) != make(first, keyed, budget) { ends.increment("changed") }
+    }
+  }
+
+  expect (ends.get(each("notch", "zero", "changed")) else 0) >= 10
 }
