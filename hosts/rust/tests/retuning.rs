@@ -1,0 +1,80 @@
+use std::thread;
+
+use monitor::{DiskFolder, OnAir};
+use stet_desense::stet::{block_on, Error, ErrorKind};
+use stet_desense::{flag_products, load_site, plan_cavities, Budget, RetuneError, Site};
+
+fn hilltop() -> Site {
+    block_on(load_site(&DiskFolder("hilltop".into()))).unwrap()
+}
+
+fn frequencies(site: &Site) -> Vec<i64> {
+    let report = flag_products(site, None, &OnAir::All).unwrap();
+    let products = report.products.iter();
+    products.map(|product| product.frequency_hz).collect()
+}
+
+#[test]
+fn refusals_can_be_told_apart_and_leave_the_site_as_it_was() {
+    let (site, budget) = (hilltop(), Budget::new(200_000, 25.0, 8).unwrap());
+    let answers = || {
+        (
+            flag_products(&site, None, &OnAir::All).unwrap(),
+            plan_cavities(&site, &budget, &OnAir::All).unwrap(),
+        )
+    };
+    let before = answers();
+
+    assert!(matches!(
+        site.retune("fier", 153_550_000),
+        Err(Error::Failed(RetuneError::UnknownReceiver { name })) if name == "fier"
+    ));
+    assert!(matches!(
+        site.retune("fire", 6250),
+        Err(Error::Failed(RetuneError::ChannelReachesZero { receiver })) if receiver == "fire"
+    ));
+    for center in [i64::MIN, -1, 0, 3_000_000_000_001, i64::MAX] {
+        assert!(matches!(
+            site.retune("fier", center),
+            Err(Error::Call(error)) if error.kind == ErrorKind::InvalidArgument
+        ));
+    }
+    assert_eq!(answers(), before);
+
+    site.retune("fire", 153_550_000).unwrap();
+    assert_eq!(answers(), before);
+}
+
+#[test]
+fn a_second_site_outlives_the_first() {
+    let first = hilltop();
+    let second = first.retune("fire", 153_550_000).unwrap();
+    drop(first);
+    assert_eq!(frequencies(&second), [153_550_000; 3]);
+
+    let third = second.retune("fire", 157_200_000).unwrap();
+    drop(second);
+    assert_eq!(frequencies(&third), [157_200_000; 3]);
+}
+
+#[test]
+fn threads_that_retune_one_site_each_get_their_own() {
+    let site = &hilltop();
+    let cases = [
+        (153_550_000, Some(vec![153_550_000; 3])),
+        (157_200_000, Some(vec![157_200_000; 3])),
+        (154_286_251, Some(vec![])),
+        (6250, None),
+    ];
+    thread::scope(|scope| {
+        for (center, expected) in &cases {
+            scope.spawn(move || {
+                for _ in 0..200 {
+                    let second = site.retune("fire", *center).ok();
+                    assert_eq!(second.as_ref().map(frequencies), *expected);
+                    assert_eq!(frequencies(site), [154_280_000; 3]);
+                }
+            });
+        }
+    });
+}
