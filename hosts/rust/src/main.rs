@@ -1,6 +1,7 @@
 //! Prints a site's overloads and its strongest products: monitor FOLDER [KEYED...].
 //! With no names, every transmitter is keyed. With `--plan WIDTH_HZ DEPTH_DB MOST` before the
-//! folder, it prints the cavities to add instead.
+//! folder, it prints the cavities to add instead. With `--retune RECEIVER CHANNEL_HZ` before all of
+//! those, it answers as if that receiver's channel were centered there.
 
 use std::collections::BTreeSet;
 use std::error::Error;
@@ -13,12 +14,17 @@ use std::{env, process::ExitCode};
 use monitor::{in_background, DiskFolder, OnAir};
 use stet_desense::stet::block_on;
 use stet_desense::{
-    flag_products, load_site, plan_cavities, Budget, Counts, Outcome, Product, Site,
+    flag_products, is_frequency, load_site, plan_cavities, Budget, Counts, Outcome, Product, Site,
 };
 
 const SHOWN: usize = 50;
 
+const USAGE: &str = "usage: monitor [--retune RECEIVER CHANNEL_HZ] \
+                     [--plan WIDTH_HZ DEPTH_DB MOST] FOLDER [KEYED...]";
+
 struct Request {
+    /// A receiver's name, and the new center of its channel.
+    retune: Option<(String, i64)>,
     /// It's given for a plan, and not for a report.
     budget: Option<Budget>,
     folder: PathBuf,
@@ -27,7 +33,7 @@ struct Request {
 
 fn main() -> ExitCode {
     let Some(request) = parse(env::args_os().skip(1)) else {
-        eprintln!("usage: monitor [--plan WIDTH_HZ DEPTH_DB MOST] FOLDER [KEYED...]");
+        eprintln!("{USAGE}");
         return ExitCode::from(2);
     };
 
@@ -42,6 +48,15 @@ fn main() -> ExitCode {
 
 fn parse(args: impl Iterator<Item = OsString>) -> Option<Request> {
     let mut args = args.peekable();
+    let mut retune = None;
+    if args.next_if(|arg| arg == "--retune").is_some() {
+        // With both values left out, a plan's width would pass for the center.
+        let receiver = args.next_if(|arg| arg != "--plan")?.into_string().ok()?;
+        let channel_hz =
+            number(args.next()?).filter(|&hertz| matches!(is_frequency(hertz), Ok(true)))?;
+        retune = Some((receiver, channel_hz));
+    }
+
     let mut budget = None;
     if args.next_if(|arg| arg == "--plan").is_some() {
         let width_hz = number(args.next()?)?;
@@ -50,7 +65,8 @@ fn parse(args: impl Iterator<Item = OsString>) -> Option<Request> {
         budget = Some(Budget::new(width_hz, depth_db, most).ok()?);
     }
 
-    let folder = args.next()?.into();
+    // A `--retune` that's repeated or out of place isn't taken for the folder.
+    let folder = args.next_if(|arg| arg != "--retune")?.into();
     let keyed: BTreeSet<String> = args
         .map(|name| name.into_string().ok())
         .collect::<Option<_>>()?;
@@ -59,6 +75,7 @@ fn parse(args: impl Iterator<Item = OsString>) -> Option<Request> {
         _ => OnAir::Only(keyed),
     };
     Some(Request {
+        retune,
         budget,
         folder,
         on_air,
@@ -71,11 +88,15 @@ fn number<T: FromStr>(arg: OsString) -> Option<T> {
 
 async fn answer(request: Request) -> Result<(), Box<dyn Error>> {
     let Request {
+        retune,
         budget,
         folder,
         on_air,
     } = request;
-    let site = load_site(&DiskFolder(folder)).await?;
+    let mut site = load_site(&DiskFolder(folder)).await?;
+    if let Some((receiver, channel_hz)) = retune {
+        site = site.retune(&receiver, channel_hz)?;
+    }
 
     // The library would refuse these names too, but without saying which they are.
     if let OnAir::Only(keyed) = &on_air {

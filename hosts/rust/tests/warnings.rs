@@ -177,9 +177,68 @@ fn a_plan_names_a_misspelled_carrier() {
     );
 }
 
+fn run_line(line: &str) -> (i32, String, String) {
+    run(&line.split_whitespace().collect::<Vec<_>>())
+}
+
+#[test]
+fn a_retune_prints_the_second_sites_report_or_plan() {
+    let lines = [
+        "-76.00 dBm on fire at 153550000 Hz: +2 sheriff -1 taxi\n",
+        "-121.00 dBm on fire at 153550000 Hz: +3 sheriff -2 roads\n",
+        "-133.46 dBm on fire at 153550000 Hz: +1 sheriff +2 roads -2 taxi\n",
+    ];
+    assert_eq!(
+        run_line("--retune fire 153550000 hilltop"),
+        report(&lines.concat())
+    );
+    assert_eq!(
+        run_line("--retune fire 153550000 hilltop sheriff roads"),
+        report(lines[1])
+    );
+    assert_eq!(
+        run_line("--retune fire 153550000 --plan 200000 25 8 hilltop"),
+        report(
+            "fire: overloads 0, harmful 1\n  \
+               notch 155010000 Hz (sheriff): overloads 0, harmful 0\n  \
+               clear\n"
+        )
+    );
+    for center in ["6251", "3000000000000"] {
+        assert_eq!(run(&["--retune", "fire", center, "hilltop"]), report(""));
+    }
+}
+
+#[test]
+fn a_refused_retune_says_why_and_nothing_else() {
+    for rest in ["hilltop", "hilltop sherif", "--plan 200000 25 8 hilltop"] {
+        for name in ["fier", "Fire", "sheriff"] {
+            assert_eq!(
+                run_line(&format!("--retune {name} 153550000 {rest}")),
+                refusal(&format!("no receiver is named \"{name}\""))
+            );
+        }
+        for center in [1, 6250] {
+            assert_eq!(
+                run_line(&format!("--retune fire {center} {rest}")),
+                refusal("fire's channel would reach down to 0 Hz")
+            );
+        }
+    }
+
+    let notches = r#""notches": [{"frequency_hz": 153600000, "width_hz": 200000, "depth_db": 25}],
+        "preselector""#;
+    let notched = hilltop_with("notch_in_the_way", &[(r#""preselector""#, notches)]);
+    assert_eq!(
+        run(&["--retune", "fire", "153550000", notched.to_str().unwrap()]),
+        refusal("the notch at 153600000 Hz would cover some of fire's channel")
+    );
+}
+
 #[test]
 fn bad_or_missing_values_get_the_usage_message() {
-    let usage = "usage: monitor [--plan WIDTH_HZ DEPTH_DB MOST] FOLDER [KEYED...]\n";
+    let usage = "usage: monitor [--retune RECEIVER CHANNEL_HZ] \
+                 [--plan WIDTH_HZ DEPTH_DB MOST] FOLDER [KEYED...]\n";
     for line in [
         "",
         "--plan",
@@ -197,8 +256,26 @@ fn bad_or_missing_values_get_the_usage_message() {
         "--plan 0 25 8 hilltop",
         "--plan 200000.0 25 8 hilltop",
         "--plan 99999999999999999999 25 8 hilltop",
+        "--retune",
+        "--retune fire",
+        "--retune fire hilltop",
+        "--retune 153550000 hilltop",
+        "--retune fire 153550000",
+        "--retune fire 0 hilltop",
+        "--retune fire -1 hilltop",
+        "--retune fire 153.55 hilltop",
+        "--retune fire 153550000.0 hilltop",
+        "--retune fire 3000000000001 hilltop",
+        "--retune fire 99999999999999999999 hilltop",
+        "--retune fire 0 missing",
+        "--retune fire 3000000000001 missing",
+        "--retune fier 0 hilltop",
+        "--retune --plan 200000 25 8 hilltop",
+        "--retune fire --plan 200000 25 8 hilltop",
+        "--retune fier 153550000 --plan 200000 25 101 hilltop",
+        "--retune fire 153550000 --retune fire 157200000 hilltop",
+        "--plan 200000 25 8 --retune fire 153550000 hilltop",
     ] {
-        let args: Vec<&str> = line.split_whitespace().collect();
-        assert_eq!(run(&args), (2, String::new(), usage.into()), "{line}");
+        assert_eq!(run_line(line), (2, String::new(), usage.into()), "{line}");
     }
 }
