@@ -1,6 +1,7 @@
 // Flags the intermodulation products that a receiver's own front end makes on its channel, and
 // plans the cavities that would stop them.
 
+import ./mixing { Hertz }
 import ./plan { Budget, ReceiverPlan }
 import ./plan_rules
 import ./products { Report }
@@ -212,6 +213,9 @@ export fn plan_cavities(site: Site, budget: Budget) -> List<ReceiverPlan> uses K
   proof plan_rules.centers_are_off_channel(plans, site, keyed, budget)
   plans
 }
+
+// Whether a number is in the range of a frequency, for a caller that has no site yet.
+export fn is_frequency(hertz: Int) -> Bool { Hertz.of(hertz) is not none }
 
 // The site files in the listing at this position.
 spec fn files_listed(position: Int) -> [Text] {

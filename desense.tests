@@ -1,7 +1,6 @@
 import json
 import sim
 import tasks
-import ./mixing { Hertz }
 import ./samples { notch, on_mast, on_roof }
 import ./site_file { Notch }
 

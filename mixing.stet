@@ -5,9 +5,6 @@ part proofs/mixing
 // Radio ends at 3,000 GHz.
 pub type Hertz = Int where 1 <= it <= 3_000_000_000_000
 
-// Whether a number is in the range of a frequency, for a caller that has no site yet.
-export fn is_frequency(hertz: Int) -> Bool { Hertz.of(hertz) is not none }
-
 // How many times a carrier is added to a product, or if it's negative, subtracted.
 pub type Coefficient = Int where -5 <= it <= 5
 
