@@ -197,6 +197,9 @@ export fn plan_cavities(site: Site, budget: Budget) -> List<ReceiverPlan> uses K
     }) and plan_rules.are_plans_of(result, site, keyed, budget)
   }
 
+  // What retune_rules.stet proves of `plan.make` holds of this answer too.
+  claim every Keying.keyed returned keyed { result == plan.make(site, keyed, budget) }
+
   // The harm, apart from those rules: the engineer is never told to buy a cavity that would notch
   // out the middle of the channel.
   claim every each in result {

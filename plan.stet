@@ -59,6 +59,11 @@ pub data ReceiverPlan {
 pub fn make(site: Site, keyed: Set<Text>, budget: Budget) -> List<ReceiverPlan> {
   claim plan_rules.are_plans_of(result, site, keyed, budget)
 
+  // Each receiver is planned alone, so a retune of one leaves the others' plans as they were.
+  claim every at, receiver in site.receivers {
+    result[at] == plan_for(site, keyed, receiver, budget)
+  }
+
   site.receivers.map(receiver => plan_for(site, keyed, receiver, budget))
 }
 

@@ -2,6 +2,7 @@
 // makes a second site from one, with a receiver on another channel.
 
 import ./mixing { Hertz }
+import ./retune_rules
 import ./site_file { Coupling, Loss, Receiver, SiteFile, Transmitter }
 import ./site_rules
 
@@ -122,6 +123,10 @@ export fn Site.transmitter_names(self) -> Set<Text> {
 // Returns a second site, where the receiver with this name has its channel centered on
 // `channel_hz`. All else is the same, and this site isn't changed.
 export fn Site.retune(self, name: Str, channel_hz: Hertz) -> Site fails RetuneError uses nothing {
+  claim never panics
+  claim succeeds == retune_rules.can_retune(self, name, channel_hz)
+  claim if succeeds { retune_rules.is_retuned(result, self, name, channel_hz) }
+
   at = @receivers.find_where(each => each.name == name) else fail :unknown_receiver(name)
   if @receivers[at].bandwidth_hz >= 2 * channel_hz { fail :channel_reaches_zero(name) }
 
@@ -148,6 +153,11 @@ pub spec fn Site.couples(self, receiver: Receiver) -> Bool {
       @isolation(transmitter, receiver) is not none
     }
   }
+}
+
+// The two sites have the same transmitters and couplings, whatever their receivers.
+pub spec fn Site.differs_only_in_receivers(self, other: Site) -> Bool {
+  identical(@transmitters, other.transmitters) and identical(@isolations, other.isolations)
 }
 
 // Without a coupling, a carrier's products would have to be left out or given a made-up level.
