@@ -3,8 +3,8 @@ use std::path::{Path, PathBuf};
 use std::process::Command;
 
 use monitor::{DiskFolder, OnAir};
-use stet_desense::stet::{block_on, Limits};
-use stet_desense::{flag_products, load_site, plan_cavities, Budget, Outcome};
+use stet_desense::stet::{block_on, Error, Limits};
+use stet_desense::{flag_products, load_site, plan_cavities, Budget, Outcome, RetuneError};
 
 const CHANNEL: i64 = 152_500_000;
 
@@ -191,4 +191,32 @@ fn each_of_a_hundred_steps_is_what_the_files_give_with_those_cavities_written_in
         assert_eq!(cavity.after.harmful, harmful.count() as i64);
         assert_eq!(cavity.after.overloads, report.overloads.len() as i64);
     }
+}
+
+// The notches are far below the carriers, 10 Hz apart, and listed from the highest down.
+#[test]
+fn a_receiver_with_fifty_thousand_notches_is_retuned_up_to_the_first_that_is_in_the_way() {
+    let frequencies: Vec<i64> = (0..12).map(|at| CHANNEL + (at - 5) * 25_000).collect();
+    let folder = write_site("many_notches", &frequencies);
+    let notches: Vec<String> = (0..50_000)
+        .map(|at| 1_500_000 - 10 * at)
+        .map(|center| format!(r#"{{"frequency_hz": {center}, "width_hz": 1, "depth_db": 200}}"#))
+        .collect();
+    add_to_receiver(&folder, &format!(r#""notches": [{}]"#, notches.join(", ")));
+    let site = block_on(load_site(&DiskFolder(folder))).unwrap();
+
+    for (center, in_the_way) in [(993_760, 1_000_010), (1_200_000, 1_206_250)] {
+        assert!(matches!(
+            site.retune("fire", center),
+            Err(Error::Failed(RetuneError::NotchOnChannel { receiver, frequency_hz }))
+                if receiver == "fire" && frequency_hz == in_the_way
+        ));
+    }
+
+    let away = site.retune("fire", 993_759).unwrap();
+    let back = away.retune("fire", CHANNEL).unwrap();
+    assert_eq!(
+        flag_products(&back, None, &OnAir::All).unwrap(),
+        flag_products(&site, None, &OnAir::All).unwrap()
+    );
 }
