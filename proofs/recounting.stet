@@ -82,6 +82,7 @@ proof fn refit_arrives_alike(fitted: Receiver, edited: Site, receiver: Receiver,
 
   claim arrive_alike(fitted, edited, receiver, site)
 
+  // The two receivers differ only in the order of their notches, which changes no level.
   prove every transmitter in site.transmitters {
     if site.isolation(transmitter, receiver) is some(loss) {
       identical(
