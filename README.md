@@ -3,8 +3,8 @@
 A library for a radio site's monitoring daemon, in Rust. It loads a folder of site files without
 blocking, and flags the third- and fifth-order products that each receiver's own front end makes on
 its channel, strongest first. A product isn't flagged if the preselector stops any of its carriers.
-It also warns of each carrier that's strong enough to overload a receiver, and plans which cavities
-to add.
+It also warns of each carrier that's strong enough to overload a receiver, plans which cavities to
+add, and lets you try a receiver on another channel.
 
 ## Try it
     stet release desense.stet --lib rust -o dist/rust
@@ -30,6 +30,16 @@ report. Bad or missing values get the usage message, and it exits with 2. This i
       notch 155010000 Hz (sheriff): overloads 0, harmful 2
       notch 155010000 Hz (sheriff): overloads 0, harmful 0
       clear
+
+With `--retune RECEIVER CHANNEL_HZ` once, before the folder and any `--plan`, it prints the report
+or plan with that receiver on [another channel](#trying-other-channels). A missing value, or a
+center that isn't a whole number in range, gets the usage message too. If the retune is refused, it
+says why on standard error, prints nothing else, and exits with 1. This tries three channels.
+
+    for hz in 153550000 154286251 157200000; do
+      echo "$hz Hz"
+      cargo run --quiet --release -- --retune fire $hz hilltop
+    done
 
 `cargo test` runs the caller's tests.
 
@@ -134,6 +144,47 @@ deep.
 | 100 | 23 million | 8 | -120 dBm | 75 s | 4 MB |
 | 100 | 23 million | 8 | -1,000 dBm | 260 s | 4 MB |
 
+## Trying other channels
+```rust
+for channel_hz in [153_550_000, 154_286_251, 6_250] {
+    let trial = match site.retune("fire", channel_hz) {
+        Ok(trial) => trial,
+        Err(stet::Error::Failed(refusal)) => {
+            println!("{channel_hz} Hz: {refusal}");
+            continue;
+        }
+        Err(error) => return Err(error.into()),
+    };
+    let report = in_background(move || flag_products(&trial, None, &OnAir::All)).await?;
+    let on_fire = report.products.iter().filter(|each| each.receiver == "fire");
+    println!("{channel_hz} Hz: {} products", on_fire.count());
+}
+```
+
+On the sample site, that prints these lines.
+
+    153550000 Hz: 3 products
+    154286251 Hz: 0 products
+    6250 Hz: fire's channel would reach down to 0 Hz
+
+`retune` gives a second site, for reports, plans or another retune, and leaves the first as it was.
+Only the channel's center moves. **The preselector and the notches stay where they are,** and the
+center needn't be inside the passband. It touches no file, and doesn't ask what's keyed. It copies
+the site on the calling thread, which takes about 35 ms for a million couplings.
+
+A center outside 1 Hz to 3,000 GHz gets an `InvalidArgument` error, and `is_frequency` checks that
+before you have a site. Each other refusal is a `RetuneError`, which has the name that you gave.
+
+| `RetuneError` | Why |
+|-|-|
+| `UnknownReceiver` | No receiver has exactly that name. |
+| `ChannelReachesZero` | The center isn't above half the bandwidth. |
+| `NotchOnChannel` | One of the receiver's own notches would cover some of the new channel, so the files wouldn't load with it. This gives the notch's center too. |
+
+A report's limit is shared by all receivers, so a retune can change which of the others' products
+make the list. To compare channels on a crowded site, use the counts `before` in a plan whose most
+is 0, which holds no products.
+
 ## Site files
 The folder's `.json` files together describe one site. Each may have any of these three lists.
 
@@ -233,11 +284,23 @@ file. Neither of those is proved.
 - No receiver gets more than your most. It's `Clear` just if both counts end at 0, and is only
   `NeedsMore` if it has had your most.
 
+**Retuning.** For any site, name and center in range:
+- `retune` succeeds just if a receiver has that name, its channel would lie above 0 Hz, and none of
+  its notches would cover a whole hertz of that channel. It never panics, and can't change the first
+  site, reach the folder or ask what's keyed.
+- The second site has the same transmitters, couplings and receivers, but for that one center. All
+  that's proved above of flagging and planning holds for it, as for a loaded site.
+- For the same keyed carriers, both sites have the same overloads. Every other receiver has the same
+  products at the same levels in a full report, and the same plan.
+
 **Checked on every call:** the keyed report names only transmitters in the site files. It's proved
 that any of those may be named, and that `transmitter_names` gives just those.
 
 **Only tested:**
 - Parsing a file, with its ranges and defaults, and which `LoadError` a bad folder gets.
+- Which `RetuneError` a refused retune gets, and what `is_frequency` answers.
+- That a retuned site answers as its files would with the new center written into them, and is
+  refused just when they would be.
 - That loading doesn't block, that a limit keeps memory small, and that a plan's memory is small.
 - That each cavity is the best by the ranking, and that a receiver is `Stuck` just when none would
   help. Plans are compared with a model that tries each cavity in the files and reads the report.
