@@ -239,13 +239,18 @@ if it's keyed, is inside the preselector's passband, and arrives at or above tha
 and the point are both rounded to 0.01 dB first.
 
 ## What's proved
+These rules are about products and overloads. **An empty report or a `Clear` plan doesn't mean that
+a channel is free,** since nothing looks for a transmitter on the channel itself. A *full report* is
+one with no limit.
+
 **Loading.** These start from what your `SiteFolder` answers, and from what the parser makes of each
-file. Neither of those is proved.
+file. Neither of those is proved. A site file is one whose name ends in `.json`, in either case, and
+doesn't start with a dot. Any other file is skipped without a warning, whatever it holds.
 - If `load_site` gives a site, it has read every site file that was listed, and no other. The site
   has just the transmitters and receivers in those files, and the isolations between them are the
   ones that the files give.
-- The folder listed the same site files twice, and each held the same before and after the second
-  listing. A change that's made and undone between two reads isn't noticed.
+- It gives a site only if two listings had the same site files, and each file held the same before
+  and after the second listing. A change that's made and undone between two reads isn't noticed.
 - It returns a `LoadError` only if a listing fails or has no site file, a file can't be read or
   parsed, the folder changes, a name is repeated, a coupling is contradicted or missing, a notch
   covers some of its channel, or there's no receiver. It gives no site then.
@@ -264,8 +269,8 @@ file. Neither of those is proved.
   couplings to that receiver, and that receiver's notches and intercept.
 - No combination of carriers and coefficients is listed twice for a receiver, in any order.
 - The list is strongest first. Ties go by the receiver's name, and then third order before fifth.
-- A product is left out only when the list has reached your limit, and never if it would rank ahead
-  of one that's listed. `left_out` is exactly how many were.
+- A full report misses no product. With a limit, one is left out only when the list has reached it,
+  and never if it would rank ahead of one that's listed. `left_out` is exactly how many were.
 - The overloads are exactly the keyed carriers that are inside a receiver's passband and arrive at
   or above its overload point, each with its arriving level. The level and the point are worked out
   in floating point, and then rounded.
@@ -276,25 +281,25 @@ file. Neither of those is proved.
 
 **Planning.** For any loaded site, keyed report and budget, if `plan_cavities` returns:
 - It asked once what's keyed, and has a plan for each receiver, in order of name.
-- Take any loaded site with the same transmitters and couplings, where the receiver also has the
-  plan's cavities up to some step, in any order. Its full report for the same keyed carriers has
-  exactly as many overloads and harmful products on that receiver as the step counted.
+- Its counts are right, before any cavity and after each. If you add the cavities up to that step to
+  the receiver's notches, in any order, a full report for the same keyed carriers has exactly that
+  many overloads and harmful products on it.
 - Each cavity is centered on a keyed carrier in the passband, and covers no whole hertz of the
   channel. It lists just the keyed carriers in the passband that it covers, by frequency and name.
-- No receiver gets more than your most. It's `Clear` just if both counts end at 0, and is only
-  `NeedsMore` if it has had your most.
+- No receiver gets more cavities than your budget's `most`, and it's `NeedsMore` only if it got that
+  many. It's `Clear` exactly when both counts end at 0.
 
 **Retuning.** For any site, name and center in range:
-- `retune` succeeds just if a receiver has that name, its channel would lie above 0 Hz, and none of
-  its notches would cover a whole hertz of that channel. It never panics, and can't change the first
-  site, reach the folder or ask what's keyed.
+- `retune` succeeds exactly when a receiver has that name, its channel would lie above 0 Hz, and
+  none of its notches would cover a whole hertz of that channel.
+- It never panics, and can't change the first site, reach the folder or ask what's keyed.
 - The second site has the same transmitters, couplings and receivers, but for that one center. All
   that's proved above of flagging and planning holds for it, as for a loaded site.
 - For the same keyed carriers, both sites have the same overloads. Every other receiver has the same
   products at the same levels in a full report, and the same plan.
 
-**Checked on every call:** the keyed report names only transmitters in the site files. It's proved
-that any of those may be named, and that `transmitter_names` gives just those.
+**Checked on every report and plan:** each keyed name is a transmitter in the site files. It's
+proved that any of those may be named, and that `transmitter_names` gives just those.
 
 **Only tested:**
 - Parsing a file, with its ranges and defaults, and which `LoadError` a bad folder gets.
