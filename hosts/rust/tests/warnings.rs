@@ -210,6 +210,59 @@ fn a_retune_prints_the_second_sites_report_or_plan() {
 }
 
 #[test]
+fn a_carrier_on_the_channel_is_reported_up_to_the_channels_edge() {
+    for center in [155_010_000, 155_016_250] {
+        assert_eq!(
+            run_line(&format!("--retune fire {center} hilltop sheriff roads")),
+            report("on channel: sheriff reaches fire at -15.00 dBm\n")
+        );
+    }
+    for line in [
+        "--retune fire 155016251 hilltop sheriff roads",
+        "--retune fire 155010000 hilltop roads taxi",
+    ] {
+        assert_eq!(run_line(line), report(""));
+    }
+}
+
+#[test]
+fn a_plan_is_not_clear_while_a_carrier_is_on_the_channel() {
+    let start = "fire: overloads 0, harmful 1\n  \
+                   on channel: sheriff reaches fire at -15.00 dBm\n";
+    assert_eq!(
+        run_line("--retune fire 155010000 --plan 200000 25 8 hilltop"),
+        report(&format!(
+            "{start}  notch 155740000 Hz (roads): overloads 0, harmful 0\n  stuck\n"
+        ))
+    );
+    assert_eq!(
+        run_line("--retune fire 155010000 --plan 200000 25 0 hilltop"),
+        report(&format!("{start}  needs more\n"))
+    );
+    assert_eq!(
+        run_line("--retune fire 155010000 --plan 200000 25 8 hilltop roads taxi"),
+        report(
+            "fire: overloads 0, harmful 1\n  \
+               notch 155740000 Hz (roads): overloads 0, harmful 0\n  \
+               clear\n"
+        )
+    );
+}
+
+#[test]
+fn a_carrier_on_the_channel_may_be_an_overload_too() {
+    let folder = hilltop_with("on_channel_overload", &[(": 65}", ": 45}")]);
+    let folder = folder.to_str().unwrap();
+    assert_eq!(
+        run(&["--retune", "fire", "155010000", folder, "sheriff"]),
+        report(
+            "overload: sheriff reaches fire at 5.00 dBm\n\
+             on channel: sheriff reaches fire at 5.00 dBm\n"
+        )
+    );
+}
+
+#[test]
 fn a_refused_retune_says_why_and_nothing_else() {
     for rest in ["hilltop", "hilltop sherif", "--plan 200000 25 8 hilltop"] {
         for name in ["fier", "Fire", "sheriff"] {
