@@ -9,6 +9,7 @@ import ./rules
 import ./site { Site, SiteError }
 import ./site_file { SiteFile }
 import ./site_rules
+import ./warning_rules
 
 // A folder of site files. The daemon reaches the disk in its own asynchronous way, because a read
 // that the library made itself would block the thread that polls it.
@@ -208,6 +209,14 @@ export fn plan_cavities(site: Site, budget: Budget) -> List<ReceiverPlan> uses K
         each.receiver != receiver.name
           or 2 * (cavity.frequency_hz - receiver.channel_hz).abs() > budget.width_hz
       }
+    }
+  }
+
+  // Nor is a channel called clear while the receiver hears a transmitter on it.
+  claim every Keying.keyed returned keyed {
+    every at, receiver in site.receivers {
+      result[at].outcome is not :clear
+        or site.transmitters.all(each => not warning_rules.is_on_channel(each, receiver, keyed))
     }
   }
 
