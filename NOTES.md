@@ -37,6 +37,8 @@
     refused.
 17. A retune moves only the center of one receiver's channel. It changes no other receiver's
     products or plan, and no overload.
+18. I'm warned of every keyed carrier that's inside a receiver's passband and within its channel's
+    edges, however weak, and of no other, whatever my limit. That receiver's plan is never clear.
 
 ## Other rules that a user would notice
 - A folder is one site, so carriers from different files mix.

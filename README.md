@@ -3,8 +3,8 @@
 A library for a radio site's monitoring daemon, in Rust. It loads a folder of site files without
 blocking, and flags the third- and fifth-order products that each receiver's own front end makes on
 its channel, strongest first. A product isn't flagged if the preselector stops any of its carriers.
-It also warns of each carrier that's strong enough to overload a receiver, plans which cavities to
-add, and lets you try a receiver on another channel.
+It also warns of each carrier that's strong enough to overload a receiver, and of a channel that
+can't be used. It plans which cavities to add, and lets you try a receiver on another channel.
 
 ## Try it
     stet release desense.stet --lib rust -o dist/rust
@@ -19,8 +19,13 @@ them after the folder, as in `hilltop sheriff roads`.
     -146.00 dBm on fire at 154280000 Hz: +3 roads -2 taxi
 
 The site's pager would land there too, as 2 roads - pager, but it's outside the preselector.
-Any overloads are printed first, each as `overload: sheriff reaches fire at 20.00 dBm`. If any keyed
-names aren't in the site files, it says which on standard error, prints no report, and exits with 1.
+Any overloads and [warnings](#warnings) are printed before the products, in this order.
+
+    overload: sheriff reaches fire at 5.00 dBm
+    on channel: sheriff reaches fire at 5.00 dBm
+
+If any keyed names aren't in the site files, it says which on standard error, prints no report, and
+exits with 1.
 
 With `--plan WIDTH_HZ DEPTH_DB MOST` before the folder, it prints a [plan](#plans) in place of the
 report. Bad or missing values get the usage message, and it exits with 2. This is what
@@ -30,6 +35,8 @@ report. Bad or missing values get the usage message, and it exits with 2. This i
       notch 155010000 Hz (sheriff): overloads 0, harmful 2
       notch 155010000 Hz (sheriff): overloads 0, harmful 0
       clear
+
+A receiver's warnings are indented under its first line.
 
 With `--retune RECEIVER CHANNEL_HZ` once, before the folder and any `--plan`, it prints the report
 or plan with that receiver on [another channel](#trying-other-channels). A missing value, or a
@@ -88,9 +95,9 @@ for name in keyed.difference(&known) {
 
 `flag_products` computes on the calling thread, and can't be stopped early, so keep it off your
 event loop. It holds up to your limit of products for each receiver, at about 1 KB each, but it
-visits every one to count it. It also holds every overload, at about 200 bytes each, and each
-transmitter may overload each receiver. These figures are for 20 receivers with 12.5 kHz channels
-and 5 MHz passbands, and a limit of 50.
+visits every one to count it. It also holds every overload and warning, at about 200 bytes each, and
+each transmitter may overload each receiver, or be on its channel. These figures are for 20
+receivers with 12.5 kHz channels and 5 MHz passbands, and a limit of 50.
 
 | Keyed carriers in each passband | Products | Time | Memory |
 |-:|-:|-:|-:|
@@ -98,6 +105,16 @@ and 5 MHz passbands, and a limit of 50.
 | 60 | 2.5 million | 0.6 s | 4 MB |
 | 100 | 34 million | 7 s | 4 MB |
 | 200 | 1.1 billion | 200 s | 4 MB |
+
+## Warnings
+A channel may be useless though no product lands on it. A report warns of that, and a limit neither
+drops nor counts a warning.
+
+- **`on_channel`** has each keyed carrier that's inside a receiver's passband and within its
+  channel's edges, inclusive, however weak it is. Each has its receiver and its arriving level, and
+  they're rounded and ranked as overloads are. One may be an overload too.
+
+Each receiver's plan has its own warnings, in `on_channel`. They change no cavity or count.
 
 ## Plans
 ```rust
@@ -127,8 +144,8 @@ Totals use the rounded levels, and a tie goes to the lowest frequency. **A plan 
 shortest,** since it never looks past the next cavity.
 
 There's a plan for every receiver, in order of name. It has the counts of overloads and harmful
-products `before` any cavity, and `after` each. Its `outcome` is `Clear` if both end at 0, or else
-`NeedsMore` if another cavity would help, or else `Stuck`.
+products `before` any cavity, and `after` each. Its `outcome` is `Clear` if both end at 0 and it has
+no warning, or else `NeedsMore` if another cavity would help, or else `Stuck`.
 
 `plan_cavities` computes on the calling thread too, and can't be stopped early. It holds no
 products, so it goes through a receiver's once at first, and once more for each cavity. A plan of 8
@@ -239,9 +256,7 @@ if it's keyed, is inside the preselector's passband, and arrives at or above tha
 and the point are both rounded to 0.01 dB first.
 
 ## What's proved
-These rules are about products and overloads. **An empty report or a `Clear` plan doesn't mean that
-a channel is free,** since nothing looks for a transmitter on the channel itself. A *full report* is
-one with no limit.
+A *full report* is one with no limit.
 
 **Loading.** These start from what your `SiteFolder` answers, and from what the parser makes of each
 file. Neither of those is proved. A site file is one whose name ends in `.json`, in either case, and
@@ -274,8 +289,10 @@ doesn't start with a dot. Any other file is skipped without a warning, whatever 
 - The overloads are exactly the keyed carriers that are inside a receiver's passband and arrive at
   or above its overload point, each with its arriving level. The level and the point are worked out
   in floating point, and then rounded.
-- Each overload is listed once, strongest first. Ties go by the receiver's name, and then the
-  transmitter's.
+- `on_channel` has exactly the keyed carriers that are inside a receiver's passband and within its
+  channel's edges, each with its arriving level.
+- Each overload, and each carrier on a channel, is listed once, strongest first. Ties go by the
+  receiver's name, and then the transmitter's.
 - A receiver's notches change none of another's products or overloads, and the order of its own
   changes no level. With a limit, they can change which products make the list.
 
@@ -287,7 +304,9 @@ doesn't start with a dot. Any other file is skipped without a warning, whatever 
 - Each cavity is centered on a keyed carrier in the passband, and covers no whole hertz of the
   channel. It lists just the keyed carriers in the passband that it covers, by frequency and name.
 - No receiver gets more cavities than your budget's `most`, and it's `NeedsMore` only if it got that
-  many. It's `Clear` exactly when both counts end at 0.
+  many and has an overload or a harmful product left.
+- Its warnings are exactly that receiver's, by the rules for a report. It's `Clear` exactly when it
+  has none, and both counts end at 0.
 
 **Retuning.** For any site, name and center in range:
 - `retune` succeeds exactly when a receiver has that name, its channel would lie above 0 Hz, and
@@ -307,8 +326,9 @@ proved that any of those may be named, and that `transmitter_names` gives just t
 - That a retuned site answers as its files would with the new center written into them, and is
   refused just when they would be.
 - That loading doesn't block, that a limit keeps memory small, and that a plan's memory is small.
-- That each cavity is the best by the ranking, and that a receiver is `Stuck` just when none would
-  help. Plans are compared with a model that tries each cavity in the files and reads the report.
+- That each cavity is the best by the ranking, and that a receiver that isn't `Clear` is `Stuck`
+  just when none would help. Plans are compared with a model that tries each cavity in the files and
+  reads the report.
 - That the files still load once a plan's cavities are written into them.
 - That adding a notch never makes a product or an overload stronger, once levels are rounded.
 - That the formula is a fair model. It's compared with a simulated front end, for products of one

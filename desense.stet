@@ -126,7 +126,7 @@ export fn load_site() waits -> Site fails LoadError uses SiteFolder {
 
 // Asks which transmitters are keyed, and returns the products that they make on each receiver's
 // channel, strongest first. With a `limit`, it returns that many at most, and counts the rest. It
-// also lists every carrier that overloads a receiver, whatever the limit.
+// also lists every carrier that overloads a receiver or is on its channel, whatever the limit.
 //
 // It computes on the calling thread, which takes a while if a preselector passes dozens of keyed
 // carriers.
@@ -152,6 +152,11 @@ export fn flag_products(site: Site, limit: Size?) -> Report uses Keying {
 
   claim every Keying.keyed returned keyed { rules.are_the_overloads(result.overloads, site, keyed) }
   claim rules.are_ranked_once_each(result.overloads)
+  claim every Keying.keyed returned keyed {
+    warning_rules.are_on_channels(result.on_channel, site, keyed)
+  }
+
+  claim warning_rules.are_ranked_once_each(result.on_channel)
   claim rules.counts_each_once(result.products)
   claim rules.is_ranked(result.products)
   claim rules.keeps_to(result, limit)

@@ -3,6 +3,7 @@ import sim
 import tasks
 import ./samples { notch, on_mast, on_roof }
 import ./site_file { Notch }
+import ./warnings { CarrierOnChannel }
 
 const county: [u8] = embed "hosts/rust/hilltop/county.json"
 const tenants: [u8] = embed "hosts/rust/hilltop/tenants.json"
@@ -37,6 +38,8 @@ fn hilltop_with_county(contents: [u8]) -> FakeFolder {
   files["county.json"] = contents
   FakeFolder { files }
 }
+
+const empty_report = Report { overloads: [], on_channel: [], products: [], left_out: 0 }
 
 with SiteFolder = hilltop()
 
@@ -91,7 +94,7 @@ test "a site needs a receiver, but not a transmitter" {
   listening = SiteFile { ..site_file.parse(county), transmitters: [] }
   with SiteFolder = folder_of("county.json", json.encode(listening)) {
     Keying.keyed.answer_next(Set<Text>())
-    expect flag_products(load_site(), none) == Report { overloads: [], products: [], left_out: 0 }
+    expect flag_products(load_site(), none) == empty_report
   }
 }
 
@@ -238,7 +241,7 @@ test "overloads are listed whatever the limit, and whether or not a product land
 
   alone = report_on(file, ["sheriff"])
   expect overloads(alone) == ["fire by sheriff at 20.00"] and alone.products.is_empty()
-  expect report_on(file, ["pager"]) == Report { overloads: [], products: [], left_out: 0 }
+  expect report_on(file, ["pager"]) == empty_report
 }
 
 fn overloads_with_north_at(isolation_db: site_file.Loss) -> List<Text> {
@@ -499,6 +502,16 @@ test "a retune leaves other receivers and the first site alone, and can be follo
   expect lines_of(first).sorted() == (usual_lines("ambulance") + usual_lines("fire")).sorted()
   expect lines_of(second).sorted() == (usual_lines("ambulance") + lower_lines).sorted()
   expect lines_of(third) == lower_lines
+}
+
+test "a limit neither drops nor counts a carrier on the channel" {
+  var file = sample()
+  file.couplings[0].isolation_db = 45.0
+  file.receivers[0].channel_hz = 155_010_000
+  report = report_on(file, ["sheriff"], limit: 0)
+  expect overloads(report) == ["fire by sheriff at 5.00"] and report.left_out == 0
+  expect report.on_channel
+    == [CarrierOnChannel { receiver: "fire", transmitter: "sheriff", level_dbm: 5.00 }]
 }
 
 // The pager is on this channel, but the preselector still stops it.

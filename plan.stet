@@ -9,6 +9,7 @@ import ./site { Site }
 import ./site_file { Depth, Notch, Receiver, Transmitter }
 import ./site_rules
 import ./tally { Tally }
+import ./warnings { CarrierOnChannel }
 
 pub type CavityCount = Int where 0 <= it <= 100
 
@@ -42,14 +43,16 @@ pub data Cavity {
   after: Counts,
 }
 
-// How a receiver stands with all of its cavities. It's `clear` if both counts are 0, or else
-// `needs_more` if another cavity would help.
+// How a receiver stands with all of its cavities. It's `clear` if both counts are 0 and it has no
+// warning, or else `needs_more` if another cavity would help.
 pub type Outcome = clear | needs_more | stuck
 
 pub data ReceiverPlan {
   receiver: Text,
   // With just the notches that it has.
   before: Counts,
+  // Its own, as a report has them. No cavity can cover one.
+  on_channel: List<CarrierOnChannel>,
   // In the order to add them.
   cavities: List<Cavity>,
   outcome: Outcome,
@@ -108,14 +111,19 @@ fn plan_for(site: Site, keyed: Set<Text>, receiver: Receiver, budget: Budget) ->
     })
   }
 
-  ReceiverPlan { receiver: receiver.name, before: first.counts, cavities, outcome: last.outcome() }
+  on_channel = warnings.on_channel_in(site, keyed, receiver)
+  outcome = last.outcome(has_warning: not on_channel.is_empty())
+  ReceiverPlan { receiver: receiver.name, before: first.counts, on_channel, cavities, outcome }
 }
 
 // `best` is the cavity that would help most, if any would.
 data Survey { counts: Counts, best: Notch? }
 
-fn Survey.outcome(self) -> Outcome {
-  if @counts.overloads == 0 and @counts.harmful == 0 { return :clear }
+fn Survey.outcome(self, has_warning: Bool) -> Outcome {
+  if @counts.overloads == 0 and @counts.harmful == 0 {
+    return if has_warning { :stuck } else { :clear }
+  }
+
   if @best is none { :stuck } else { :needs_more }
 }
 

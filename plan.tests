@@ -155,16 +155,19 @@ fn plain_plan(take file: SiteFile, at: Int, keyed: Set<Text>, budget: Budget) ->
     })
   }
 
+  name = edited.receivers[at].name
+  report = flag(Site.of([edited]), keyed)
+  on_channel = report.on_channel.filter(each => each.receiver == name)
   outcome: Outcome = if standing_of(edited, at, keyed).counts()
       == Counts { overloads: 0, harmful: 0 } {
-    :clear
+    if on_channel.is_empty() { :clear } else { :stuck }
   } else if plain_best(edited, at, keyed, budget) is not none {
     :needs_more
   } else {
     :stuck
   }
 
-  ReceiverPlan { receiver: edited.receivers[at].name, before, cavities, outcome }
+  ReceiverPlan { receiver: name, before, on_channel, cavities, outcome }
 }
 
 test "a plan is the one that writing each cavity into the files and reading the report gives" {
@@ -180,6 +183,7 @@ test "the drawn jobs end in every way, and have cavities that repeat and that co
     expect plans.count(plan => plan.outcome == outcome and plan.cavities.size > 1) >= 10
   }
 
+  expect plans.count(plan => plan.on_channel.size > 1) >= 10
   expect plans.count(plan => plan.before.overloads > 1 and plan.cavities.size > 1) >= 10
   expect plans.count(plan => plan.cavities.any(cavity => cavity.carriers.size > 2)) >= 10
   expect plans.count(

@@ -9,6 +9,7 @@ import ./rules
 import ./site { Site }
 import ./site_file { Notch, Receiver }
 import ./site_rules
+import ./warning_rules
 
 // These are the counts in the site's full report.
 pub spec fn are_reported(counts: Counts, receiver: Receiver, site: Site, keyed: Set<Text>) -> Bool {
@@ -97,12 +98,14 @@ pub spec fn is_usable(
     and cavity.carriers == covered.map(each => Text(each.name))
 }
 
-// It's clear just if nothing is left, and only needs more if it has had the most that it may.
+// It's clear just if nothing is left and it has no warning. It only needs more if something is
+// left, and it has had the most that it may.
 pub spec fn ends_truly(plan: ReceiverPlan, budget: Budget) -> Bool {
   left = if plan.cavities.last() is some(cavity) { cavity.after } else { plan.before }
+  is_cleared = left.overloads == 0 and left.harmful == 0
   plan.cavities.size <= budget.most
-    and (plan.outcome is :clear) == (left.overloads == 0 and left.harmful == 0)
-    and if plan.outcome is :needs_more { plan.cavities.size == budget.most }
+    and (plan.outcome is :clear) == (is_cleared and plan.on_channel.is_empty())
+    and if plan.outcome is :needs_more { not is_cleared and plan.cavities.size == budget.most }
 }
 
 pub spec fn is_plan_of(
@@ -113,6 +116,8 @@ pub spec fn is_plan_of(
   budget: Budget,
 ) -> Bool {
   plan.receiver == receiver.name
+    and warning_rules.are_on_channel_of(plan.on_channel, receiver, site, keyed)
+    and warning_rules.are_ranked_once_each(plan.on_channel)
     and ends_truly(plan, budget)
     and are_counts_with(plan.before, receiver.notches, receiver, site, keyed)
     and (every cavity in plan.cavities { is_usable(cavity, receiver, site, keyed, budget) })

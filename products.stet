@@ -14,6 +14,8 @@ import ./site { Site, is_in_order }
 import ./site_file { Receiver, Transmitter }
 import ./site_rules
 import ./tally { Tally, is_harmful }
+import ./warning_rules
+import ./warnings { CarrierOnChannel }
 
 // One carrier's share of a product. In 2A - B, A's coefficient is 2 and B's is -1.
 pub data Term { transmitter: Text, frequency_hz: Hertz, coefficient: Coefficient }
@@ -42,13 +44,16 @@ pub data Overload {
 pub data Report {
   // Every overload, whatever the caller's limit, strongest first.
   overloads: List<Overload>,
+  // Every carrier that's on a receiver's channel, whatever the limit, strongest first.
+  on_channel: List<CarrierOnChannel>,
   // The strongest products, strongest first.
   products: List<Product>,
   // How many weaker products were left out, to keep to the caller's limit.
   left_out: Int,
 }
 
-// Returns the keyed transmitters' overloads, and their products or just the `limit` strongest.
+// Returns the keyed transmitters' overloads and warnings, and their products or just the `limit`
+// strongest.
 pub fn flag(site: Site, keyed: Set<Text>, limit: Size? = none) -> Report {
   claim rules.flags_nothing_false(result.products, site, keyed)
   claim rules.keeps_the_strongest(result.products, site, keyed)
@@ -59,8 +64,11 @@ pub fn flag(site: Site, keyed: Set<Text>, limit: Size? = none) -> Report {
   claim rules.keeps_to(result, limit)
   claim rules.are_the_overloads(result.overloads, site, keyed)
   claim rules.are_ranked_once_each(result.overloads)
+  claim warning_rules.are_on_channels(result.on_channel, site, keyed)
+  claim warning_rules.are_ranked_once_each(result.on_channel)
 
   var overloads = List<Overload>(), products = List<Product>(), left_out = 0
+  var on_channel = List<CarrierOnChannel>()
   for at, receiver in site.receivers {
     invariant every product in products {
       any i in 0..at { rules.is_true_of(product, site.receivers[i], site, keyed) }
@@ -88,6 +96,17 @@ pub fn flag(site: Site, keyed: Set<Text>, limit: Size? = none) -> Report {
       }
     }
 
+    invariant on_channel.all_distinct(carrier => (carrier.receiver, carrier.transmitter))
+    invariant every i in 0..at {
+      warning_rules.misses_none(on_channel, site.receivers[i], site, keyed)
+    }
+
+    invariant every carrier in on_channel {
+      any i in 0..at {
+        warning_rules.is_true_of(carrier, site.receivers[i], site, keyed)
+      }
+    }
+
     report = flag_in(site, keyed, receiver, limit)
     spec more = report.products.size + report.left_out
     proof counts_add(products.size + left_out, more, at, site, keyed)
@@ -100,9 +119,11 @@ pub fn flag(site: Site, keyed: Set<Text>, limit: Size? = none) -> Report {
     left_out += report.left_out
     products.append(take report.products)
     overloads.append(take report.overloads)
+    on_channel.append(take report.on_channel)
   }
 
   overloads.sort_by(each => (-each.level_dbm, each.receiver[..], each.transmitter[..]))
+  warnings.rank(edit on_channel)
 
   proof all_are_counted(products.size + left_out, site, keyed)
   spec unsorted = products
@@ -112,10 +133,10 @@ pub fn flag(site: Site, keyed: Set<Text>, limit: Size? = none) -> Report {
   spec sorted = products
   left_out += keep_first(edit products, limit)
   proof first_are_strongest(unsorted, sorted, products, site, keyed, limit)
-  Report { overloads, products, left_out }
+  Report { overloads, on_channel, products, left_out }
 }
 
-// Returns one receiver's overloads, and its products or just the `limit` strongest.
+// Returns one receiver's overloads and warnings, and its products or just the `limit` strongest.
 fn flag_in(site: Site, keyed: Set<Text>, receiver: Receiver, limit: Size?) -> Report {
   proved require any each in site.receivers { identical(each, receiver) }
 
@@ -138,9 +159,13 @@ fn flag_in(site: Site, keyed: Set<Text>, receiver: Receiver, limit: Size?) -> Re
     result.overloads.has(overload) == rules.is_overload_of(overload, receiver, site, keyed)
   }
 
+  claim warning_rules.are_on_channel_of(result.on_channel, receiver, site, keyed)
+  claim warning_rules.are_ranked_once_each(result.on_channel)
+
   carriers = carriers_in(site, keyed, receiver)
   input_dbm = carriers.map(carrier => input_level(site, carrier, receiver))
   overloads = overloads_in(site, keyed, receiver)
+  on_channel = warnings.on_channel_in(site, keyed, receiver)
   (low, high) = receiver.channel_edges()
   var best = Shortlist.new(receiver, input_dbm, limit)
   mixing.offer_products(carriers.map(carrier => carrier.frequency_hz), low, high, edit best)
@@ -152,7 +177,7 @@ fn flag_in(site: Site, keyed: Set<Text>, receiver: Receiver, limit: Size?) -> Re
   products =
     best.kept.map(each => describe(receiver, carriers, each.parts, each.strength.level_dbm))
   proof first_make_a_report(products, all, carriers, best.input_dbm, receiver, site, keyed, limit)
-  Report { overloads, products, left_out: best.left_out }
+  Report { overloads, on_channel, products, left_out: best.left_out }
 }
 
 pub fn overloads_in(site: Site, keyed: Set<Text>, receiver: Receiver) -> List<Overload> {

@@ -161,22 +161,23 @@ test "random sites agree with the plain rules, in whatever order they're listed"
 
   keyed = copy transmitters[..4]
   names = Set.of(keyed.map(each => Text(each.name)))
-  products = flag(site_of(transmitters, receivers), names).products
+  whole = flag(site_of(transmitters, receivers), names)
+  products = whole.products
+  expect whole.overloads.is_empty() and whole.left_out == 0
   expect lines(products).sorted()
     == receivers.flat_map(each => plain_lines(keyed, each).keys()).sorted()
   expect products.map(product => -product.level_dbm).is_sorted()
 
   limit = rng.below(products.size + 2)
   expect flag(site_of(transmitters, receivers), names, limit) == Report {
-    overloads: [],
+    ..whole,
     products: products.first_items(limit),
     left_out: max(products.size - limit, 0),
   }
 
   rng.shuffle(edit transmitters)
   rng.shuffle(edit receivers)
-  expect flag(site_of(transmitters, receivers), names)
-    == Report { overloads: [], products, left_out: 0 }
+  expect flag(site_of(transmitters, receivers), names) == whole
 }
 
 // No proof says that a call doesn't overflow, or that its levels fit.

@@ -1,4 +1,4 @@
-//! Prints a site's overloads and its strongest products: monitor FOLDER [KEYED...].
+//! Prints a site's overloads, its warnings and its strongest products: monitor FOLDER [KEYED...].
 //! With no names, every transmitter is keyed. With `--plan WIDTH_HZ DEPTH_DB MOST` before the
 //! folder, it prints the cavities to add instead. With `--retune RECEIVER CHANNEL_HZ` before all of
 //! those, it answers as if that receiver's channel were centered there.
@@ -14,7 +14,8 @@ use std::{env, process::ExitCode};
 use monitor::{in_background, DiskFolder, OnAir};
 use stet_desense::stet::block_on;
 use stet_desense::{
-    flag_products, is_frequency, load_site, plan_cavities, Budget, Counts, Outcome, Product, Site,
+    flag_products, is_frequency, load_site, plan_cavities, Budget, CarrierOnChannel, Counts,
+    Outcome, Product, Site,
 };
 
 const SHOWN: usize = 50;
@@ -131,6 +132,9 @@ async fn print_report(site: Site, on_air: OnAir) -> Result<(), Box<dyn Error>> {
             overload.transmitter, overload.receiver, overload.level_dbm
         )?;
     }
+    for carrier in &report.on_channel {
+        writeln!(out, "{}", describe_on_channel(carrier))?;
+    }
     for product in &report.products {
         writeln!(out, "{}", describe(product))?;
     }
@@ -138,6 +142,13 @@ async fn print_report(site: Site, on_air: OnAir) -> Result<(), Box<dyn Error>> {
         writeln!(out, "and {} more, none stronger", report.left_out)?;
     }
     Ok(())
+}
+
+fn describe_on_channel(carrier: &CarrierOnChannel) -> String {
+    format!(
+        "on channel: {} reaches {} at {} dBm",
+        carrier.transmitter, carrier.receiver, carrier.level_dbm
+    )
 }
 
 fn describe(product: &Product) -> String {
@@ -161,6 +172,9 @@ async fn print_plan(site: Site, budget: Budget, on_air: OnAir) -> Result<(), Box
     let mut out = io::stdout().lock();
     for plan in &plans {
         writeln!(out, "{}: {}", plan.receiver, describe_counts(&plan.before))?;
+        for carrier in &plan.on_channel {
+            writeln!(out, "  {}", describe_on_channel(carrier))?;
+        }
         for cavity in &plan.cavities {
             writeln!(
                 out,

@@ -97,11 +97,12 @@ fn the_caller_prints_the_strongest_fifty_and_counts_the_rest() {
 
     let site = block_on(load_site(&DiskFolder(folder))).unwrap();
     let whole = flag_products(&site, None, &OnAir::All).unwrap();
-    for (line, product) in lines.iter().zip(&whole.products[..50]) {
+    assert_eq!(lines[0], "on channel: t5 reaches fire at -25.00 dBm");
+    for (line, product) in lines[1..].iter().zip(&whole.products[..50]) {
         assert!(line.starts_with(&format!("{} dBm on fire", product.level_dbm)));
     }
     let rest = count_products(&frequencies) - 50;
-    assert_eq!(lines[50..], [format!("and {rest} more, none stronger")]);
+    assert_eq!(lines[51..], [format!("and {rest} more, none stronger")]);
 }
 
 // The channels are far below the carriers, so that no product lands.

@@ -217,12 +217,14 @@ fn a_carrier_on_the_channel_is_reported_up_to_the_channels_edge() {
             report("on channel: sheriff reaches fire at -15.00 dBm\n")
         );
     }
-    for line in [
-        "--retune fire 155016251 hilltop sheriff roads",
-        "--retune fire 155010000 hilltop roads taxi",
-    ] {
-        assert_eq!(run_line(line), report(""));
-    }
+    assert_eq!(
+        run_line("--retune fire 155016251 hilltop sheriff roads"),
+        report("")
+    );
+    assert_eq!(
+        run_line("--retune fire 155010000 hilltop roads taxi"),
+        report("-82.00 dBm on fire at 155010000 Hz: +2 roads -1 taxi\n")
+    );
 }
 
 #[test]
