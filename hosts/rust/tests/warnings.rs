@@ -264,6 +264,47 @@ fn a_carrier_on_the_channel_may_be_an_overload_too() {
     );
 }
 
+const UNHEARD_PLAN: &str = "fire: overloads 0, harmful 0\n  outside passband: fire\n  stuck\n";
+
+#[test]
+fn a_preselector_that_is_written_in_megahertz_gets_a_warning() {
+    let folder = hilltop_with("megahertz", &[("153000000", "153"), ("157000000", "157")]);
+    assert_eq!(monitor(&folder, &[]), report("outside passband: fire\n"));
+    assert_eq!(plan("200000 25 8", &folder, &[]), report(UNHEARD_PLAN));
+}
+
+#[test]
+fn so_does_a_retune_past_the_passbands_edge() {
+    assert_eq!(run_line("--retune fire 157000000 hilltop"), report(""));
+    assert_eq!(
+        run_line("--retune fire 157000000 --plan 200000 25 8 hilltop"),
+        report("fire: overloads 0, harmful 0\n  clear\n")
+    );
+    for center in [157_000_001, 460_000_000] {
+        assert_eq!(
+            run_line(&format!("--retune fire {center} hilltop")),
+            report("outside passband: fire\n")
+        );
+        assert_eq!(
+            run_line(&format!(
+                "--retune fire {center} --plan 200000 25 8 hilltop"
+            )),
+            report(UNHEARD_PLAN)
+        );
+    }
+
+    // The pager is on this channel, but the preselector stops it.
+    assert_eq!(
+        run_line("--retune fire 157200000 hilltop"),
+        report(
+            "outside passband: fire\n\
+             -72.98 dBm on fire at 157200000 Hz: -1 sheriff +1 roads +1 taxi\n\
+             -90.00 dBm on fire at 157200000 Hz: -1 roads +2 taxi\n\
+             -124.00 dBm on fire at 157200000 Hz: -2 sheriff +3 roads\n"
+        )
+    );
+}
+
 #[test]
 fn a_refused_retune_says_why_and_nothing_else() {
     for rest in ["hilltop", "hilltop sherif", "--plan 200000 25 8 hilltop"] {
