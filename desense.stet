@@ -225,6 +225,11 @@ export fn plan_cavities(site: Site, budget: Budget) -> List<ReceiverPlan> uses K
     }
   }
 
+  // Or while the receiver can't hear that channel.
+  claim every at, receiver in site.receivers {
+    result[at].outcome is not :clear or not warning_rules.is_outside_passband(receiver)
+  }
+
   keyed = Keying.keyed(site.transmitter_names())
   plans = plan.make(site, keyed, budget)
   proof plan_rules.centers_are_off_channel(plans, site, keyed, budget)

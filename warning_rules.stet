@@ -14,6 +14,12 @@ pub spec fn is_on_channel(transmitter: Transmitter, receiver: Receiver, keyed: S
     and 2 * (transmitter.frequency_hz - receiver.channel_hz).abs() <= receiver.bandwidth_hz
 }
 
+// The center of its channel is outside its passband.
+pub spec fn is_outside_passband(receiver: Receiver) -> Bool {
+  receiver.channel_hz < receiver.preselector.low_hz
+    or receiver.channel_hz > receiver.preselector.high_hz
+}
+
 // It names the receiver and a transmitter that's on its channel, with the level that arrives.
 pub spec fn is_true_of(
   carrier: CarrierOnChannel,
