@@ -39,6 +39,8 @@
     products or plan, and no overload.
 18. I'm warned of every keyed carrier that's inside a receiver's passband and within its channel's
     edges, however weak, and of no other, whatever my limit. That receiver's plan is never clear.
+19. I'm warned of every receiver whose channel's center is outside its passband, and of no other,
+    whatever is keyed and whatever my limit. Its plan is never clear.
 
 ## Other rules that a user would notice
 - A folder is one site, so carriers from different files mix.
@@ -59,7 +61,6 @@
 - A coupling may be given twice if both agree.
 - An odd bandwidth puts the channel's edges on half a hertz, and they aren't rounded outward.
 - A preselector's edges are inside its passband.
-- A channel needn't be inside its own preselector's passband.
 - Two transmitters on one frequency are different carriers.
 - A single carrier's third and fifth harmonics count, if the preselector passes the carrier itself.
 - A product's order is the sum of its coefficients' sizes, so A + B - B, which is just A, isn't one.

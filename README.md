@@ -23,6 +23,7 @@ Any overloads and [warnings](#warnings) are printed before the products, in this
 
     overload: sheriff reaches fire at 5.00 dBm
     on channel: sheriff reaches fire at 5.00 dBm
+    outside passband: fire
 
 If any keyed names aren't in the site files, it says which on standard error, prints no report, and
 exits with 1.
@@ -113,8 +114,11 @@ drops nor counts a warning.
 - **`on_channel`** has each keyed carrier that's inside a receiver's passband and within its
   channel's edges, inclusive, however weak it is. Each has its receiver and its arriving level, and
   they're rounded and ranked as overloads are. One may be an overload too.
+- **`outside_passband`** names each receiver whose channel's center is outside its passband, in
+  order of name, whatever is keyed. Such a site still loads or retunes.
 
-Each receiver's plan has its own warnings, in `on_channel`. They change no cavity or count.
+Each receiver's plan has its own warnings, in `on_channel` and `is_outside_passband`. They change no
+cavity or count.
 
 ## Plans
 ```rust
@@ -163,7 +167,7 @@ deep.
 
 ## Trying other channels
 ```rust
-for channel_hz in [153_550_000, 154_286_251, 6_250] {
+for channel_hz in [153_550_000, 154_286_251, 155_010_000, 6_250] {
     let trial = match site.retune("fire", channel_hz) {
         Ok(trial) => trial,
         Err(stet::Error::Failed(refusal)) => {
@@ -174,7 +178,13 @@ for channel_hz in [153_550_000, 154_286_251, 6_250] {
     };
     let report = in_background(move || flag_products(&trial, None, &OnAir::All)).await?;
     let on_fire = report.products.iter().filter(|each| each.receiver == "fire");
-    println!("{channel_hz} Hz: {} products", on_fire.count());
+    let is_useless = report.on_channel.iter().any(|each| each.receiver == "fire")
+        || report.outside_passband.iter().any(|name| name == "fire");
+    if is_useless {
+        println!("{channel_hz} Hz: can't be used");
+    } else {
+        println!("{channel_hz} Hz: {} products", on_fire.count());
+    }
 }
 ```
 
@@ -182,12 +192,13 @@ On the sample site, that prints these lines.
 
     153550000 Hz: 3 products
     154286251 Hz: 0 products
+    155010000 Hz: can't be used
     6250 Hz: fire's channel would reach down to 0 Hz
 
 `retune` gives a second site, for reports, plans or another retune, and leaves the first as it was.
-Only the channel's center moves. **The preselector and the notches stay where they are,** and the
-center needn't be inside the passband. It touches no file, and doesn't ask what's keyed. It copies
-the site on the calling thread, which takes about 35 ms for a million couplings.
+Only the channel's center moves. **The preselector and the notches stay where they are,** so a
+center outside the passband gets a [warning](#warnings). It touches no file, and doesn't ask what's
+keyed. It copies the site on the calling thread, which takes about 35 ms for a million couplings.
 
 A center outside 1 Hz to 3,000 GHz gets an `InvalidArgument` error, and `is_frequency` checks that
 before you have a site. Each other refusal is a `RetuneError`, which has the name that you gave.
@@ -199,8 +210,8 @@ before you have a site. Each other refusal is a `RetuneError`, which has the nam
 | `NotchOnChannel` | One of the receiver's own notches would cover some of the new channel, so the files wouldn't load with it. This gives the notch's center too. |
 
 A report's limit is shared by all receivers, so a retune can change which of the others' products
-make the list. To compare channels on a crowded site, use the counts `before` in a plan whose most
-is 0, which holds no products.
+make the list. To compare channels on a crowded site, use the warnings and the counts `before` in a
+plan whose most is 0, which holds no products.
 
 ## Site files
 The folder's `.json` files together describe one site. Each may have any of these three lists.
@@ -291,6 +302,8 @@ doesn't start with a dot. Any other file is skipped without a warning, whatever 
   in floating point, and then rounded.
 - `on_channel` has exactly the keyed carriers that are inside a receiver's passband and within its
   channel's edges, each with its arriving level.
+- `outside_passband` has exactly the receivers whose channel's center is outside their passband, in
+  order of name.
 - Each overload, and each carrier on a channel, is listed once, strongest first. Ties go by the
   receiver's name, and then the transmitter's.
 - A receiver's notches change none of another's products or overloads, and the order of its own

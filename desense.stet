@@ -126,7 +126,8 @@ export fn load_site() waits -> Site fails LoadError uses SiteFolder {
 
 // Asks which transmitters are keyed, and returns the products that they make on each receiver's
 // channel, strongest first. With a `limit`, it returns that many at most, and counts the rest. It
-// also lists every carrier that overloads a receiver or is on its channel, whatever the limit.
+// also lists every carrier that overloads a receiver or is on its channel, and every receiver whose
+// channel is outside its passband, whatever the limit.
 //
 // It computes on the calling thread, which takes a while if a preselector passes dozens of keyed
 // carriers.
@@ -157,6 +158,7 @@ export fn flag_products(site: Site, limit: Size?) -> Report uses Keying {
   }
 
   claim warning_rules.are_ranked_once_each(result.on_channel)
+  claim result.outside_passband == warning_rules.names_outside_passband(site.receivers)
   claim rules.counts_each_once(result.products)
   claim rules.is_ranked(result.products)
   claim rules.keeps_to(result, limit)

@@ -39,7 +39,13 @@ fn hilltop_with_county(contents: [u8]) -> FakeFolder {
   FakeFolder { files }
 }
 
-const empty_report = Report { overloads: [], on_channel: [], products: [], left_out: 0 }
+const empty_report = Report {
+  overloads: [],
+  on_channel: [],
+  outside_passband: [],
+  products: [],
+  left_out: 0,
+}
 
 with SiteFolder = hilltop()
 

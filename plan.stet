@@ -53,6 +53,8 @@ pub data ReceiverPlan {
   before: Counts,
   // Its own, as a report has them. No cavity can cover one.
   on_channel: List<CarrierOnChannel>,
+  // Whether its channel's center is outside its passband.
+  is_outside_passband: Bool,
   // In the order to add them.
   cavities: List<Cavity>,
   outcome: Outcome,
@@ -112,8 +114,16 @@ fn plan_for(site: Site, keyed: Set<Text>, receiver: Receiver, budget: Budget) ->
   }
 
   on_channel = warnings.on_channel_in(site, keyed, receiver)
-  outcome = last.outcome(has_warning: not on_channel.is_empty())
-  ReceiverPlan { receiver: receiver.name, before: first.counts, on_channel, cavities, outcome }
+  is_outside_passband = receiver.is_outside_passband()
+  outcome = last.outcome(has_warning: is_outside_passband or not on_channel.is_empty())
+  ReceiverPlan {
+    receiver: receiver.name,
+    before: first.counts,
+    on_channel,
+    is_outside_passband,
+    cavities,
+    outcome,
+  }
 }
 
 // `best` is the cavity that would help most, if any would.

@@ -158,16 +158,17 @@ fn plain_plan(take file: SiteFile, at: Int, keyed: Set<Text>, budget: Budget) ->
   name = edited.receivers[at].name
   report = flag(Site.of([edited]), keyed)
   on_channel = report.on_channel.filter(each => each.receiver == name)
+  is_outside_passband = report.outside_passband.has(name)
   outcome: Outcome = if standing_of(edited, at, keyed).counts()
       == Counts { overloads: 0, harmful: 0 } {
-    if on_channel.is_empty() { :clear } else { :stuck }
+    if on_channel.is_empty() and not is_outside_passband { :clear } else { :stuck }
   } else if plain_best(edited, at, keyed, budget) is not none {
     :needs_more
   } else {
     :stuck
   }
 
-  ReceiverPlan { receiver: name, before, on_channel, cavities, outcome }
+  ReceiverPlan { receiver: name, before, on_channel, is_outside_passband, cavities, outcome }
 }
 
 test "a plan is the one that writing each cavity into the files and reading the report gives" {
@@ -184,6 +185,7 @@ test "the drawn jobs end in every way, and have cavities that repeat and that co
   }
 
   expect plans.count(plan => plan.on_channel.size > 1) >= 10
+  expect plans.count(plan => plan.is_outside_passband and plan.cavities.size > 1) >= 10
   expect plans.count(plan => plan.before.overloads > 1 and plan.cavities.size > 1) >= 10
   expect plans.count(plan => plan.cavities.any(cavity => cavity.carriers.size > 2)) >= 10
   expect plans.count(

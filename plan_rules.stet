@@ -104,7 +104,8 @@ pub spec fn ends_truly(plan: ReceiverPlan, budget: Budget) -> Bool {
   left = if plan.cavities.last() is some(cavity) { cavity.after } else { plan.before }
   is_cleared = left.overloads == 0 and left.harmful == 0
   plan.cavities.size <= budget.most
-    and (plan.outcome is :clear) == (is_cleared and plan.on_channel.is_empty())
+    and (plan.outcome is :clear)
+      == (is_cleared and plan.on_channel.is_empty() and not plan.is_outside_passband)
     and if plan.outcome is :needs_more { not is_cleared and plan.cavities.size == budget.most }
 }
 
@@ -118,6 +119,7 @@ pub spec fn is_plan_of(
   plan.receiver == receiver.name
     and warning_rules.are_on_channel_of(plan.on_channel, receiver, site, keyed)
     and warning_rules.are_ranked_once_each(plan.on_channel)
+    and plan.is_outside_passband == warning_rules.is_outside_passband(receiver)
     and ends_truly(plan, budget)
     and are_counts_with(plan.before, receiver.notches, receiver, site, keyed)
     and (every cavity in plan.cavities { is_usable(cavity, receiver, site, keyed, budget) })

@@ -46,6 +46,8 @@ pub data Report {
   overloads: List<Overload>,
   // Every carrier that's on a receiver's channel, whatever the limit, strongest first.
   on_channel: List<CarrierOnChannel>,
+  // Every receiver whose channel's center is outside its passband, in order of name.
+  outside_passband: List<Text>,
   // The strongest products, strongest first.
   products: List<Product>,
   // How many weaker products were left out, to keep to the caller's limit.
@@ -66,9 +68,10 @@ pub fn flag(site: Site, keyed: Set<Text>, limit: Size? = none) -> Report {
   claim rules.are_ranked_once_each(result.overloads)
   claim warning_rules.are_on_channels(result.on_channel, site, keyed)
   claim warning_rules.are_ranked_once_each(result.on_channel)
+  claim result.outside_passband == warning_rules.names_outside_passband(site.receivers)
 
   var overloads = List<Overload>(), products = List<Product>(), left_out = 0
-  var on_channel = List<CarrierOnChannel>()
+  var on_channel = List<CarrierOnChannel>(), outside_passband = List<Text>()
   for at, receiver in site.receivers {
     invariant every product in products {
       any i in 0..at { rules.is_true_of(product, site.receivers[i], site, keyed) }
@@ -107,6 +110,8 @@ pub fn flag(site: Site, keyed: Set<Text>, limit: Size? = none) -> Report {
       }
     }
 
+    invariant outside_passband == warning_rules.names_outside_passband(site.receivers[..at])
+
     report = flag_in(site, keyed, receiver, limit)
     spec more = report.products.size + report.left_out
     proof counts_add(products.size + left_out, more, at, site, keyed)
@@ -120,6 +125,7 @@ pub fn flag(site: Site, keyed: Set<Text>, limit: Size? = none) -> Report {
     products.append(take report.products)
     overloads.append(take report.overloads)
     on_channel.append(take report.on_channel)
+    outside_passband.append(take report.outside_passband)
   }
 
   overloads.sort_by(each => (-each.level_dbm, each.receiver[..], each.transmitter[..]))
@@ -133,7 +139,7 @@ pub fn flag(site: Site, keyed: Set<Text>, limit: Size? = none) -> Report {
   spec sorted = products
   left_out += keep_first(edit products, limit)
   proof first_are_strongest(unsorted, sorted, products, site, keyed, limit)
-  Report { overloads, on_channel, products, left_out }
+  Report { overloads, on_channel, outside_passband, products, left_out }
 }
 
 // Returns one receiver's overloads and warnings, and its products or just the `limit` strongest.
@@ -161,11 +167,13 @@ fn flag_in(site: Site, keyed: Set<Text>, receiver: Receiver, limit: Size?) -> Re
 
   claim warning_rules.are_on_channel_of(result.on_channel, receiver, site, keyed)
   claim warning_rules.are_ranked_once_each(result.on_channel)
+  claim result.outside_passband == warning_rules.names_outside_passband([receiver])
 
   carriers = carriers_in(site, keyed, receiver)
   input_dbm = carriers.map(carrier => input_level(site, carrier, receiver))
   overloads = overloads_in(site, keyed, receiver)
   on_channel = warnings.on_channel_in(site, keyed, receiver)
+  outside_passband: List<Text> = if receiver.is_outside_passband() { [receiver.name] } else { [] }
   (low, high) = receiver.channel_edges()
   var best = Shortlist.new(receiver, input_dbm, limit)
   mixing.offer_products(carriers.map(carrier => carrier.frequency_hz), low, high, edit best)
@@ -177,7 +185,7 @@ fn flag_in(site: Site, keyed: Set<Text>, receiver: Receiver, limit: Size?) -> Re
   products =
     best.kept.map(each => describe(receiver, carriers, each.parts, each.strength.level_dbm))
   proof first_make_a_report(products, all, carriers, best.input_dbm, receiver, site, keyed, limit)
-  Report { overloads, on_channel, products, left_out: best.left_out }
+  Report { overloads, on_channel, outside_passband, products, left_out: best.left_out }
 }
 
 pub fn overloads_in(site: Site, keyed: Set<Text>, receiver: Receiver) -> List<Overload> {

@@ -44,6 +44,8 @@ pub fn Receiver.channel_edges(self) -> (Int, Int) {
   (@channel_hz - @bandwidth_hz / 2, @channel_hz + @bandwidth_hz / 2)
 }
 
+pub fn Receiver.is_outside_passband(self) -> Bool { not @preselector.passes(@channel_hz) }
+
 // Whether the notch covers any whole hertz of the channel.
 pub fn Receiver.is_blocked_by(self, notch: Notch) -> Bool {
   claim result == not site_rules.spares_channel(notch, self)

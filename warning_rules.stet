@@ -20,6 +20,11 @@ pub spec fn is_outside_passband(receiver: Receiver) -> Bool {
     or receiver.channel_hz > receiver.preselector.high_hz
 }
 
+// The names of those that are, in the same order.
+pub spec fn names_outside_passband(receivers: [Receiver]) -> [Text] {
+  receivers.filter(each => is_outside_passband(each)).map(each => Text(each.name))
+}
+
 // It names the receiver and a transmitter that's on its channel, with the level that arrives.
 pub spec fn is_true_of(
   carrier: CarrierOnChannel,

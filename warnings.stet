@@ -1,4 +1,5 @@
-// Finds what makes a channel useless, though it's neither a product nor an overload.
+// Finds the carriers that are right on a receiver's channel. They make it useless, though they
+// aren't products, and needn't be overloads.
 
 import ./level { Level }
 import ./products { input_level }

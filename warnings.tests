@@ -41,3 +41,15 @@ test "carriers on a channel are rounded and ranked as overloads are, however wea
     "fire faint -1060.00",
   ]
 }
+
+// The passband is from 900 to 1100 Hz, and each channel is partly inside it.
+test "receivers whose centers are outside are named in order, whatever is keyed or left out" {
+  site = site_of(
+    [on_mast("a", 1000), on_mast("b", 1050)],
+    [on_roof("d", 899, 10), on_roof("c", 900, 10), on_roof("b", 1100, 10), on_roof("a", 1101, 10)],
+  )
+
+  report = flag(site, site.transmitter_names(), 0)
+  expect report.outside_passband == ["a", "d"] and report.left_out == 4
+  expect flag(site, Set<Text>()).outside_passband == ["a", "d"]
+}

@@ -135,6 +135,9 @@ async fn print_report(site: Site, on_air: OnAir) -> Result<(), Box<dyn Error>> {
     for carrier in &report.on_channel {
         writeln!(out, "{}", describe_on_channel(carrier))?;
     }
+    for receiver in &report.outside_passband {
+        writeln!(out, "outside passband: {receiver}")?;
+    }
     for product in &report.products {
         writeln!(out, "{}", describe(product))?;
     }
@@ -174,6 +177,9 @@ async fn print_plan(site: Site, budget: Budget, on_air: OnAir) -> Result<(), Box
         writeln!(out, "{}: {}", plan.receiver, describe_counts(&plan.before))?;
         for carrier in &plan.on_channel {
             writeln!(out, "  {}", describe_on_channel(carrier))?;
+        }
+        if plan.is_outside_passband {
+            writeln!(out, "  outside passband: {}", plan.receiver)?;
         }
         for cavity in &plan.cavities {
             writeln!(

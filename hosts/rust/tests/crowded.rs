@@ -133,11 +133,16 @@ fn the_caller_prints_every_overload_of_a_site_that_has_thousands() {
         format!("overload: {transmitter} reaches {receiver} at -{negated}.00 dBm")
     });
 
+    let mut outside: Vec<String> = (0..200)
+        .map(|at| format!("outside passband: r{at}"))
+        .collect();
+    outside.sort();
+
     let mut monitor = Command::new(env!("CARGO_BIN_EXE_monitor"));
     let output = monitor.arg(&folder).output().unwrap();
     assert!(output.status.success());
     let printed = String::from_utf8(output.stdout).unwrap();
-    assert!(printed.lines().eq(expected));
+    assert!(printed.lines().eq(expected.chain(outside)));
 }
 
 /// Adds fields to the receiver that `write_site` wrote.

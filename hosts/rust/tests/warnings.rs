@@ -205,7 +205,10 @@ fn a_retune_prints_the_second_sites_report_or_plan() {
         )
     );
     for center in ["6251", "3000000000000"] {
-        assert_eq!(run(&["--retune", "fire", center, "hilltop"]), report(""));
+        assert_eq!(
+            run(&["--retune", "fire", center, "hilltop"]),
+            report("outside passband: fire\n")
+        );
     }
 }
 
@@ -301,6 +304,36 @@ fn so_does_a_retune_past_the_passbands_edge() {
              -72.98 dBm on fire at 157200000 Hz: -1 sheriff +1 roads +1 taxi\n\
              -90.00 dBm on fire at 157200000 Hz: -1 roads +2 taxi\n\
              -124.00 dBm on fire at 157200000 Hz: -2 sheriff +3 roads\n"
+        )
+    );
+}
+
+// Sheriff is on the passband's lower edge, and the channel's center is 1 Hz below it.
+#[test]
+fn both_warnings_come_between_overloads_and_products() {
+    let changes = [
+        (": 65}", ": 50}"),
+        ("153000000", "155010000"),
+        ("154280000", "155009999"),
+    ];
+    let folder = hilltop_with("both_warnings", &changes);
+    assert_eq!(
+        monitor(&folder, &[]),
+        report(
+            "overload: sheriff reaches fire at 0.00 dBm\n\
+             on channel: sheriff reaches fire at 0.00 dBm\n\
+             outside passband: fire\n\
+             -52.00 dBm on fire at 155010000 Hz: +2 roads -1 taxi\n\
+             -62.46 dBm on fire at 155010000 Hz: +2 sheriff -2 roads +1 taxi\n"
+        )
+    );
+    assert_eq!(
+        plan("200000 25 0", &folder, &["sheriff"]),
+        report(
+            "fire: overloads 1, harmful 0\n  \
+               on channel: sheriff reaches fire at 0.00 dBm\n  \
+               outside passband: fire\n  \
+               stuck\n"
         )
     );
 }
