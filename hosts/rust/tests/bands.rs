@@ -1,11 +1,14 @@
 //! How long a site takes when its carriers are in several bands, and few products land.
 
+mod draws;
+
 use std::fs;
 use std::path::PathBuf;
 use std::sync::mpsc;
 use std::thread;
 use std::time::Duration;
 
+use draws::Draws;
 use monitor::{DiskFolder, OnAir};
 use stet_desense::stet::block_on;
 use stet_desense::{flag_products, load_site, plan_cavities, Budget, Outcome, Site};
@@ -70,6 +73,72 @@ fn a_second_band_does_not_slow_an_empty_report() {
             &carriers,
             &channels,
             (764_000_000, 870_000_000),
+        );
+    }
+}
+
+/// Returns ranges that hold every carrier and every product: each way to add or subtract one, three
+/// or five of the bands.
+fn reaches(bands: &[Vec<i64>]) -> Vec<(i64, i64)> {
+    let (mut sums, mut odd) = (vec![(0, 0)], Vec::new());
+    for order in 1..=5 {
+        let mut longer = Vec::new();
+        for band in bands {
+            let (lowest, highest) = (band.iter().min().unwrap(), band.iter().max().unwrap());
+            for (low, high) in &sums {
+                longer.extend([
+                    (low + lowest, high + highest),
+                    (low - highest, high - lowest),
+                ]);
+            }
+        }
+        longer.sort();
+        longer.dedup();
+        sums = longer;
+        if order % 2 == 1 {
+            odd.extend(&sums);
+        }
+    }
+    odd
+}
+
+// The bands may be close together or octaves apart, crowded or a lone carrier, and off any raster.
+#[test]
+fn channels_that_no_mix_of_bands_reaches_are_soon_called_clear() {
+    let mut draws = Draws(1);
+    for _ in 0..40 {
+        let mut bands = Vec::new();
+        for at in 0..2 + draws.below(5) {
+            let spread = draws.one_of(&[100_000_000, 700_000_000, 2_000_000_000]);
+            let lowest = 150_000_000 + draws.below(spread) as i64;
+            let count = if at == 0 {
+                200
+            } else {
+                draws.one_of(&[1, 2, 50])
+            };
+            let scatter = draws.one_of(&[1, 20_000]);
+            let band = band(lowest, count as i64).into_iter();
+            bands.push(Vec::from_iter(
+                band.map(|hertz| hertz + draws.below(scatter) as i64),
+            ));
+        }
+
+        let reaches = reaches(&bands);
+        let channels: Vec<i64> = (0..10_000)
+            .map(|_| 100_000_000 + draws.below(2_000_000_000) as i64)
+            .filter(|hertz| {
+                reaches
+                    .iter()
+                    .all(|(low, high)| hertz + 6250 < *low || hertz - 6250 > *high)
+            })
+            .take(20)
+            .collect();
+        assert_eq!(channels.len(), 20);
+        assert_soon_clear(
+            "drawn_bands",
+            &bands.concat(),
+            &channels,
+            (1, 3_000_000_000),
         );
     }
 }

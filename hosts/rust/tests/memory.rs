@@ -1,23 +1,12 @@
+mod draws;
+
 use std::fs;
 use std::path::PathBuf;
 
+use draws::Draws;
 use monitor::{DiskFolder, OnAir};
 use stet_desense::stet::{block_on, Limits};
 use stet_desense::{flag_products, load_site, Site};
-
-/// The same numbers on every run.
-struct Draws(u64);
-
-impl Draws {
-    fn below(&mut self, end: usize) -> usize {
-        self.0 = self.0.wrapping_mul(6364136223846793005).wrapping_add(1);
-        (self.0 >> 33) as usize % end
-    }
-
-    fn one_of(&mut self, choices: &[usize]) -> usize {
-        choices[self.below(choices.len())]
-    }
-}
 
 /// Every preselector passes every carrier. The carriers may be scattered or all on one frequency,
 /// and their powers may tie, or rise so that the search keeps finding stronger products.
