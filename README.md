@@ -107,6 +107,23 @@ receivers with 12.5 kHz channels and 5 MHz passbands, and a limit of 50.
 | 100 | 34 million | 7 s | 4 MB |
 | 200 | 1.1 billion | 200 s | 4 MB |
 
+The search divides a receiver's carriers into as many as 16 bands, at their widest gaps, and skips
+each mix of bands that can't reach the channel. So with 200 carriers near 851 MHz and one at
+770 MHz, a report for 20 receivers near 806 MHz takes under 0.01 s.
+
+**A report or a plan can still be slow when few products land,** if many fall around the channel and
+just miss it. The time then grows with the fourth power of the number of carriers. That happens when
+a channel is very narrow, or lies between the steps of its carriers' raster. It also happens when
+carriers are scattered thinly over a wide passband, or over more than 16 bands. These figures are
+for 20 receivers.
+
+| Keyed carriers in each passband | Channels | Products | Time |
+|-|-|-:|-:|
+| 100, every 25 kHz | 12.5 kHz wide, halfway between carriers | 0 | 3.5 s |
+| 200, every 25 kHz | The same | 0 | 70 s |
+| 100, scattered over 5 MHz | 1 Hz wide | 1,800 | 3.5 s |
+| 80, scattered over 800 MHz | 12.5 kHz wide | 56,000 | 2 s |
+
 ## Warnings
 A channel may be useless though no product lands on it. A report warns of that, and a limit neither
 drops nor counts a warning.
@@ -338,6 +355,7 @@ proved that any of those may be named, and that `transmitter_names` gives just t
 - Which `RetuneError` a refused retune gets, and what `is_frequency` answers.
 - That a retuned site answers as its files would with the new center written into them, and is
   refused just when they would be.
+- That a report and a plan are quick when no mix of the site's bands reaches a channel.
 - That loading doesn't block, that a limit keeps memory small, and that a plan's memory is small.
 - That each cavity is the best by the ranking, and that a receiver that isn't `Clear` is `Stuck`
   just when none would help. Plans are compared with a model that tries each cavity in the files and
