@@ -3,8 +3,9 @@ use std::ffi::OsStr;
 use std::future::Future;
 use std::os::unix::ffi::OsStrExt;
 use std::os::unix::fs::symlink;
-use std::path::PathBuf;
+use std::path::{Path, PathBuf};
 use std::pin::pin;
+use std::sync::atomic::{AtomicUsize, Ordering};
 use std::task::{Context, Waker};
 use std::{fs, process};
 
@@ -189,6 +190,84 @@ fn a_folder_that_is_replaced_during_a_load_does_not_give_part_of_a_site() {
 
     let site = block_on(load_site(&current)).unwrap();
     flag_products(&site, None, &OnAir::Only(["taxi".into()].into())).unwrap();
+}
+
+/// Makes a change just before one of a load's steps, of which the first listing is step 0.
+struct Interrupted {
+    folder: DiskFolder,
+    change: fn(&Path),
+    before_step: usize,
+    steps: AtomicUsize,
+}
+
+impl Interrupted {
+    fn step(&self) {
+        if self.steps.fetch_add(1, Ordering::Relaxed) == self.before_step {
+            (self.change)(&self.folder.0);
+        }
+    }
+}
+
+impl SiteFolder for Interrupted {
+    async fn list(&self) -> Result<SiteFolderList, BoxError> {
+        self.step();
+        self.folder.list().await
+    }
+
+    async fn read(&self, name: String) -> Result<SiteFolderRead, BoxError> {
+        self.step();
+        self.folder.read(name).await
+    }
+}
+
+#[test]
+fn a_file_that_goes_away_during_a_load_is_a_change() {
+    let changes: [fn(&Path); 3] = [
+        |site| fs::rename(site.join("tenants.json"), site.join("renters.json")).unwrap(),
+        |site| fs::remove_file(site.join("tenants.json")).unwrap(),
+        |site| {
+            symlink("new", site.with_file_name("next")).unwrap();
+            fs::rename(site.with_file_name("next"), site).unwrap();
+        },
+    ];
+    for change in changes {
+        for before_step in 1..=5 {
+            let folder = empty_folder("interrupted");
+            for (version, tenants) in [("old", "tenants.json"), ("new", "renters.json")] {
+                let site = folder.join(version);
+                fs::create_dir(&site).unwrap();
+                fs::copy("hilltop/county.json", site.join("county.json")).unwrap();
+                fs::copy("hilltop/tenants.json", site.join(tenants)).unwrap();
+            }
+            symlink("old", folder.join("current")).unwrap();
+
+            let folder = Interrupted {
+                folder: DiskFolder(folder.join("current")),
+                change,
+                before_step,
+                steps: AtomicUsize::new(0),
+            };
+            let error = block_on(load_site(&folder)).unwrap_err();
+            assert!(
+                matches!(error, Error::Failed(LoadError::Changed)),
+                "step {before_step}: {error}"
+            );
+            block_on(load_site(&folder)).unwrap();
+        }
+    }
+}
+
+#[test]
+fn a_broken_link_in_a_folder_that_does_not_change_is_not_a_change() {
+    let folder = empty_folder("unchanged");
+    for file in ["county.json", "tenants.json"] {
+        fs::copy(Path::new("hilltop").join(file), folder.join(file)).unwrap();
+    }
+    symlink("nowhere", folder.join("x.json")).unwrap();
+    assert_eq!(
+        failure(folder).to_string(),
+        "can't read x.json: No such file or directory (os error 2)"
+    );
 }
 
 /// Lists one file at once, so that a load's first wait is for that file.
