@@ -171,33 +171,46 @@ fn names_in(layout: Layout) -> Set<Text> {
   names
 }
 
-// It answers `calls_left` calls from the old version, and the rest from the new one.
-shared type ChangingFolder { old_layout: Layout, new_layout: Layout, calls_left: Int }
+// It answers `calls_left` calls from the old version, isn't there for `gap` calls, and answers the
+// rest from the new one. A swap has a gap if the old folder is moved away first.
+shared type ChangingFolder { old_layout: Layout, new_layout: Layout, calls_left: Int, gap: Int }
 
-fn ChangingFolder.next_files(edit self) -> Map<Text, List<u8>> {
+fn ChangingFolder.next_files(edit self) -> Map<Text, List<u8>>? {
   @calls_left -= 1
-  folder_with(if @calls_left >= 0 { @old_layout } else { @new_layout })
+  if @calls_left >= 0 { return folder_with(@old_layout) }
+  if @calls_left < -@gap { folder_with(@new_layout) } else { none }
 }
 
 ChangingFolder is SiteFolder {
-  fn list(edit self) -> SiteFolder.list { :ok(@next_files().keys()) }
+  fn list(edit self) -> SiteFolder.list {
+    files = @next_files() else return :failed("no such folder")
+    :ok(files.keys())
+  }
 
   fn read(edit self, name: Str) -> SiteFolder.read {
-    :ok(@next_files().get(name) else return :failed("no such file"))
+    files = @next_files() else return :failed("no such folder")
+    :ok(files.get(name) else return :failed("no such file"))
   }
 }
 
-test "a site is one version of a folder that changes" (old_layout: Layout, new_layout: Layout) {
-  calls_left = each(0..=10)
-  with SiteFolder = ChangingFolder { old_layout, new_layout, calls_left } {
-    names = load_site().transmitter_names() catch problem {
-      // Each version is a good site, so only a change during the load can fail it.
-      expect old_layout != new_layout and 0 < calls_left < 10
-      expect problem is not :inconsistent(_)
-      return
-    }
+test "a folder that's swapped gives one version, or says that it changed" (
+  old_layout: Layout,
+  new_layout: Layout,
+) {
+  for calls_left in 0..=10 {
+    // A load that starts in the gap never sees a folder.
+    for gap in 0..=if calls_left == 0 { 0 } else { 3 } {
+      with SiteFolder = ChangingFolder { old_layout, new_layout, calls_left, gap } {
+        names = load_site().transmitter_names() catch problem {
+          // Each version is a good site, so only a change during the load can fail it.
+          expect (old_layout != new_layout or gap > 0) and 0 < calls_left < 10
+          expect problem == :changed
+          continue
+        }
 
-    expect names == names_in(old_layout) or names == names_in(new_layout)
+        expect names == names_in(old_layout) or names == names_in(new_layout)
+      }
+    }
   }
 }
 
