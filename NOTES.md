@@ -1,10 +1,14 @@
 # Notes
 
-## Open question
+## Open questions
 - **What should a retune do if one of the receiver's own notches covers some of the new channel?**
   The ticket has the receiver keep its notches, and doesn't list this refusal, but rule 14 forbids
   such a site, and its files wouldn't load. So it's refused, and the refusal gives the receiver and
   the first such notch. To try that channel, take the notch out of a copy of the files.
+- **Has the folder changed if a read fails once and then works, or if its second listing fails?**
+  That's all that a load sees of a swap that isn't made in one step, such as two renames. A passing
+  disk fault looks the same. Both get `Changed`, to keep rule 20, since it only costs another load,
+  and a fault that lasts then gets its own error.
 
 ## Rules that must always hold
 1. I'm never shown a product that my preselector already stops: every carrier in it is inside that
@@ -41,6 +45,8 @@
     edges, however weak, and of no other, whatever my limit. That receiver's plan is never clear.
 19. I'm warned of every receiver whose channel's center is outside its passband, and of no other,
     whatever is keyed and whatever my limit. Its plan is never clear.
+20. A load that has listed a good folder, and fails only because I swapped it for another good one,
+    says that the folder changed.
 
 ## Other rules that a user would notice
 - A folder is one site, so carriers from different files mix.

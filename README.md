@@ -73,8 +73,11 @@ for product in &report.products {
   limit, so drop the future to give up. Parsing runs on the thread that polls it, and takes about
   1 ms for 2,000 couplings. A `Site` never changes, and threads can share it.
   It reads the folder twice, and returns `LoadError::Changed` if the two differ, so load again then.
+  That includes a file, or the folder itself, that goes away during the load. You only get
+  `UnreadableFile` if the folder still lists the same site files, and a second try fails too.
   It can't tell that you're between two edits, so to change several files together, point a link at
-  a new folder.
+  a new folder. Move the link in one step, since a load that starts with no folder there gets
+  `UnreadableFolder`.
 - **`flag_products`** returns the strongest products, up to your limit, and counts the rest in
   `left_out`. Pass `None` for all of them, since a limit over 2^56 is refused. If the keyed
   report has a name that isn't in the site files, the call returns an `Aborted` error, and the site
@@ -297,6 +300,8 @@ doesn't start with a dot. Any other file is skipped without a warning, whatever 
 - It returns a `LoadError` only if a listing fails or has no site file, a file can't be read or
   parsed, the folder changes, a name is repeated, a coupling is contradicted or missing, a notch
   covers some of its channel, or there's no receiver. It gives no site then.
+- It returns `Changed` only if a later listing failed or had other site files than the first, or two
+  reads of one file got different answers.
 - A site has at least one receiver, and no notch covers a whole hertz of its receiver's channel.
 - A site has a coupling wherever a receiver's preselector passes a transmitter, so `flag_products`
   never panics for want of one.
@@ -352,6 +357,8 @@ proved that any of those may be named, and that `transmitter_names` gives just t
 
 **Only tested:**
 - Parsing a file, with its ranges and defaults, and which `LoadError` a bad folder gets.
+- That a load gets `Changed`, and no other error, if it fails because one good folder is swapped for
+  another after its first listing.
 - Which `RetuneError` a refused retune gets, and what `is_frequency` answers.
 - That a retuned site answers as its files would with the new center written into them, and is
   refused just when they would be.

@@ -58,9 +58,11 @@ claim never uses SiteFolder.read except [load_site]
 claim never uses Keying.keyed except [flag_products, plan_cavities]
 
 // Loads the folder's .json files as one site. It fails if any of them is unreadable or wrong, or if
-// they change during the load. To tell, it lists the folder twice, and reads each file twice.
+// they change during the load. To tell, it lists the folder twice, and reads each file twice. It
+// looks once more before it blames a file that it can't read.
 export fn load_site() waits -> Site fails LoadError uses SiteFolder {
-  claim SiteFolder.list.calls.size <= 2
+  claim SiteFolder.list.calls.size <= 3
+  claim if succeeds { SiteFolder.list.calls.size == 2 }
 
   // The site is all that the folder's site files hold, and nothing else.
   claim if succeeds {
@@ -69,8 +71,13 @@ export fn load_site() waits -> Site fails LoadError uses SiteFolder {
     }
   }
 
-  // The second listing comes between the two reads of each file.
-  claim before SiteFolder.list() { SiteFolder.read.calls.size == files_listed(0).size }
+  // Unless a read has failed, the second listing comes between the two reads of each file.
+  claim before SiteFolder.list() {
+    SiteFolder.read.calls.size == files_listed(0).size or SiteFolder.read returned :failed(_)
+  }
+
+  // The daemon is never sent to load again from a folder whose answers stayed the same.
+  claim if fails :changed { has_changed() }
 
   // A good folder is never refused.
   claim if fails {
@@ -85,6 +92,7 @@ export fn load_site() waits -> Site fails LoadError uses SiteFolder {
   }
 
   names = list_site_files()
+  prove is_permutation(names, files_listed(0))
 
   // The wrong folder would otherwise look like a site with nothing to flag.
   if names.is_empty() { fail :no_site_files }
@@ -94,17 +102,12 @@ export fn load_site() waits -> Site fails LoadError uses SiteFolder {
     invariant first_reads.size == at and SiteFolder.read.calls.size == at
     invariant every i in 0..at { was_read(i, names[i], first_reads[i]) }
 
-    first_reads.push(read_file(name))
+    first_reads.push(read_file(name, names))
   }
 
   // Files that are read one by one may never have been in the folder together. If each is the same
   // before and after this listing, they're taken to be what the folder holds at that moment.
-  names_now = list_site_files()
-
-  // Both lists are sorted, so they only differ if the site files do.
-  prove is_permutation(names, files_listed(0)) and is_permutation(names_now, files_listed(1))
-  proof sorted_names_agree(names, names_now)
-  if names_now != names { fail :changed }
+  check_listing(names)
 
   var files = List<SiteFile>()
   for at, name in names {
@@ -114,7 +117,7 @@ export fn load_site() waits -> Site fails LoadError uses SiteFolder {
       was_read(names.size + i, names[i], first_reads[i]) and parses_as(first_reads[i], files[i])
     }
 
-    contents = read_file(name)
+    contents = read_file(name, names)
     if contents != first_reads[at] { fail :changed }
     files.push(site_file.parse(contents) catch e { fail :invalid_file(name, "{e}") })
   }
@@ -295,7 +298,7 @@ spec fn has_bad_file() -> Bool {
 // The folder gave two answers to one question.
 spec fn has_changed() -> Bool {
   reads = SiteFolder.read.calls
-  (SiteFolder.list.calls.size == 2 and not is_permutation(files_listed(0), files_listed(1)))
+  (any i in 1..SiteFolder.list.calls.size { not is_permutation(files_listed(0), files_listed(i)) })
     or any i in 0..reads.size {
       any j in 0..i {
         reads[j].args.name == reads[i].args.name and reads[j].result != reads[i].result
@@ -313,16 +316,48 @@ const no_answer = "there was no answer"
 
 fn list_site_files() -> List<Text> fails LoadError {
   match SiteFolder.list() {
-    :ok(names) => names.filter(name => site_file.is_site_file(name)).sorted()
+    :ok(listed) => site_files_in(listed)
     :failed(reason) => fail :unreadable_folder(reason)
     :timed_out | :canceled | :malformed => fail :unreadable_folder(no_answer)
   }
 }
 
-fn read_file(name: Str) -> List<u8> fails LoadError {
+// Fails unless the folder still has just these site files. One that can no longer be listed has
+// changed too, as when it's moved away to make room for another.
+fn check_listing(names: [Text]) fails LoadError {
+  proved require not names.is_empty(), names.sorted((a, b) => a < b)
+
+  claim SiteFolder.list.calls.size == 1
+  claim succeeds == is_permutation(names, files_listed(0))
+
+  names_now = match SiteFolder.list() {
+    :ok(listed) => site_files_in(listed)
+    :failed(_) => fail :changed
+    :timed_out | :canceled | :malformed => fail :unreadable_folder(no_answer)
+  }
+
+  // Both lists are sorted, so they only differ if the site files do.
+  prove is_permutation(names_now, files_listed(0))
+  proof sorted_names_agree(names, names_now)
+  if names_now != names { fail :changed }
+}
+
+fn site_files_in(listed: [Text]) -> List<Text> {
+  listed.filter(name => site_file.is_site_file(name)).sorted()
+}
+
+// Reads one of the site files that were `listed`.
+fn read_file(name: Str, listed: [Text]) -> List<u8> fails LoadError {
+  proved require not listed.is_empty(), listed.sorted((a, b) => a < b)
+
   match SiteFolder.read(name) {
     :ok(contents) => contents
-    :failed(reason) => fail :unreadable_file(name, reason)
+    :failed(reason) => {
+      // The file may have gone, or have been away while its folder was swapped.
+      check_listing(listed)
+      if SiteFolder.read(name) is :ok(_) { fail :changed }
+      fail :unreadable_file(name, reason)
+    }
     :timed_out | :canceled | :malformed => fail :unreadable_file(name, no_answer)
   }
 }

@@ -69,7 +69,7 @@ test "a folder of a thousand files is loaded whole, or not at all" {
       == List.filled_by(1000, at => 1000 + at)
 
     for _ in 0..1000 { SiteFolder.read.answer_next(:ok(copy "\{}".bytes)) }
-    SiteFolder.read.answer_next(:failed("no such file"))
+    for _ in 0..2 { SiteFolder.read.answer_next(:failed("no such file")) }
     expect load_site() fails :unreadable_file("1999.json", "no such file")
   }
 }
@@ -105,11 +105,20 @@ test "a site needs a receiver, but not a transmitter" {
 }
 
 test "a file that's unreadable or wrong is named" {
-  SiteFolder.list.answer_next(:ok(["county.json", "gone.json"]))
+  for _ in 0..2 {
+    SiteFolder.list.answer_next(:ok(["county.json", "gone.json"]))
+  }
+
   expect load_site() fails :unreadable_file("gone.json", "no such file")
   with SiteFolder = hilltop_with_county(county[..40]) {
     expect load_site() fails :invalid_file("county.json", _)
   }
+}
+
+test "a file that stays unreadable is named, though it was read at first" {
+  for contents in [county, tenants] { SiteFolder.read.answer_next(:ok(copy contents)) }
+  for _ in 0..2 { SiteFolder.read.answer_next(:failed("bad sector")) }
+  expect load_site() fails :unreadable_file("county.json", "bad sector")
 }
 
 test "files that contradict each other are refused" {
