@@ -73,6 +73,33 @@ fn a_site_whose_receivers_are_in_a_file_that_is_not_read_is_refused() {
 }
 
 #[test]
+fn a_name_with_a_control_character_is_refused() {
+    for (name, forged, place) in [
+        ("taxi", r"a\nb", r#"tenants.json: "transmitters[0].name""#),
+        ("fire", r"fi\tre", r#"county.json: "receivers[0].name""#),
+        (
+            "south",
+            r"so\u001buth",
+            r#"tenants.json: "transmitters[0].antenna""#,
+        ),
+    ] {
+        assert_eq!(
+            monitor(&hilltop_with("forged", &[(name, forged)]), &[]),
+            refusal(&format!("{place}: can't have a control character"))
+        );
+    }
+}
+
+#[test]
+fn a_name_may_have_spaces_and_accents() {
+    let (_, usual, _) = monitor(Path::new("hilltop"), &[]);
+    assert_eq!(
+        monitor(&hilltop_with("accented", &[("taxi", "taxi café 2")]), &[]),
+        report(&usual.replace("taxi", "taxi café 2"))
+    );
+}
+
+#[test]
 fn misspelled_carriers_are_named() {
     assert_eq!(
         monitor(Path::new("hilltop"), &["sherif", "roads", "taxy"]),
