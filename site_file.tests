@@ -113,6 +113,32 @@ test complaint {
   `, "power_dbm": 46.9897`, ""  => `"transmitters[0].power_dbm": is needed`
 }
 
+// Returns the sample with a character, written as an escape, put at the end of one of its strings.
+fn with_character(string: Int, code: Int) -> Text {
+  var pieces = sample.split('"').map(piece => Text(piece))
+  pieces[2 * string + 1] += `\u` + code.hex(4)
+  pieces.join(`"`)
+}
+
+test "no control character gets through any string in a file, or into its error" {
+  code = if each(true, false) { each(0..=0x1f) } else { each(0x7f..=0x9f) }
+  for string in 0..sample.count(`"`) / 2 {
+    answer = complaint(sample, with_character(string, code))
+    expect answer != "accepted" and answer.chars.all(c => ' ' <= c <= '~')
+  }
+}
+
+test "any other character may be in each of the six names" {
+  code = each(0x20, 0x7e, 0xa0, 0xe9, 0x200d, 0x2028, 0x4e2d)
+  var accepted = 0
+  for string in 0..sample.count(`"`) / 2 {
+    _ = parse(with_character(string, code)) catch _ { continue }
+    accepted += 1
+  }
+
+  expect accepted == 6
+}
+
 test is_site_file {
   "county.json"   => true
   "COUNTY.JSON"   => true

@@ -130,6 +130,33 @@ fn each_file_is_read_as_itself_whatever_is_in_its_name() {
     flag_products(&site, None, &OnAir::Only(names)).unwrap();
 }
 
+// A tenant names the file too, and an error gives that name.
+#[test]
+fn no_control_character_in_a_files_name_gets_into_an_error() {
+    for control in ('\x01'..='\x1F').chain('\x7F'..='\u{9F}') {
+        let folder = empty_folder("controls");
+        let file = folder.join(format!("a{control}b.json"));
+        symlink("target.txt", &file).unwrap();
+        let unreadable = failure(folder.clone()).to_string();
+        fs::write(folder.join("target.txt"), "not JSON").unwrap();
+        let invalid = failure(folder).to_string();
+
+        let escaped: String = control
+            .to_string()
+            .bytes()
+            .map(|byte| format!(r"\x{byte:02X}"))
+            .collect();
+        assert!(
+            unreadable.starts_with(&format!("can't read a{escaped}b.json: ")),
+            "{unreadable:?}"
+        );
+        assert!(
+            invalid.starts_with(&format!("a{escaped}b.json: ")),
+            "{invalid:?}"
+        );
+    }
+}
+
 // An old archive or a file share may spell "café" in Latin-1.
 #[test]
 fn the_caller_reads_a_folder_and_a_file_whose_names_are_not_utf8() {
