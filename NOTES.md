@@ -47,6 +47,7 @@
     whatever is keyed and whatever my limit. Its plan is never clear.
 20. A load that has listed a good folder, and fails only because I swapped it for another good one,
     says that the folder changed.
+21. No control character from a site file, or from its name, reaches a report, a plan or an error.
 
 ## Other rules that a user would notice
 - A folder is one site, so carriers from different files mix.
@@ -56,7 +57,8 @@
 - A load fails if a site file comes, goes or changes while it runs, and isn't retried. Other files
   may change.
 - The Rust caller follows links, and a broken one that's named like a site file fails the load.
-- A file's name needn't be UTF-8. The Rust caller shows such a byte, or a backslash, as in `\xE9`.
+- A file's name needn't be UTF-8. The Rust caller shows such a byte, a backslash, or the bytes of a
+  control character, as in `\xE9`.
 - The small caller gives each unknown keyed name once, in quotes and in order of name.
 - A field that the format doesn't have is refused, so that a misspelling can't hide a transmitter.
   So is one that's given twice.
@@ -64,6 +66,7 @@
   0 Hz. A power, an intercept or a floor is -1,000 to 1,000 dBm, and an isolation is 0 to 1,000 dB.
 - A frequency with a point or an exponent is refused, even `155010000.0`.
 - Names are compared exactly, and can't be blank. No two transmitters share one, nor two receivers.
+- A name that's only tabs or line breaks is refused as blank.
 - A coupling may be given twice if both agree.
 - An odd bandwidth puts the channel's edges on half a hertz, and they aren't rounded outward.
 - A preselector's edges are inside its passband.

@@ -56,7 +56,8 @@ Add `stet_desense = { path = "dist/rust" }` to your dependencies, and implement 
 `SiteFolder` lists and reads the folder with your runtime's own async calls, and `Keying` reports
 which transmitters are keyed. [hosts/rust/src/lib.rs](hosts/rust/src/lib.rs) has one of each, and
 `in_background`, which you can copy. They work on Unix, with any runtime. A `SiteFolder` of your own
-has to list every file, and leave out subfolders.
+has to list every file, and leave out subfolders. An error repeats a file's name as it was listed,
+so escape any control characters in it, as `DiskFolder` does.
 
 ```rust
 let site = load_site(&DiskFolder("hilltop".into())).await?;
@@ -261,6 +262,8 @@ The folder's `.json` files together describe one site. Each may have any of thes
 - A site needs a receiver, and is refused with `SiteError::NoReceivers` if it has none. It needn't
   have a transmitter. The library can't tell if just some receivers are in a file that isn't read,
   such as `fire.json.txt`. That site loads, and those receivers aren't checked.
+- A transmitter's, receiver's or antenna's name can't be blank, or have a control character (U+0000
+  to U+001F, or U+007F to U+009F).
 - Frequencies are whole hertz, and `channel_hz` is the channel's center.
 - The input intercepts are optional. `iip3_dbm` is 10 by default, and `iip5_dbm` is `iip3_dbm`.
 - `floor_dbm` is -120 by default. A product is harmful if its reported level is above the floor,
@@ -356,9 +359,11 @@ doesn't start with a dot. Any other file is skipped without a warning, whatever 
 proved that any of those may be named, and that `transmitter_names` gives just those.
 
 **Only tested:**
-- Parsing a file, with its ranges and defaults, and which `LoadError` a bad folder gets.
+- Parsing a file, with its ranges, defaults and rules for names, and which `LoadError` a bad folder gets.
 - That a load gets `Changed`, and no other error, if it fails because one good folder is swapped for
   another after its first listing.
+- That no control character from a file reaches an error. Keeping those in a file's own name out is
+  the Rust caller's job.
 - Which `RetuneError` a refused retune gets, and what `is_frequency` answers.
 - That a retuned site answers as its files would with the new center written into them, and is
   refused just when they would be.

@@ -5,7 +5,9 @@ import ./level_rules
 import ./mixing { Hertz }
 import ./site_rules
 
-pub type Name = Text where not it.is_blank(), "can't be blank"
+// A name is printed as it is, so a control character in one could forge a line of a report.
+pub type Name = Text
+  where not it.is_blank(), "can't be blank", not it.has_controls(), "can't have a control character"
 
 // These ranges are far wider than any radio needs, and keep an estimated level finite.
 pub type Dbm = F64 where -1000.0 <= it <= 1000.0, "must be -1000 to 1000"

@@ -79,14 +79,21 @@ impl SiteFolder for DiskFolder {
 }
 
 /// The library takes names as text, but a file's may be any bytes. This writes each byte that isn't
-/// UTF-8 as in `\xE9`, and a backslash too, so that no two files get the same name.
+/// UTF-8 as in `\xE9`, and a backslash too, so that no two files get the same name. It does the same
+/// for a control character, since an error gives the name.
 fn escape(name: &OsStr) -> String {
+    let in_hex =
+        |bytes: &[u8]| String::from_iter(bytes.iter().map(|byte| format!(r"\x{byte:02X}")));
     let mut text = String::new();
     for chunk in name.as_bytes().utf8_chunks() {
-        text += &chunk.valid().replace('\\', r"\x5C");
-        for byte in chunk.invalid() {
-            text += &format!(r"\x{byte:02X}");
+        for character in chunk.valid().chars() {
+            if character == '\\' || character.is_control() {
+                text += &in_hex(character.to_string().as_bytes());
+            } else {
+                text.push(character);
+            }
         }
+        text += &in_hex(chunk.invalid());
     }
     text
 }
