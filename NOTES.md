@@ -1,10 +1,6 @@
 # Notes
 
-## Open questions
-- **What should a retune do if one of the receiver's own notches covers some of the new channel?**
-  The ticket has the receiver keep its notches, and doesn't list this refusal, but rule 14 forbids
-  such a site, and its files wouldn't load. So it's refused, and the refusal gives the receiver and
-  the first such notch. To try that channel, take the notch out of a copy of the files.
+## Open question
 - **Has the folder changed if a read fails once and then works, or if its second listing fails?**
   That's all that a load sees of a swap that isn't made in one step, such as two renames. A passing
   disk fault looks the same. Both get `Changed`, to keep rule 20, since it only costs another load,
@@ -57,6 +53,7 @@
 - A load fails if a site file comes, goes or changes while it runs, and isn't retried. Other files
   may change.
 - The Rust caller follows links, and a broken one that's named like a site file fails the load.
+- The Rust caller reads a named pipe as it would a file, and waits for as long as that takes.
 - A file's name needn't be UTF-8. The Rust caller shows such a byte, a backslash, or the bytes of a
   control character, as in `\xE9`.
 - The small caller gives each unknown keyed name once, in quotes and in order of name.
@@ -79,7 +76,8 @@
   then third order before fifth.
 - To find overloads, an arriving level and an overload point are rounded to nine places, and then to
   0.01 dB, with a half going to the even hundredth. So a carrier that's exactly at the point counts.
-- A floor is rounded in the same way. A product that's reported exactly at it isn't harmful.
+- A product's level is rounded straight to 0.01 dB, so one on half a hundredth may go either way.
+- A floor is rounded as an overload point is. A product that's reported exactly at it isn't harmful.
 - An odd width puts a notch's edges on half a hertz, and they aren't rounded outward.
 - There's no limit on how many notches a receiver has.
 - A notch needn't cover a carrier, or be inside the passband, and one that's listed twice is two.
@@ -87,6 +85,7 @@
 - A notch can move a product down the ranking, and so past a limit. It's then counted as left out,
   and another receiver's product may take its place.
 - A retune can likewise change which of another receiver's products make a list that has a limit.
+- A retune under one of the receiver's own notches is refused, and the first such notch is given.
 - A retune that has several faults is refused for the first of these: the center's range, the name,
   a channel that reaches 0 Hz, a notch.
 - The small caller checks the values after `--retune` and `--plan` before it reads the folder.

@@ -260,8 +260,11 @@ The folder's `.json` files together describe one site. Each may have any of thes
 ```
 
 - A site needs a receiver, and is refused with `SiteError::NoReceivers` if it has none. It needn't
-  have a transmitter. The library can't tell if just some receivers are in a file that isn't read,
-  such as `fire.json.txt`. That site loads, and those receivers aren't checked.
+  have a transmitter.
+- **A skipped file can hide receivers or transmitters,** as `tenants.json.txt` or one in a subfolder
+  would. The site still loads. Those receivers aren't checked, and those transmitters make no
+  product, overload or warning. That's only caught if your keyed report names one of them, which
+  `OnAir::All` never does.
 - A transmitter's, receiver's or antenna's name can't be blank, or have a control character (U+0000
   to U+001F, or U+007F to U+009F).
 - Frequencies are whole hertz, and `channel_hz` is the channel's center.
@@ -283,7 +286,9 @@ weakens a product, but never takes it off the report.
 The level of a product of order n is the sum of its carriers' levels, each as many times as its
 coefficient's size, less n - 1 times the intercept. That's adjusted for how many ways the product
 arises, so A + B - C is 6 dB above 2A - B. The model overstates a level once carriers come near the
-intercept, and treats the passband as flat.
+intercept, and treats the passband as flat. **A carrier just outside the passband is taken to be
+wholly stopped,** even if it's 1 Hz outside and very strong. It makes no product, overload or
+warning, though a real preselector would let some of it through.
 
 A receiver's overload point is 10 dB below the lower of its two intercepts. A carrier overloads it
 if it's keyed, is inside the preselector's passband, and arrives at or above that point. The level

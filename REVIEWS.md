@@ -1,4 +1,6 @@
 # Reviews
+Each is as it was written. Their bugs have since been fixed, and the owner has settled all of their
+questions. README.md and NOTES.md say what holds today.
 
 ## 2027-01-07, second review, of f14e80e
 **Two bugs: a report that's very slow, and a load that gives the wrong error.** No wrong product,
