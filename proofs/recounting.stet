@@ -91,6 +91,7 @@ proof fn refit_arrives_alike(fitted: Receiver, edited: Site, receiver: Receiver,
       )
     }
   } by {
+    // The prover finds this by itself, but it's the reason.
     level_rules.notch_order_is_ignored(transmitter.frequency_hz, fitted.notches, receiver.notches)
   }
 }
