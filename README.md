@@ -364,7 +364,8 @@ doesn't start with a dot. Any other file is skipped without a warning, whatever 
 proved that any of those may be named, and that `transmitter_names` gives just those.
 
 **Only tested:**
-- Parsing a file, with its ranges, defaults and rules for names, and which `LoadError` a bad folder gets.
+- Parsing a file, with its ranges, defaults and rules for names, and which `LoadError` a bad folder
+  gets, apart from what's said above of `Changed`.
 - That a load gets `Changed`, and no other error, if it fails because one good folder is swapped for
   another after its first listing.
 - That no control character from a file reaches an error. Keeping those in a file's own name out is
