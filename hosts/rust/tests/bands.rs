@@ -1,44 +1,34 @@
 //! How long a site takes when its carriers are in several bands, and few products land.
 
-mod draws;
+mod common;
 
-use std::fs;
-use std::path::PathBuf;
 use std::sync::mpsc;
 use std::thread;
 use std::time::Duration;
 
-use draws::Draws;
-use monitor::{DiskFolder, OnAir};
-use stet_desense::stet::block_on;
-use stet_desense::{flag_products, load_site, plan_cavities, Budget, Outcome, Site};
+use common::draws::Draws;
+use common::files::{empty_folder, SiteFile};
+use common::load;
+use monitor::OnAir;
+use stet_desense::{flag_products, plan_cavities, Budget, Outcome, Site};
 
 /// `count` frequencies, every 25 kHz from `lowest` up.
 fn band(lowest: i64, count: i64) -> Vec<i64> {
     (0..count).map(|at| lowest + at * 25_000).collect()
 }
 
-fn load(name: &str, carriers: &[i64], channels: &[i64], (low, high): (i64, i64)) -> Site {
-    let transmitters = carriers.iter().enumerate().map(|(at, hertz)| {
-        format!(r#"{{"name": "t{at}", "antenna": "a", "frequency_hz": {hertz}, "power_dbm": 45}}"#)
-    });
-    let receivers = channels.iter().enumerate().map(|(at, hertz)| {
-        format!(
-            r#"{{"name": "r{at}", "antenna": "b", "channel_hz": {hertz}, "bandwidth_hz": 12500,
-                 "preselector": {{"low_hz": {low}, "high_hz": {high}}}}}"#
-        )
-    });
-    let file = format!(
-        r#"{{"transmitters": [{}], "receivers": [{}],
-             "couplings": [{{"antennas": ["a", "b"], "isolation_db": 65}}]}}"#,
-        transmitters.collect::<Vec<_>>().join(", "),
-        receivers.collect::<Vec<_>>().join(", ")
-    );
+fn site_of(name: &str, carriers: &[i64], channels: &[i64], passband: (i64, i64)) -> Site {
+    let mut file = SiteFile::default();
+    for (at, &hertz) in carriers.iter().enumerate() {
+        file.transmitter(&format!("t{at}"), "mast", hertz, 45);
+    }
+    for (at, &hertz) in channels.iter().enumerate() {
+        file.receiver(&format!("r{at}"), (hertz, 12_500), passband, &[]);
+    }
 
-    let folder = PathBuf::from(env!("CARGO_TARGET_TMPDIR")).join(name);
-    fs::create_dir_all(&folder).unwrap();
-    fs::write(folder.join("site.json"), file).unwrap();
-    block_on(load_site(&DiskFolder(folder))).unwrap()
+    let folder = empty_folder(name);
+    file.coupling("mast", 65).write(folder.join("site.json"));
+    load(folder)
 }
 
 /// A call can't be stopped, so one that's late is left running until the tests end.
@@ -49,7 +39,7 @@ fn in_ten_seconds<T: Send + 'static>(call: impl FnOnce() -> T + Send + 'static) 
 }
 
 fn assert_soon_clear(name: &str, carriers: &[i64], channels: &[i64], passband: (i64, i64)) {
-    let site = load(name, carriers, channels, passband);
+    let site = site_of(name, carriers, channels, passband);
     let (site, report) = in_ten_seconds(move || {
         let report = flag_products(&site, None, &OnAir::All).unwrap();
         (site, report)

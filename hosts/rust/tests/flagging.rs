@@ -1,17 +1,12 @@
+mod common;
+
 use std::process::Command;
 use std::thread;
 
-use monitor::{DiskFolder, OnAir};
-use stet_desense::stet::{block_on, ErrorKind};
-use stet_desense::{flag_products, load_site, Site};
-
-fn hilltop() -> Site {
-    block_on(load_site(&DiskFolder("hilltop".into()))).unwrap()
-}
-
-fn only(names: &[&str]) -> OnAir {
-    OnAir::Only(names.iter().map(|name| name.to_string()).collect())
-}
+use common::{hilltop, only};
+use monitor::OnAir;
+use stet_desense::stet::ErrorKind;
+use stet_desense::{flag_products, Site};
 
 fn count(site: &Site, on_air: &OnAir) -> usize {
     flag_products(site, None, on_air).unwrap().products.len()

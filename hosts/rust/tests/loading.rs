@@ -1,3 +1,5 @@
+mod common;
+
 use std::collections::BTreeSet;
 use std::ffi::OsStr;
 use std::future::Future;
@@ -9,24 +11,26 @@ use std::sync::atomic::{AtomicUsize, Ordering};
 use std::task::{Context, Waker};
 use std::{fs, process};
 
+use common::files::{empty_folder, hilltop_with, SiteFile};
+use common::{hilltop, load};
 use monitor::{DiskFolder, OnAir};
 use stet_desense::stet::{block_on, BoxError, Error};
 use stet_desense::{
     flag_products, load_site, LoadError, SiteFolder, SiteFolderList, SiteFolderRead,
 };
 
-fn empty_folder(name: &str) -> PathBuf {
-    let folder = PathBuf::from(env!("CARGO_TARGET_TMPDIR")).join(name);
-    if folder.exists() {
-        fs::remove_dir_all(&folder).unwrap();
-    }
-    fs::create_dir_all(&folder).unwrap();
-    folder
+/// A site needs a receiver. This one's preselector passes none of the tests' transmitters.
+fn write_receiver(path: impl AsRef<Path>) {
+    SiteFile::default()
+        .receiver("fire", (50, 2), (10, 90), &[])
+        .write(path);
 }
 
-/// A site needs a receiver. This one's preselector passes none of the tests' transmitters.
-const RECEIVER: &str = r#"{"receivers": [{"name": "fire", "antenna": "top", "channel_hz": 50,
-    "bandwidth_hz": 2, "preselector": {"low_hz": 10, "high_hz": 90}}]}"#;
+fn write_transmitter(path: impl AsRef<Path>, name: &str) {
+    SiteFile::default()
+        .transmitter(name, "mast", 150_000_000, 40)
+        .write(path);
+}
 
 fn failure(folder: PathBuf) -> LoadError {
     match block_on(load_site(&DiskFolder(folder))) {
@@ -59,25 +63,21 @@ fn a_subfolder_is_not_read_whatever_its_name() {
     symlink("old.json", folder.join("link.json")).unwrap();
     assert_eq!(failure(folder.clone()), LoadError::NoSiteFiles);
 
-    fs::write(folder.join("a.json"), RECEIVER).unwrap();
-    block_on(load_site(&DiskFolder(folder))).unwrap();
+    write_receiver(folder.join("a.json"));
+    load(folder);
 }
 
 // The library can only load what's listed, so the listing mustn't drop anything.
 #[test]
 fn every_file_of_a_large_folder_is_loaded() {
     let folder = empty_folder("large");
-    fs::write(folder.join("fire.json"), RECEIVER).unwrap();
+    write_receiver(folder.join("fire.json"));
     let mut names = Vec::new();
     for at in 0..1500 {
-        let file = format!(
-            r#"{{"transmitters": [{{"name": "t{at}", "antenna": "mast",
-                   "frequency_hz": 150000000, "power_dbm": 40}}]}}"#
-        );
-        fs::write(folder.join(format!("{at}.json")), file).unwrap();
+        write_transmitter(folder.join(format!("{at}.json")), &format!("t{at}"));
         names.push(format!("t{at}"));
     }
-    let site = block_on(load_site(&DiskFolder(folder))).unwrap();
+    let site = load(folder);
 
     // This would be refused if the site lacked any of them.
     flag_products(&site, None, &OnAir::Only(names.into_iter().collect())).unwrap();
@@ -113,18 +113,14 @@ fn each_file_is_read_as_itself_whatever_is_in_its_name() {
     }
 
     let folder = empty_folder("spelled");
-    fs::write(folder.join("fire.json"), RECEIVER).unwrap();
+    write_receiver(folder.join("fire.json"));
     let mut names = BTreeSet::new();
     for (at, stem) in stems.iter().enumerate() {
-        let file = format!(
-            r#"{{"transmitters": [{{"name": "t{at}", "antenna": "mast",
-                   "frequency_hz": 150000000, "power_dbm": 40}}]}}"#
-        );
         let name = [b"a", &stem[..], b".json"].concat();
-        fs::write(folder.join(OsStr::from_bytes(&name)), file).unwrap();
+        write_transmitter(folder.join(OsStr::from_bytes(&name)), &format!("t{at}"));
         names.insert(format!("t{at}"));
     }
-    let site = block_on(load_site(&DiskFolder(folder))).unwrap();
+    let site = load(folder);
 
     // This would be refused if the site lacked any of them.
     flag_products(&site, None, &OnAir::Only(names)).unwrap();
@@ -165,7 +161,7 @@ fn the_caller_reads_a_folder_and_a_file_whose_names_are_not_utf8() {
     fs::copy("hilltop/county.json", folder.join("county.json")).unwrap();
     let tenants = folder.join(OsStr::from_bytes(b"caf\xE9.json"));
     fs::copy("hilltop/tenants.json", tenants).unwrap();
-    block_on(load_site(&DiskFolder(folder.clone()))).unwrap();
+    load(&folder);
 
     let monitor = || process::Command::new(env!("CARGO_BIN_EXE_monitor"));
     let expected = monitor().arg("hilltop").output().unwrap();
@@ -198,13 +194,11 @@ impl SiteFolder for Replaced {
 #[test]
 fn a_folder_that_is_replaced_during_a_load_does_not_give_part_of_a_site() {
     let folder = empty_folder("replaced");
-    let taxi = r#"{"transmitters": [{"name": "taxi", "antenna": "mast",
-                     "frequency_hz": 150000000, "power_dbm": 40}]}"#;
-    for (version, a, b) in [("old", "{}", taxi), ("new", taxi, "{}")] {
+    for (version, with_taxi, empty) in [("old", "b.json", "a.json"), ("new", "a.json", "b.json")] {
         fs::create_dir(folder.join(version)).unwrap();
-        fs::write(folder.join(version).join("a.json"), a).unwrap();
-        fs::write(folder.join(version).join("b.json"), b).unwrap();
-        fs::write(folder.join(version).join("fire.json"), RECEIVER).unwrap();
+        write_transmitter(folder.join(version).join(with_taxi), "taxi");
+        fs::write(folder.join(version).join(empty), "{}").unwrap();
+        write_receiver(folder.join(version).join("fire.json"));
     }
     symlink("old", folder.join("current")).unwrap();
 
@@ -286,10 +280,7 @@ fn a_file_that_goes_away_during_a_load_is_a_change() {
 
 #[test]
 fn a_broken_link_in_a_folder_that_does_not_change_is_not_a_change() {
-    let folder = empty_folder("unchanged");
-    for file in ["county.json", "tenants.json"] {
-        fs::copy(Path::new("hilltop").join(file), folder.join(file)).unwrap();
-    }
+    let folder = hilltop_with("unchanged", &[]);
     symlink("nowhere", folder.join("x.json")).unwrap();
     assert_eq!(
         failure(folder).to_string(),
@@ -325,12 +316,12 @@ fn the_event_loop_runs_while_a_read_is_stuck() {
         assert!(loading.as_mut().poll(&mut context).is_pending());
     }
 
-    block_on(load_site(&DiskFolder("hilltop".into()))).unwrap();
-    fs::write(&pipe, RECEIVER).unwrap();
+    hilltop();
+    write_receiver(&pipe);
 
     // The load reads the file a second time.
     fs::remove_file(&pipe).unwrap();
-    fs::write(&pipe, RECEIVER).unwrap();
+    write_receiver(&pipe);
     block_on(loading).unwrap();
 }
 
@@ -352,5 +343,5 @@ fn a_load_can_be_given_up() {
     let mut context = Context::from_waker(Waker::noop());
     assert!(loading.as_mut().poll(&mut context).is_pending());
     drop(loading);
-    block_on(load_site(&DiskFolder("hilltop".into()))).unwrap();
+    hilltop();
 }

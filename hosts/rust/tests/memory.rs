@@ -1,50 +1,33 @@
-mod draws;
+mod common;
 
-use std::fs;
-use std::path::PathBuf;
-
-use draws::Draws;
-use monitor::{DiskFolder, OnAir};
-use stet_desense::stet::{block_on, Limits};
-use stet_desense::{flag_products, load_site, Site};
+use common::draws::Draws;
+use common::files::{empty_folder, SiteFile};
+use common::load;
+use monitor::OnAir;
+use stet_desense::stet::Limits;
+use stet_desense::{flag_products, Site};
 
 /// Every preselector passes every carrier. The carriers may be scattered or all on one frequency,
 /// and their powers may tie, or rise so that the search keeps finding stronger products.
 fn draw_site(draws: &mut Draws, carriers: usize, receivers: usize) -> Site {
     let channels = draws.one_of(&[1, 10, 200]);
-    let power_step = draws.below(2);
-    let transmitters: Vec<String> = (0..carriers)
-        .map(|at| {
-            let frequency = 150_000_000 + draws.below(channels) * 25_000;
-            let power = 20 + power_step * (frequency - 150_000_000) / 25_000;
-            format!(
-                r#"{{"name": "t{at}", "antenna": "mast",
-                     "frequency_hz": {frequency}, "power_dbm": {power}}}"#
-            )
-        })
-        .collect();
-    let receivers: Vec<String> = (0..receivers)
-        .map(|at| {
-            let channel = 150_000_000 + draws.below(channels) * 25_000;
-            let bandwidth = draws.one_of(&[12_500, 200_000, 5_000_000]);
-            format!(
-                r#"{{"name": "r{at}", "antenna": "top",
-                     "channel_hz": {channel}, "bandwidth_hz": {bandwidth},
-                     "preselector": {{"low_hz": 150000000, "high_hz": 155000000}}}}"#
-            )
-        })
-        .collect();
-    let file = format!(
-        r#"{{"transmitters": [{}], "receivers": [{}],
-             "couplings": [{{"antennas": ["mast", "top"], "isolation_db": 70}}]}}"#,
-        transmitters.join(", "),
-        receivers.join(", ")
-    );
+    let power_step = draws.below(2) as i64;
+    let (low, high) = (150_000_000, 155_000_000);
+    let mut file = SiteFile::default();
+    for at in 0..carriers {
+        let step = draws.below(channels) as i64;
+        let (hertz, power) = (low + step * 25_000, 20 + step * power_step);
+        file.transmitter(&format!("t{at}"), "mast", hertz, power);
+    }
+    for at in 0..receivers {
+        let center = low + draws.below(channels) as i64 * 25_000;
+        let bandwidth = draws.one_of(&[12_500, 200_000, 5_000_000]) as i64;
+        file.receiver(&format!("r{at}"), (center, bandwidth), (low, high), &[]);
+    }
 
-    let folder = PathBuf::from(env!("CARGO_TARGET_TMPDIR")).join("drawn");
-    fs::create_dir_all(&folder).unwrap();
-    fs::write(folder.join("site.json"), file).unwrap();
-    block_on(load_site(&DiskFolder(folder))).unwrap()
+    let folder = empty_folder("drawn");
+    file.coupling("mast", 70).write(folder.join("site.json"));
+    load(folder)
 }
 
 #[test]

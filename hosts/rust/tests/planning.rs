@@ -1,18 +1,13 @@
+mod common;
+
 use std::collections::BTreeSet;
 use std::sync::atomic::{AtomicUsize, Ordering};
 use std::thread;
 
-use monitor::{DiskFolder, OnAir};
-use stet_desense::stet::{block_on, BoxError, ErrorKind};
-use stet_desense::{flag_products, load_site, plan_cavities, Budget, Keying, Site};
-
-fn hilltop() -> Site {
-    block_on(load_site(&DiskFolder("hilltop".into()))).unwrap()
-}
-
-fn only(names: &[&str]) -> OnAir {
-    OnAir::Only(names.iter().map(|name| name.to_string()).collect())
-}
+use common::{hilltop, only};
+use monitor::OnAir;
+use stet_desense::stet::{BoxError, ErrorKind};
+use stet_desense::{flag_products, plan_cavities, Budget, Keying};
 
 #[test]
 fn a_budget_that_is_out_of_range_is_refused() {

@@ -1,12 +1,11 @@
+mod common;
+
 use std::thread;
 
-use monitor::{DiskFolder, OnAir};
-use stet_desense::stet::{block_on, Error, ErrorKind};
-use stet_desense::{flag_products, load_site, plan_cavities, Budget, RetuneError, Site};
-
-fn hilltop() -> Site {
-    block_on(load_site(&DiskFolder("hilltop".into()))).unwrap()
-}
+use common::hilltop;
+use monitor::OnAir;
+use stet_desense::stet::{Error, ErrorKind};
+use stet_desense::{flag_products, plan_cavities, Budget, RetuneError, Site};
 
 fn frequencies(site: &Site) -> Vec<i64> {
     let report = flag_products(site, None, &OnAir::All).unwrap();

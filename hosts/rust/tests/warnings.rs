@@ -1,22 +1,12 @@
 //! What the small caller tells an engineer whose site or command isn't right, and what to add.
 
+mod common;
+
 use std::fs;
-use std::path::{Path, PathBuf};
+use std::path::Path;
 use std::process::Command;
 
-/// Copies the sample site, and changes each `(before, after)` in its files.
-fn hilltop_with(name: &str, changes: &[(&str, &str)]) -> PathBuf {
-    let folder = PathBuf::from(env!("CARGO_TARGET_TMPDIR")).join(name);
-    fs::create_dir_all(&folder).unwrap();
-    for file in ["county.json", "tenants.json"] {
-        let mut text = fs::read_to_string(Path::new("hilltop").join(file)).unwrap();
-        for (before, after) in changes {
-            text = text.replace(before, after);
-        }
-        fs::write(folder.join(file), text).unwrap();
-    }
-    folder
-}
+use common::files::{hilltop_with, notched_hilltop};
 
 /// Returns the exit code, the standard output and the standard error.
 fn monitor(folder: &Path, keyed: &[&str]) -> (i32, String, String) {
@@ -153,9 +143,7 @@ fn a_plan_is_printed_in_place_of_the_report() {
         report(&[lines[0], lines[1], "  needs more\n"].concat())
     );
 
-    let notches = r#""notches": [{"frequency_hz": 155010000, "width_hz": 200000, "depth_db": 25}],
-        "preselector""#;
-    let notched = hilltop_with("notched", &[(r#""preselector""#, notches)]);
+    let notched = notched_hilltop("notched", &[155_010_000]);
     assert_eq!(
         plan("200000 25 8", &notched, &[]),
         report(&[lines[0], lines[2], lines[3]].concat())
@@ -382,9 +370,7 @@ fn a_refused_retune_says_why_and_nothing_else() {
         }
     }
 
-    let notches = r#""notches": [{"frequency_hz": 153600000, "width_hz": 200000, "depth_db": 25}],
-        "preselector""#;
-    let notched = hilltop_with("notch_in_the_way", &[(r#""preselector""#, notches)]);
+    let notched = notched_hilltop("notch_in_the_way", &[153_600_000]);
     assert_eq!(
         run(&["--retune", "fire", "153550000", notched.to_str().unwrap()]),
         refusal("the notch at 153600000 Hz would cover some of fire's channel")
