@@ -1,8 +1,8 @@
 mod common;
 
 use std::path::PathBuf;
-use std::process::Command;
 
+use common::caller::monitor;
 use common::files::{empty_folder, notches, SiteFile};
 use common::load;
 use monitor::OnAir;
@@ -89,10 +89,8 @@ fn the_strongest_fifty_of_millions_fit_in_a_megabyte() {
 fn the_caller_prints_the_strongest_fifty_and_counts_the_rest() {
     let frequencies: Vec<i64> = (0..12).map(|at| CHANNEL + (at - 5) * 25_000).collect();
     let folder = write_site("busy", &frequencies, &[]);
-    let mut monitor = Command::new(env!("CARGO_BIN_EXE_monitor"));
-    let output = monitor.arg(&folder).output().unwrap();
-    assert!(output.status.success());
-    let printed = String::from_utf8(output.stdout).unwrap();
+    let (code, printed, _) = monitor("", &folder, &[]);
+    assert_eq!(code, 0);
     let lines: Vec<&str> = printed.lines().collect();
 
     let site = load(folder);
@@ -138,10 +136,8 @@ fn the_caller_prints_every_overload_of_a_site_that_has_thousands() {
         .collect();
     outside.sort();
 
-    let mut monitor = Command::new(env!("CARGO_BIN_EXE_monitor"));
-    let output = monitor.arg(&folder).output().unwrap();
-    assert!(output.status.success());
-    let printed = String::from_utf8(output.stdout).unwrap();
+    let (code, printed, _) = monitor("", &folder, &[]);
+    assert_eq!(code, 0);
     assert!(printed.lines().eq(expected.chain(outside)));
 }
 

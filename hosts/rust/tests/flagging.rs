@@ -1,8 +1,8 @@
 mod common;
 
-use std::process::Command;
 use std::thread;
 
+use common::caller::{monitor, report};
 use common::{hilltop, only};
 use monitor::OnAir;
 use stet_desense::stet::ErrorKind;
@@ -15,14 +15,13 @@ fn count(site: &Site, on_air: &OnAir) -> usize {
 // 2 roads - pager lands on the channel too, but the preselector stops the pager.
 #[test]
 fn the_caller_prints_the_sample_sites_products() {
-    let mut monitor = Command::new(env!("CARGO_BIN_EXE_monitor"));
-    let output = monitor.arg("hilltop").output().unwrap();
-    assert!(output.status.success());
     assert_eq!(
-        String::from_utf8(output.stdout).unwrap(),
-        "-68.00 dBm on fire at 154280000 Hz: +2 sheriff -1 roads\n\
+        monitor("", "hilltop", &[]),
+        report(
+            "-68.00 dBm on fire at 154280000 Hz: +2 sheriff -1 roads\n\
          -72.98 dBm on fire at 154280000 Hz: +1 sheriff +1 roads -1 taxi\n\
          -146.00 dBm on fire at 154280000 Hz: +3 roads -2 taxi\n"
+        )
     );
 }
 

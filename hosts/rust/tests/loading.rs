@@ -11,6 +11,7 @@ use std::sync::atomic::{AtomicUsize, Ordering};
 use std::task::{Context, Waker};
 use std::{fs, process};
 
+use common::caller::{monitor, monitor_with_args};
 use common::files::{empty_folder, hilltop_with, SiteFile};
 use common::{hilltop, load};
 use monitor::{DiskFolder, OnAir};
@@ -163,14 +164,11 @@ fn the_caller_reads_a_folder_and_a_file_whose_names_are_not_utf8() {
     fs::copy("hilltop/tenants.json", tenants).unwrap();
     load(&folder);
 
-    let monitor = || process::Command::new(env!("CARGO_BIN_EXE_monitor"));
-    let expected = monitor().arg("hilltop").output().unwrap();
-    assert_eq!(monitor().arg(&folder).output().unwrap(), expected);
+    assert_eq!(monitor("", &folder, &[]), monitor("", "hilltop", &[]));
 
     // No transmitter can have such a name.
     let keyed = OsStr::from_bytes(b"caf\xE9");
-    let refusal = monitor().arg(&folder).arg(keyed).output().unwrap();
-    assert_eq!(refusal.status.code(), Some(2));
+    assert_eq!(monitor_with_args([folder.as_os_str(), keyed]).0, 2);
 }
 
 /// Points the link `current` at the folder `new` as soon as a file has been read through it.

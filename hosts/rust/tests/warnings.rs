@@ -3,40 +3,20 @@
 mod common;
 
 use std::fs;
-use std::path::Path;
-use std::process::Command;
 
+use common::caller::{monitor, monitor_with_args, refusal, report};
 use common::files::{hilltop_with, notched_hilltop};
-
-/// Returns the exit code, the standard output and the standard error.
-fn monitor(folder: &Path, keyed: &[&str]) -> (i32, String, String) {
-    run(&[&[folder.to_str().unwrap()], keyed].concat())
-}
-
-fn run(args: &[&str]) -> (i32, String, String) {
-    let mut monitor = Command::new(env!("CARGO_BIN_EXE_monitor"));
-    let output = monitor.args(args).output().unwrap();
-    (
-        output.status.code().unwrap(),
-        String::from_utf8(output.stdout).unwrap(),
-        String::from_utf8(output.stderr).unwrap(),
-    )
-}
-
-fn report(lines: &str) -> (i32, String, String) {
-    (0, lines.into(), String::new())
-}
 
 #[test]
 fn overloads_are_printed_before_products_and_without_any() {
     let folder = hilltop_with("overloaded", &[(": 65}", ": 30}"), (": 70}", ": 30}")]);
     assert_eq!(
-        monitor(&folder, &["sheriff"]),
+        monitor("", &folder, &["sheriff"]),
         report("overload: sheriff reaches fire at 20.00 dBm\n")
     );
-    assert_eq!(monitor(&folder, &["pager"]), report(""));
+    assert_eq!(monitor("", &folder, &["pager"]), report(""));
     assert_eq!(
-        monitor(&folder, &[]),
+        monitor("", &folder, &[]),
         report(
             "overload: sheriff reaches fire at 20.00 dBm\n\
              overload: roads reaches fire at 17.00 dBm\n\
@@ -48,16 +28,12 @@ fn overloads_are_printed_before_products_and_without_any() {
     );
 }
 
-fn refusal(message: &str) -> (i32, String, String) {
-    (1, String::new(), format!("monitor: {message}\n"))
-}
-
 #[test]
 fn a_site_whose_receivers_are_in_a_file_that_is_not_read_is_refused() {
     let folder = hilltop_with("renamed", &[]);
     fs::rename(folder.join("county.json"), folder.join("county.json.txt")).unwrap();
     assert_eq!(
-        monitor(&folder, &[]),
+        monitor("", &folder, &[]),
         refusal("the site files have no receivers")
     );
 }
@@ -74,7 +50,7 @@ fn a_name_with_a_control_character_is_refused() {
         ),
     ] {
         assert_eq!(
-            monitor(&hilltop_with("forged", &[(name, forged)]), &[]),
+            monitor("", &hilltop_with("forged", &[(name, forged)]), &[]),
             refusal(&format!("{place}: can't have a control character"))
         );
     }
@@ -82,9 +58,13 @@ fn a_name_with_a_control_character_is_refused() {
 
 #[test]
 fn a_name_may_have_spaces_and_accents() {
-    let (_, usual, _) = monitor(Path::new("hilltop"), &[]);
+    let (_, usual, _) = monitor("", "hilltop", &[]);
     assert_eq!(
-        monitor(&hilltop_with("accented", &[("taxi", "taxi café 2")]), &[]),
+        monitor(
+            "",
+            &hilltop_with("accented", &[("taxi", "taxi café 2")]),
+            &[]
+        ),
         report(&usual.replace("taxi", "taxi café 2"))
     );
 }
@@ -92,7 +72,7 @@ fn a_name_may_have_spaces_and_accents() {
 #[test]
 fn misspelled_carriers_are_named() {
     assert_eq!(
-        monitor(Path::new("hilltop"), &["sherif", "roads", "taxy"]),
+        monitor("", "hilltop", &["sherif", "roads", "taxy"]),
         refusal(r#"these transmitter names aren't in the site files: "sherif", "taxy""#)
     );
 }
@@ -110,7 +90,7 @@ fn any_mix_of_names_gets_a_report_or_is_told_of_just_its_strangers() {
     for bits in 0..1 << (known.len() + strangers.len()) {
         let wrong = chosen(&strangers, bits >> known.len());
         let keyed = [&wrong[..], &chosen(&known, bits), &wrong].concat();
-        let (code, printed, complaint) = monitor(Path::new("hilltop"), &keyed);
+        let (code, printed, complaint) = monitor("", "hilltop", &keyed);
         let quoted: Vec<&str> = complaint.split('"').skip(1).step_by(2).collect();
         assert_eq!(quoted, wrong, "{complaint}");
         if wrong.is_empty() {
@@ -121,31 +101,29 @@ fn any_mix_of_names_gets_a_report_or_is_told_of_just_its_strangers() {
     }
 }
 
-fn plan(values: &str, folder: &Path, keyed: &[&str]) -> (i32, String, String) {
-    let values: Vec<&str> = values.split(' ').collect();
-    run(&[&["--plan"], &values[..], &[folder.to_str().unwrap()], keyed].concat())
-}
-
 #[test]
 fn a_plan_is_printed_in_place_of_the_report() {
-    let hilltop = Path::new("hilltop");
     let lines = [
         "fire: overloads 0, harmful 2\n",
         "  notch 155010000 Hz (sheriff): overloads 0, harmful 2\n",
         "  notch 155010000 Hz (sheriff): overloads 0, harmful 0\n",
         "  clear\n",
     ];
-    for values in ["200000 25 8", "200000 25 2", "200000 24.5 100"] {
-        assert_eq!(plan(values, hilltop, &[]), report(&lines.concat()));
+    for options in [
+        "--plan 200000 25 8",
+        "--plan 200000 25 2",
+        "--plan 200000 24.5 100",
+    ] {
+        assert_eq!(monitor(options, "hilltop", &[]), report(&lines.concat()));
     }
     assert_eq!(
-        plan("200000 25 1", hilltop, &[]),
+        monitor("--plan 200000 25 1", "hilltop", &[]),
         report(&[lines[0], lines[1], "  needs more\n"].concat())
     );
 
     let notched = notched_hilltop("notched", &[155_010_000]);
     assert_eq!(
-        plan("200000 25 8", &notched, &[]),
+        monitor("--plan 200000 25 8", &notched, &[]),
         report(&[lines[0], lines[2], lines[3]].concat())
     );
 }
@@ -154,7 +132,7 @@ fn a_plan_is_printed_in_place_of_the_report() {
 fn a_plan_counts_overloads_too() {
     let folder = hilltop_with("taxi_at_the_point", &[(": 70}", ": 44}")]);
     assert_eq!(
-        plan("200000 25 8", &folder, &[]),
+        monitor("--plan 200000 25 8", &folder, &[]),
         report(
             "fire: overloads 1, harmful 3\n  \
                notch 156470000 Hz (taxi): overloads 0, harmful 2\n  \
@@ -167,18 +145,17 @@ fn a_plan_counts_overloads_too() {
 
 #[test]
 fn a_wide_cavity_names_each_carrier_that_it_covers_or_cannot_be_used() {
-    let hilltop = Path::new("hilltop");
     assert_eq!(
-        plan("3000000 25 8", hilltop, &[]),
+        monitor("--plan 3000000 25 8", "hilltop", &[]),
         report(
             "fire: overloads 0, harmful 2\n  \
                notch 156470000 Hz (sheriff, roads, taxi): overloads 0, harmful 0\n  \
                clear\n"
         )
     );
-    for values in ["3000000 25 8", "3000000 25 0"] {
+    for options in ["--plan 3000000 25 8", "--plan 3000000 25 0"] {
         assert_eq!(
-            plan(values, hilltop, &["sheriff", "roads"]),
+            monitor(options, "hilltop", &["sheriff", "roads"]),
             report("fire: overloads 0, harmful 1\n  stuck\n")
         );
     }
@@ -187,13 +164,9 @@ fn a_wide_cavity_names_each_carrier_that_it_covers_or_cannot_be_used() {
 #[test]
 fn a_plan_names_a_misspelled_carrier() {
     assert_eq!(
-        plan("200000 25 8", Path::new("hilltop"), &["sherif"]),
+        monitor("--plan 200000 25 8", "hilltop", &["sherif"]),
         refusal(r#"these transmitter names aren't in the site files: "sherif""#)
     );
-}
-
-fn run_line(line: &str) -> (i32, String, String) {
-    run(&line.split_whitespace().collect::<Vec<_>>())
 }
 
 #[test]
@@ -204,15 +177,15 @@ fn a_retune_prints_the_second_sites_report_or_plan() {
         "-133.46 dBm on fire at 153550000 Hz: +1 sheriff +2 roads -2 taxi\n",
     ];
     assert_eq!(
-        run_line("--retune fire 153550000 hilltop"),
+        monitor("--retune fire 153550000", "hilltop", &[]),
         report(&lines.concat())
     );
     assert_eq!(
-        run_line("--retune fire 153550000 hilltop sheriff roads"),
+        monitor("--retune fire 153550000", "hilltop", &["sheriff", "roads"]),
         report(lines[1])
     );
     assert_eq!(
-        run_line("--retune fire 153550000 --plan 200000 25 8 hilltop"),
+        monitor("--retune fire 153550000 --plan 200000 25 8", "hilltop", &[]),
         report(
             "fire: overloads 0, harmful 1\n  \
                notch 155010000 Hz (sheriff): overloads 0, harmful 0\n  \
@@ -221,7 +194,7 @@ fn a_retune_prints_the_second_sites_report_or_plan() {
     );
     for center in ["6251", "3000000000000"] {
         assert_eq!(
-            run(&["--retune", "fire", center, "hilltop"]),
+            monitor(&format!("--retune fire {center}"), "hilltop", &[]),
             report("outside passband: fire\n")
         );
     }
@@ -231,16 +204,20 @@ fn a_retune_prints_the_second_sites_report_or_plan() {
 fn a_carrier_on_the_channel_is_reported_up_to_the_channels_edge() {
     for center in [155_010_000, 155_016_250] {
         assert_eq!(
-            run_line(&format!("--retune fire {center} hilltop sheriff roads")),
+            monitor(
+                &format!("--retune fire {center}"),
+                "hilltop",
+                &["sheriff", "roads"]
+            ),
             report("on channel: sheriff reaches fire at -15.00 dBm\n")
         );
     }
     assert_eq!(
-        run_line("--retune fire 155016251 hilltop sheriff roads"),
+        monitor("--retune fire 155016251", "hilltop", &["sheriff", "roads"]),
         report("")
     );
     assert_eq!(
-        run_line("--retune fire 155010000 hilltop roads taxi"),
+        monitor("--retune fire 155010000", "hilltop", &["roads", "taxi"]),
         report("-82.00 dBm on fire at 155010000 Hz: +2 roads -1 taxi\n")
     );
 }
@@ -250,17 +227,21 @@ fn a_plan_is_not_clear_while_a_carrier_is_on_the_channel() {
     let start = "fire: overloads 0, harmful 1\n  \
                    on channel: sheriff reaches fire at -15.00 dBm\n";
     assert_eq!(
-        run_line("--retune fire 155010000 --plan 200000 25 8 hilltop"),
+        monitor("--retune fire 155010000 --plan 200000 25 8", "hilltop", &[]),
         report(&format!(
             "{start}  notch 155740000 Hz (roads): overloads 0, harmful 0\n  stuck\n"
         ))
     );
     assert_eq!(
-        run_line("--retune fire 155010000 --plan 200000 25 0 hilltop"),
+        monitor("--retune fire 155010000 --plan 200000 25 0", "hilltop", &[]),
         report(&format!("{start}  needs more\n"))
     );
     assert_eq!(
-        run_line("--retune fire 155010000 --plan 200000 25 8 hilltop roads taxi"),
+        monitor(
+            "--retune fire 155010000 --plan 200000 25 8",
+            "hilltop",
+            &["roads", "taxi"]
+        ),
         report(
             "fire: overloads 0, harmful 1\n  \
                notch 155740000 Hz (roads): overloads 0, harmful 0\n  \
@@ -272,9 +253,8 @@ fn a_plan_is_not_clear_while_a_carrier_is_on_the_channel() {
 #[test]
 fn a_carrier_on_the_channel_may_be_an_overload_too() {
     let folder = hilltop_with("on_channel_overload", &[(": 65}", ": 45}")]);
-    let folder = folder.to_str().unwrap();
     assert_eq!(
-        run(&["--retune", "fire", "155010000", folder, "sheriff"]),
+        monitor("--retune fire 155010000", &folder, &["sheriff"]),
         report(
             "overload: sheriff reaches fire at 5.00 dBm\n\
              on channel: sheriff reaches fire at 5.00 dBm\n"
@@ -287,33 +267,44 @@ const UNHEARD_PLAN: &str = "fire: overloads 0, harmful 0\n  outside passband: fi
 #[test]
 fn a_preselector_that_is_written_in_megahertz_gets_a_warning() {
     let folder = hilltop_with("megahertz", &[("153000000", "153"), ("157000000", "157")]);
-    assert_eq!(monitor(&folder, &[]), report("outside passband: fire\n"));
-    assert_eq!(plan("200000 25 8", &folder, &[]), report(UNHEARD_PLAN));
+    assert_eq!(
+        monitor("", &folder, &[]),
+        report("outside passband: fire\n")
+    );
+    assert_eq!(
+        monitor("--plan 200000 25 8", &folder, &[]),
+        report(UNHEARD_PLAN)
+    );
 }
 
 #[test]
 fn so_does_a_retune_past_the_passbands_edge() {
-    assert_eq!(run_line("--retune fire 157000000 hilltop"), report(""));
     assert_eq!(
-        run_line("--retune fire 157000000 --plan 200000 25 8 hilltop"),
+        monitor("--retune fire 157000000", "hilltop", &[]),
+        report("")
+    );
+    assert_eq!(
+        monitor("--retune fire 157000000 --plan 200000 25 8", "hilltop", &[]),
         report("fire: overloads 0, harmful 0\n  clear\n")
     );
     for center in [157_000_001, 460_000_000] {
         assert_eq!(
-            run_line(&format!("--retune fire {center} hilltop")),
+            monitor(&format!("--retune fire {center}"), "hilltop", &[]),
             report("outside passband: fire\n")
         );
         assert_eq!(
-            run_line(&format!(
-                "--retune fire {center} --plan 200000 25 8 hilltop"
-            )),
+            monitor(
+                &format!("--retune fire {center} --plan 200000 25 8"),
+                "hilltop",
+                &[]
+            ),
             report(UNHEARD_PLAN)
         );
     }
 
     // The pager is on this channel, but the preselector stops it.
     assert_eq!(
-        run_line("--retune fire 157200000 hilltop"),
+        monitor("--retune fire 157200000", "hilltop", &[]),
         report(
             "outside passband: fire\n\
              -72.98 dBm on fire at 157200000 Hz: -1 sheriff +1 roads +1 taxi\n\
@@ -333,7 +324,7 @@ fn both_warnings_come_between_overloads_and_products() {
     ];
     let folder = hilltop_with("both_warnings", &changes);
     assert_eq!(
-        monitor(&folder, &[]),
+        monitor("", &folder, &[]),
         report(
             "overload: sheriff reaches fire at 0.00 dBm\n\
              on channel: sheriff reaches fire at 0.00 dBm\n\
@@ -343,7 +334,7 @@ fn both_warnings_come_between_overloads_and_products() {
         )
     );
     assert_eq!(
-        plan("200000 25 0", &folder, &["sheriff"]),
+        monitor("--plan 200000 25 0", &folder, &["sheriff"]),
         report(
             "fire: overloads 1, harmful 0\n  \
                on channel: sheriff reaches fire at 0.00 dBm\n  \
@@ -355,16 +346,24 @@ fn both_warnings_come_between_overloads_and_products() {
 
 #[test]
 fn a_refused_retune_says_why_and_nothing_else() {
-    for rest in ["hilltop", "hilltop sherif", "--plan 200000 25 8 hilltop"] {
+    for (plan, keyed) in [
+        ("", &[][..]),
+        ("", &["sherif"]),
+        ("--plan 200000 25 8", &[]),
+    ] {
         for name in ["fier", "Fire", "sheriff"] {
             assert_eq!(
-                run_line(&format!("--retune {name} 153550000 {rest}")),
+                monitor(
+                    &format!("--retune {name} 153550000 {plan}"),
+                    "hilltop",
+                    keyed
+                ),
                 refusal(&format!("no receiver is named \"{name}\""))
             );
         }
         for center in [1, 6250] {
             assert_eq!(
-                run_line(&format!("--retune fire {center} {rest}")),
+                monitor(&format!("--retune fire {center} {plan}"), "hilltop", keyed),
                 refusal("fire's channel would reach down to 0 Hz")
             );
         }
@@ -372,7 +371,7 @@ fn a_refused_retune_says_why_and_nothing_else() {
 
     let notched = notched_hilltop("notch_in_the_way", &[153_600_000]);
     assert_eq!(
-        run(&["--retune", "fire", "153550000", notched.to_str().unwrap()]),
+        monitor("--retune fire 153550000", &notched, &[]),
         refusal("the notch at 153600000 Hz would cover some of fire's channel")
     );
 }
@@ -418,6 +417,7 @@ fn bad_or_missing_values_get_the_usage_message() {
         "--retune fire 153550000 --retune fire 157200000 hilltop",
         "--plan 200000 25 8 --retune fire 153550000 hilltop",
     ] {
-        assert_eq!(run_line(line), (2, String::new(), usage.into()), "{line}");
+        let answer = monitor_with_args(line.split_whitespace());
+        assert_eq!(answer, (2, String::new(), usage.into()), "{line}");
     }
 }

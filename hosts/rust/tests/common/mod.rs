@@ -3,6 +3,7 @@
 // Each test file is a crate of its own, and none of them uses all of this.
 #![allow(dead_code)]
 
+pub mod caller;
 pub mod draws;
 pub mod files;
 
