@@ -2,7 +2,8 @@ mod common;
 
 use std::thread;
 
-use common::caller::{monitor, report};
+use common::caller::{monitor, refusal, report};
+use common::files::hilltop_with;
 use common::{hilltop, only};
 use monitor::OnAir;
 use stet_desense::stet::ErrorKind;
@@ -56,4 +57,57 @@ fn threads_that_share_a_site_each_get_their_own_answer() {
             });
         }
     });
+}
+
+#[test]
+fn overloads_are_printed_before_products_and_without_any() {
+    let folder = hilltop_with("overloaded", &[(": 65}", ": 30}"), (": 70}", ": 30}")]);
+    assert_eq!(
+        monitor("", &folder, &["sheriff"]),
+        report("overload: sheriff reaches fire at 20.00 dBm\n")
+    );
+    assert_eq!(monitor("", &folder, &["pager"]), report(""));
+    assert_eq!(
+        monitor("", &folder, &[]),
+        report(
+            "overload: sheriff reaches fire at 20.00 dBm\n\
+             overload: roads reaches fire at 17.00 dBm\n\
+             overload: taxi reaches fire at 14.00 dBm\n\
+             39.00 dBm on fire at 154280000 Hz: +3 roads -2 taxi\n\
+             37.02 dBm on fire at 154280000 Hz: +1 sheriff +1 roads -1 taxi\n\
+             37.00 dBm on fire at 154280000 Hz: +2 sheriff -1 roads\n"
+        )
+    );
+}
+
+#[test]
+fn misspelled_carriers_are_named() {
+    assert_eq!(
+        monitor("", "hilltop", &["sherif", "roads", "taxy"]),
+        refusal(r#"these transmitter names aren't in the site files: "sherif", "taxy""#)
+    );
+}
+
+// The strangers are blank, in another case, a receiver, an antenna, and two names run together.
+#[test]
+fn any_mix_of_names_gets_a_report_or_is_told_of_just_its_strangers() {
+    let known = ["pager", "roads"];
+    let strangers = ["", "Sheriff", "fire", "north", "roads, taxi"];
+    let chosen = |names: &[&'static str], bits: usize| -> Vec<&str> {
+        let positions = (0..names.len()).filter(|at| bits >> at & 1 == 1);
+        positions.map(|at| names[at]).collect()
+    };
+
+    for bits in 0..1 << (known.len() + strangers.len()) {
+        let wrong = chosen(&strangers, bits >> known.len());
+        let keyed = [&wrong[..], &chosen(&known, bits), &wrong].concat();
+        let (code, printed, complaint) = monitor("", "hilltop", &keyed);
+        let quoted: Vec<&str> = complaint.split('"').skip(1).step_by(2).collect();
+        assert_eq!(quoted, wrong, "{complaint}");
+        if wrong.is_empty() {
+            assert_eq!((code, complaint.as_str()), (0, ""));
+        } else {
+            assert_eq!((code, printed.as_str()), (1, ""));
+        }
+    }
 }

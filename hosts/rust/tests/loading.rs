@@ -11,7 +11,7 @@ use std::sync::atomic::{AtomicUsize, Ordering};
 use std::task::{Context, Waker};
 use std::{fs, process};
 
-use common::caller::{monitor, monitor_with_args};
+use common::caller::{monitor, monitor_with_args, refusal, report};
 use common::files::{empty_folder, hilltop_with, SiteFile};
 use common::{hilltop, load};
 use monitor::{DiskFolder, OnAir};
@@ -152,6 +152,47 @@ fn no_control_character_in_a_files_name_gets_into_an_error() {
             "{invalid:?}"
         );
     }
+}
+
+#[test]
+fn a_site_whose_receivers_are_in_a_file_that_is_not_read_is_refused() {
+    let folder = hilltop_with("renamed", &[]);
+    fs::rename(folder.join("county.json"), folder.join("county.json.txt")).unwrap();
+    assert_eq!(
+        monitor("", &folder, &[]),
+        refusal("the site files have no receivers")
+    );
+}
+
+#[test]
+fn a_name_with_a_control_character_is_refused() {
+    for (name, forged, place) in [
+        ("taxi", r"a\nb", r#"tenants.json: "transmitters[0].name""#),
+        ("fire", r"fi\tre", r#"county.json: "receivers[0].name""#),
+        (
+            "south",
+            r"so\u001buth",
+            r#"tenants.json: "transmitters[0].antenna""#,
+        ),
+    ] {
+        assert_eq!(
+            monitor("", &hilltop_with("forged", &[(name, forged)]), &[]),
+            refusal(&format!("{place}: can't have a control character"))
+        );
+    }
+}
+
+#[test]
+fn a_name_may_have_spaces_and_accents() {
+    let (_, usual, _) = monitor("", "hilltop", &[]);
+    assert_eq!(
+        monitor(
+            "",
+            &hilltop_with("accented", &[("taxi", "taxi café 2")]),
+            &[]
+        ),
+        report(&usual.replace("taxi", "taxi café 2"))
+    );
 }
 
 // An old archive or a file share may spell "café" in Latin-1.

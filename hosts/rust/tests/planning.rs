@@ -4,6 +4,8 @@ use std::collections::BTreeSet;
 use std::sync::atomic::{AtomicUsize, Ordering};
 use std::thread;
 
+use common::caller::{monitor, refusal, report};
+use common::files::{hilltop_with, notched_hilltop};
 use common::{hilltop, only};
 use monitor::OnAir;
 use stet_desense::stet::{BoxError, ErrorKind};
@@ -73,4 +75,72 @@ fn threads_that_share_a_site_and_a_budget_each_get_their_own_plan() {
             });
         }
     });
+}
+
+#[test]
+fn a_plan_is_printed_in_place_of_the_report() {
+    let lines = [
+        "fire: overloads 0, harmful 2\n",
+        "  notch 155010000 Hz (sheriff): overloads 0, harmful 2\n",
+        "  notch 155010000 Hz (sheriff): overloads 0, harmful 0\n",
+        "  clear\n",
+    ];
+    for options in [
+        "--plan 200000 25 8",
+        "--plan 200000 25 2",
+        "--plan 200000 24.5 100",
+    ] {
+        assert_eq!(monitor(options, "hilltop", &[]), report(&lines.concat()));
+    }
+    assert_eq!(
+        monitor("--plan 200000 25 1", "hilltop", &[]),
+        report(&[lines[0], lines[1], "  needs more\n"].concat())
+    );
+
+    let notched = notched_hilltop("notched", &[155_010_000]);
+    assert_eq!(
+        monitor("--plan 200000 25 8", &notched, &[]),
+        report(&[lines[0], lines[2], lines[3]].concat())
+    );
+}
+
+#[test]
+fn a_plan_counts_overloads_too() {
+    let folder = hilltop_with("taxi_at_the_point", &[(": 70}", ": 44}")]);
+    assert_eq!(
+        monitor("--plan 200000 25 8", &folder, &[]),
+        report(
+            "fire: overloads 1, harmful 3\n  \
+               notch 156470000 Hz (taxi): overloads 0, harmful 2\n  \
+               notch 155010000 Hz (sheriff): overloads 0, harmful 2\n  \
+               notch 155010000 Hz (sheriff): overloads 0, harmful 0\n  \
+               clear\n"
+        )
+    );
+}
+
+#[test]
+fn a_wide_cavity_names_each_carrier_that_it_covers_or_cannot_be_used() {
+    assert_eq!(
+        monitor("--plan 3000000 25 8", "hilltop", &[]),
+        report(
+            "fire: overloads 0, harmful 2\n  \
+               notch 156470000 Hz (sheriff, roads, taxi): overloads 0, harmful 0\n  \
+               clear\n"
+        )
+    );
+    for options in ["--plan 3000000 25 8", "--plan 3000000 25 0"] {
+        assert_eq!(
+            monitor(options, "hilltop", &["sheriff", "roads"]),
+            report("fire: overloads 0, harmful 1\n  stuck\n")
+        );
+    }
+}
+
+#[test]
+fn a_plan_names_a_misspelled_carrier() {
+    assert_eq!(
+        monitor("--plan 200000 25 8", "hilltop", &["sherif"]),
+        refusal(r#"these transmitter names aren't in the site files: "sherif""#)
+    );
 }

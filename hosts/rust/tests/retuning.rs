@@ -2,6 +2,8 @@ mod common;
 
 use std::thread;
 
+use common::caller::{monitor, refusal, report};
+use common::files::notched_hilltop;
 use common::hilltop;
 use monitor::OnAir;
 use stet_desense::stet::{Error, ErrorKind};
@@ -76,4 +78,67 @@ fn threads_that_retune_one_site_each_get_their_own() {
             });
         }
     });
+}
+
+#[test]
+fn a_retune_prints_the_second_sites_report_or_plan() {
+    let lines = [
+        "-76.00 dBm on fire at 153550000 Hz: +2 sheriff -1 taxi\n",
+        "-121.00 dBm on fire at 153550000 Hz: +3 sheriff -2 roads\n",
+        "-133.46 dBm on fire at 153550000 Hz: +1 sheriff +2 roads -2 taxi\n",
+    ];
+    assert_eq!(
+        monitor("--retune fire 153550000", "hilltop", &[]),
+        report(&lines.concat())
+    );
+    assert_eq!(
+        monitor("--retune fire 153550000", "hilltop", &["sheriff", "roads"]),
+        report(lines[1])
+    );
+    assert_eq!(
+        monitor("--retune fire 153550000 --plan 200000 25 8", "hilltop", &[]),
+        report(
+            "fire: overloads 0, harmful 1\n  \
+               notch 155010000 Hz (sheriff): overloads 0, harmful 0\n  \
+               clear\n"
+        )
+    );
+    for center in ["6251", "3000000000000"] {
+        assert_eq!(
+            monitor(&format!("--retune fire {center}"), "hilltop", &[]),
+            report("outside passband: fire\n")
+        );
+    }
+}
+
+#[test]
+fn a_refused_retune_says_why_and_nothing_else() {
+    for (plan, keyed) in [
+        ("", &[][..]),
+        ("", &["sherif"]),
+        ("--plan 200000 25 8", &[]),
+    ] {
+        for name in ["fier", "Fire", "sheriff"] {
+            assert_eq!(
+                monitor(
+                    &format!("--retune {name} 153550000 {plan}"),
+                    "hilltop",
+                    keyed
+                ),
+                refusal(&format!("no receiver is named \"{name}\""))
+            );
+        }
+        for center in [1, 6250] {
+            assert_eq!(
+                monitor(&format!("--retune fire {center} {plan}"), "hilltop", keyed),
+                refusal("fire's channel would reach down to 0 Hz")
+            );
+        }
+    }
+
+    let notched = notched_hilltop("notch_in_the_way", &[153_600_000]);
+    assert_eq!(
+        monitor("--retune fire 153550000", &notched, &[]),
+        refusal("the notch at 153600000 Hz would cover some of fire's channel")
+    );
 }
