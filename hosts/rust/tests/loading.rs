@@ -14,11 +14,9 @@ use std::{fs, process};
 use common::caller::{monitor, monitor_with_args, refusal, report};
 use common::files::{empty_folder, hilltop_with, SiteFile};
 use common::{hilltop, load};
-use monitor::{DiskFolder, OnAir};
+use monitor::DiskFolder;
 use stet_desense::stet::{block_on, BoxError, Error};
-use stet_desense::{
-    flag_products, load_site, LoadError, SiteFolder, SiteFolderList, SiteFolderRead,
-};
+use stet_desense::{load_site, LoadError, SiteFolder, SiteFolderList, SiteFolderRead};
 
 /// A site needs a receiver. This one's preselector passes none of the tests' transmitters.
 fn write_receiver(path: impl AsRef<Path>) {
@@ -73,15 +71,12 @@ fn a_subfolder_is_not_read_whatever_its_name() {
 fn every_file_of_a_large_folder_is_loaded() {
     let folder = empty_folder("large");
     write_receiver(folder.join("fire.json"));
-    let mut names = Vec::new();
+    let mut names = BTreeSet::new();
     for at in 0..1500 {
         write_transmitter(folder.join(format!("{at}.json")), &format!("t{at}"));
-        names.push(format!("t{at}"));
+        names.insert(format!("t{at}"));
     }
-    let site = load(folder);
-
-    // This would be refused if the site lacked any of them.
-    flag_products(&site, None, &OnAir::Only(names.into_iter().collect())).unwrap();
+    assert_eq!(load(folder).transmitter_names().unwrap(), names);
 }
 
 #[test]
@@ -121,10 +116,7 @@ fn each_file_is_read_as_itself_whatever_is_in_its_name() {
         write_transmitter(folder.join(OsStr::from_bytes(&name)), &format!("t{at}"));
         names.insert(format!("t{at}"));
     }
-    let site = load(folder);
-
-    // This would be refused if the site lacked any of them.
-    flag_products(&site, None, &OnAir::Only(names)).unwrap();
+    assert_eq!(load(folder).transmitter_names().unwrap(), names);
 }
 
 // A tenant names the file too, and an error gives that name.
@@ -212,46 +204,6 @@ fn the_caller_reads_a_folder_and_a_file_whose_names_are_not_utf8() {
     assert_eq!(monitor_with_args([folder.as_os_str(), keyed]).0, 2);
 }
 
-/// Points the link `current` at the folder `new` as soon as a file has been read through it.
-struct Replaced(DiskFolder);
-
-impl SiteFolder for Replaced {
-    async fn list(&self) -> Result<SiteFolderList, BoxError> {
-        self.0.list().await
-    }
-
-    async fn read(&self, name: String) -> Result<SiteFolderRead, BoxError> {
-        let contents = self.0.read(name).await;
-        let DiskFolder(current) = &self.0;
-        symlink("new", current.with_file_name("next"))?;
-        fs::rename(current.with_file_name("next"), current)?;
-        contents
-    }
-}
-
-// Both folders have the taxi, but the old a.json and the new b.json don't.
-#[test]
-fn a_folder_that_is_replaced_during_a_load_does_not_give_part_of_a_site() {
-    let folder = empty_folder("replaced");
-    for (version, with_taxi, empty) in [("old", "b.json", "a.json"), ("new", "a.json", "b.json")] {
-        fs::create_dir(folder.join(version)).unwrap();
-        write_transmitter(folder.join(version).join(with_taxi), "taxi");
-        fs::write(folder.join(version).join(empty), "{}").unwrap();
-        write_receiver(folder.join(version).join("fire.json"));
-    }
-    symlink("old", folder.join("current")).unwrap();
-
-    let current = Replaced(DiskFolder(folder.join("current")));
-    let error = block_on(load_site(&current)).unwrap_err();
-    assert_eq!(
-        error.to_string(),
-        "the site folder changed while it was being read"
-    );
-
-    let site = block_on(load_site(&current)).unwrap();
-    flag_products(&site, None, &OnAir::Only(["taxi".into()].into())).unwrap();
-}
-
 /// Makes a change just before one of a load's steps, of which the first listing is step 0.
 struct Interrupted {
     folder: DiskFolder,
@@ -261,6 +213,15 @@ struct Interrupted {
 }
 
 impl Interrupted {
+    fn new(folder: PathBuf, change: fn(&Path), before_step: usize) -> Self {
+        Interrupted {
+            folder: DiskFolder(folder),
+            change,
+            before_step,
+            steps: AtomicUsize::new(0),
+        }
+    }
+
     fn step(&self) {
         if self.steps.fetch_add(1, Ordering::Relaxed) == self.before_step {
             (self.change)(&self.folder.0);
@@ -280,15 +241,42 @@ impl SiteFolder for Interrupted {
     }
 }
 
+/// Points a link at the folder `new` beside it, in one step.
+fn point_at_new(link: &Path) {
+    symlink("new", link.with_file_name("next")).unwrap();
+    fs::rename(link.with_file_name("next"), link).unwrap();
+}
+
+// Both folders have the taxi, but the old a.json and the new b.json don't.
+#[test]
+fn a_folder_that_is_replaced_during_a_load_does_not_give_part_of_a_site() {
+    let folder = empty_folder("replaced");
+    for (version, with_taxi, empty) in [("old", "b.json", "a.json"), ("new", "a.json", "b.json")] {
+        fs::create_dir(folder.join(version)).unwrap();
+        write_transmitter(folder.join(version).join(with_taxi), "taxi");
+        fs::write(folder.join(version).join(empty), "{}").unwrap();
+        write_receiver(folder.join(version).join("fire.json"));
+    }
+    symlink("old", folder.join("current")).unwrap();
+
+    // The link moves as soon as the first file has been read.
+    let current = Interrupted::new(folder.join("current"), point_at_new, 2);
+    let error = block_on(load_site(&current)).unwrap_err();
+    assert_eq!(
+        error.to_string(),
+        "the site folder changed while it was being read"
+    );
+
+    let site = block_on(load_site(&current)).unwrap();
+    assert_eq!(site.transmitter_names().unwrap(), ["taxi".into()].into());
+}
+
 #[test]
 fn a_file_that_goes_away_during_a_load_is_a_change() {
     let changes: [fn(&Path); 3] = [
         |site| fs::rename(site.join("tenants.json"), site.join("renters.json")).unwrap(),
         |site| fs::remove_file(site.join("tenants.json")).unwrap(),
-        |site| {
-            symlink("new", site.with_file_name("next")).unwrap();
-            fs::rename(site.with_file_name("next"), site).unwrap();
-        },
+        point_at_new,
     ];
     for change in changes {
         for before_step in 1..=5 {
@@ -301,12 +289,7 @@ fn a_file_that_goes_away_during_a_load_is_a_change() {
             }
             symlink("old", folder.join("current")).unwrap();
 
-            let folder = Interrupted {
-                folder: DiskFolder(folder.join("current")),
-                change,
-                before_step,
-                steps: AtomicUsize::new(0),
-            };
+            let folder = Interrupted::new(folder.join("current"), change, before_step);
             let error = block_on(load_site(&folder)).unwrap_err();
             assert!(
                 matches!(error, Error::Failed(LoadError::Changed)),
