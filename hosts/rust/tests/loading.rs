@@ -147,6 +147,31 @@ fn no_control_character_in_a_files_name_gets_into_an_error() {
 }
 
 #[test]
+fn a_files_name_decides_whether_its_transmitters_are_in_the_site() {
+    let renamed = |name: &str| {
+        let folder = hilltop_with("tenants_renamed", &[]);
+        fs::rename(folder.join("tenants.json"), folder.join(name)).unwrap();
+        folder
+    };
+    assert_eq!(
+        monitor("", renamed("TENANTS.JSON"), &[]),
+        monitor("", "hilltop", &[])
+    );
+
+    for skipped in ["tenants.json.txt", ".tenants.json"] {
+        let folder = renamed(skipped);
+        assert_eq!(
+            monitor("", &folder, &[]),
+            report("-68.00 dBm on fire at 154280000 Hz: +2 sheriff -1 roads\n")
+        );
+        assert_eq!(
+            monitor("", &folder, &["sheriff", "taxi"]),
+            refusal(r#"these transmitter names aren't in the site files: "taxi""#)
+        );
+    }
+}
+
+#[test]
 fn a_site_whose_receivers_are_in_a_file_that_is_not_read_is_refused() {
     let folder = hilltop_with("renamed", &[]);
     fs::rename(folder.join("county.json"), folder.join("county.json.txt")).unwrap();
@@ -172,6 +197,14 @@ fn a_name_with_a_control_character_is_refused() {
             refusal(&format!("{place}: can't have a control character"))
         );
     }
+}
+
+#[test]
+fn a_name_that_is_only_tabs_and_line_breaks_is_refused_as_blank() {
+    assert_eq!(
+        monitor("", hilltop_with("blank", &[("taxi", r"\t\n")]), &[]),
+        refusal(r#"tenants.json: "transmitters[0].name": can't be blank"#)
+    );
 }
 
 #[test]

@@ -3,7 +3,7 @@
 mod common;
 
 use common::caller::{monitor, report};
-use common::files::hilltop_with;
+use common::files::{add_copy_of_fire, hilltop_with};
 
 #[test]
 fn a_carrier_on_the_channel_is_reported_up_to_the_channels_edge() {
@@ -144,6 +144,29 @@ fn both_warnings_come_between_overloads_and_products() {
             "fire: overloads 1, harmful 0\n  \
                on channel: sheriff reaches fire at 0.00 dBm\n  \
                outside passband: fire\n  \
+               stuck\n"
+        )
+    );
+}
+
+#[test]
+fn each_receivers_plan_has_just_its_own_warnings() {
+    let folder = hilltop_with("three_receivers", &[]);
+    add_copy_of_fire(&folder, "ambulance", 156_470_000);
+    add_copy_of_fire(&folder, "works", 460_000_000);
+    assert_eq!(
+        monitor("--plan 200000 25 8", &folder, &[]),
+        report(
+            "ambulance: overloads 0, harmful 1\n  \
+               on channel: taxi reaches ambulance at -26.00 dBm\n  \
+               notch 155740000 Hz (roads): overloads 0, harmful 0\n  \
+               stuck\n\
+             fire: overloads 0, harmful 2\n  \
+               notch 155010000 Hz (sheriff): overloads 0, harmful 2\n  \
+               notch 155010000 Hz (sheriff): overloads 0, harmful 0\n  \
+               clear\n\
+             works: overloads 0, harmful 0\n  \
+               outside passband: works\n  \
                stuck\n"
         )
     );

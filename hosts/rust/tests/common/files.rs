@@ -93,3 +93,10 @@ pub fn notched_hilltop(name: &str, centers: &[i64]) -> PathBuf {
     let fields = notches(centers, 200_000, 25.0) + r#", "preselector""#;
     hilltop_with(name, &[(r#""preselector""#, &fields)])
 }
+
+/// Adds a copy of the sample site's fire to a folder, with another name and this channel.
+pub fn add_copy_of_fire(folder: &Path, name: &str, channel_hz: i64) {
+    SiteFile::default()
+        .receiver(name, (channel_hz, 12_500), (153_000_000, 157_000_000), &[])
+        .write(folder.join(format!("{name}.json")));
+}
