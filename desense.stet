@@ -75,19 +75,11 @@ export fn load_site() waits -> Site fails LoadError uses SiteFolder {
 // carriers.
 export fn flag_products(site: Site, limit: Size?) -> Report uses Keying {
   claim Keying.keyed.calls.size == 1
-
-  // The daemon may name any of the site's transmitters.
-  claim before Keying.keyed(known) {
-    every name: Text {
-      known.has(name) == site.transmitters.any(each => each.name == name)
-    }
-  }
+  claim before Keying.keyed(known) { site_rules.are_transmitter_names(known, site) }
+  claim every Keying.keyed returned keyed { site_rules.names_only_transmitters(keyed, site) }
 
   claim every Keying.keyed returned keyed {
-    (every name in keyed {
-      site.transmitters.any(transmitter => transmitter.name == name)
-    })
-      and rules.flags_nothing_false(result.products, site, keyed)
+    rules.flags_nothing_false(result.products, site, keyed)
       and rules.keeps_the_strongest(result.products, site, keyed)
       and rules.counts_the_rest(result, site, keyed)
       and if result.left_out == 0 { rules.misses_nothing(result.products, site, keyed) }
@@ -133,19 +125,10 @@ export fn flag_products(site: Site, limit: Size?) -> Report uses Keying {
 // and once more for each cavity.
 export fn plan_cavities(site: Site, budget: Budget) -> List<ReceiverPlan> uses Keying {
   claim Keying.keyed.calls.size == 1
+  claim before Keying.keyed(known) { site_rules.are_transmitter_names(known, site) }
+  claim every Keying.keyed returned keyed { site_rules.names_only_transmitters(keyed, site) }
 
-  // The daemon may name any of the site's transmitters.
-  claim before Keying.keyed(known) {
-    every name: Text {
-      known.has(name) == site.transmitters.any(each => each.name == name)
-    }
-  }
-
-  claim every Keying.keyed returned keyed {
-    (every name in keyed {
-      site.transmitters.any(transmitter => transmitter.name == name)
-    }) and plan_rules.are_plans_of(result, site, keyed, budget)
-  }
+  claim every Keying.keyed returned keyed { plan_rules.are_plans_of(result, site, keyed, budget) }
 
   // What retune_rules.stet proves of `plan.make` holds of this answer too.
   claim every Keying.keyed returned keyed { result == plan.make(site, keyed, budget) }

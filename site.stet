@@ -113,9 +113,7 @@ pub fn Site.of(files: [SiteFile]) -> Site fails SiteError {
 
 // Returns the names that a report of keyed transmitters may have.
 export fn Site.transmitter_names(self) -> Set<Text> {
-  claim every name: Text {
-    result.has(name) == @transmitters.any(each => each.name == name)
-  }
+  claim site_rules.are_transmitter_names(result, self)
 
   Set.of(@transmitters.map(transmitter => Text(transmitter.name)))
 }

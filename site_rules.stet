@@ -86,6 +86,17 @@ pub spec fn is_given(loss: Loss?, couplings: [Coupling], a: Text, b: Text) -> Bo
     }
 }
 
+// These are the names of all of the site's transmitters, and no others.
+pub spec fn are_transmitter_names(names: Set<Text>, site: Site) -> Bool {
+  every name: Text {
+    names.has(name) == site.transmitters.any(each => each.name == name)
+  }
+}
+
+pub spec fn names_only_transmitters(names: Set<Text>, site: Site) -> Bool {
+  every name in names { site.transmitters.any(each => each.name == name) }
+}
+
 // A site is the same in whatever order its entries are listed, and in whichever of its files.
 pub proof fn listing_order_is_ignored(a: Site, a_files: [SiteFile], b: Site, b_files: [SiteFile]) {
   require is_made_of(a, a_files), is_made_of(b, b_files)
