@@ -1,7 +1,5 @@
-import ./hilltop { empty_report, hilltop, overloads, report_on, sample }
+import ./hilltop { hilltop, overloads, sample }
 import ./samples { notch }
-import ./site_file { Notch }
-import ./warnings { CarrierOnChannel }
 
 with SiteFolder = hilltop()
 
@@ -13,99 +11,6 @@ test "the daemon is told the site's transmitters, and only those that it reports
 
   Keying.keyed.answer_next(Set<Text>())
   expect flag_products(loaded, none).products.is_empty()
-}
-
-test "the sample site has no overload" { expect report_on(sample()).overloads.is_empty() }
-
-test "overloads are listed whatever the limit, and whether or not a product lands" {
-  var file = sample()
-  for edit coupling in file.couplings { coupling.isolation_db = 30.0 }
-  report = report_on(file)
-  expect overloads(report)
-    == ["fire by sheriff at 20.00", "fire by roads at 17.00", "fire by taxi at 14.00"]
-  expect report.products.map(product => "{product.level_dbm}") == ["39.00", "37.02", "37.00"]
-  expect report_on(file, limit: 0) == Report { ..report, products: [], left_out: 3 }
-
-  alone = report_on(file, ["sheriff"])
-  expect overloads(alone) == ["fire by sheriff at 20.00"] and alone.products.is_empty()
-  expect report_on(file, ["pager"]) == empty_report
-}
-
-fn overloads_with_north_at(isolation_db: site_file.Loss) -> List<Text> {
-  var file = sample()
-  file.couplings[0].isolation_db = isolation_db
-  overloads(report_on(file))
-}
-
-test overloads_with_north_at {
-  50.0   => ["fire by sheriff at 0.00"]
-  50.004 => ["fire by sheriff at 0.00"]
-  50.006 => []
-  50.01  => []
-}
-
-test "the lower intercept sets the overload point" {
-  var file = sample()
-  file.receivers[0].iip5_dbm = -8.0
-  expect overloads(report_on(file)) == ["fire by sheriff at -15.00", "fire by roads at -18.00"]
-}
-
-test "a carrier that's exactly at the overload point overloads, even on half a hundredth" {
-  var file = sample()
-  file.transmitters[0].power_dbm = 30.005
-  file.couplings[0].isolation_db = 30.0
-  file.receivers[0].iip3_dbm = 10.005
-  expect overloads(report_on(file, ["sheriff"])) == ["fire by sheriff at 0.00"]
-}
-
-test "overloads that tie go by the receiver's name, and then the transmitter's" {
-  var file = sample()
-  file.couplings[0].isolation_db = 50.0
-  file.transmitters[1].power_dbm = 50.0
-  file.receivers.push(site_file.Receiver { ..file.receivers[0], name: "ambulance" })
-  expect overloads(report_on(file)) == [
-    "ambulance by roads at 0.00",
-    "ambulance by sheriff at 0.00",
-    "fire by roads at 0.00",
-    "fire by sheriff at 0.00",
-  ]
-}
-
-// Returns the levels of sheriff + roads - taxi, 2 sheriff - roads and 3 roads - 2 taxi.
-fn levels_on(receiver: Str, report: Report) -> Text {
-  own = report.products.filter(product => product.receiver == receiver)
-  own.sorted_by(each => (each.order, -each.terms.size)).map(each => "{each.level_dbm}").join(" ")
-}
-
-fn levels_with(notches: [Notch]) -> Text {
-  var file = sample()
-  file.receivers.push(site_file.Receiver { ..file.receivers[0], name: "ambulance" })
-  file.receivers[0].notches = notches
-  report = report_on(file)
-  expect levels_on("ambulance", report) == "-72.98 -68.00 -146.00"
-  levels_on("fire", report)
-}
-
-test levels_with {
-  [notch(155_010_000)]                                     => "-97.98 -118.00 -146.00"
-  [notch(155_110_000)]                                     => "-97.98 -118.00 -146.00"
-  [notch(154_910_000)]                                     => "-97.98 -118.00 -146.00"
-  [notch(155_110_000, 199_999)]                            => "-72.98 -68.00 -146.00"
-  [notch(154_910_000, 199_999)]                            => "-72.98 -68.00 -146.00"
-  [notch(155_010_000), notch(155_110_000, depth_db: 10.0)] => "-107.98 -138.00 -146.00"
-  [notch(157_200_000)]                                     => "-72.98 -68.00 -146.00"
-}
-
-fn overloads_with_sheriff_notched(depth_db: site_file.Depth) -> List<Text> {
-  var file = sample()
-  for edit coupling in file.couplings { coupling.isolation_db = 30.0 }
-  file.receivers[0].notches = [notch(155_010_000, depth_db: depth_db)]
-  overloads(report_on(file))
-}
-
-test overloads_with_sheriff_notched {
-  20.0  => ["fire by roads at 17.00", "fire by taxi at 14.00", "fire by sheriff at 0.00"]
-  20.01 => ["fire by roads at 17.00", "fire by taxi at 14.00"]
 }
 
 // Returns lines such as "fire 1 3", "156470000 taxi 0 2" and "clear". The pairs are the counts of
@@ -270,16 +175,6 @@ test "a retune leaves other receivers and the first site alone, and can be follo
   expect lines_of(first).sorted() == (usual_lines("ambulance") + usual_lines("fire")).sorted()
   expect lines_of(second).sorted() == (usual_lines("ambulance") + lower_lines).sorted()
   expect lines_of(third) == lower_lines
-}
-
-test "a limit neither drops nor counts a carrier on the channel" {
-  var file = sample()
-  file.couplings[0].isolation_db = 45.0
-  file.receivers[0].channel_hz = 155_010_000
-  report = report_on(file, ["sheriff"], limit: 0)
-  expect overloads(report) == ["fire by sheriff at 5.00"] and report.left_out == 0
-  expect report.on_channel
-    == [CarrierOnChannel { receiver: "fire", transmitter: "sheriff", level_dbm: 5.00 }]
 }
 
 // The pager is on this channel, but the preselector still stops it.

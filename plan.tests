@@ -1,6 +1,7 @@
 import json
 import random
 import ./level { Level }
+import ./models { rounded, thousandths }
 import ./products { flag }
 import ./samples { coupling, notch, on_mast, on_roof, site_of }
 import ./site_file { SiteFile }
@@ -56,15 +57,11 @@ fn Standing.rank(self) -> (Int, Level, Level) { (@overloads, @overload_db, @harm
 
 fn Standing.counts(self) -> Counts { Counts { overloads: @overloads, harmful: @harmful } }
 
-fn hundredths(db: F64) -> Level {
-  thousandths = (db * 1000.0).round().to_int() else panic("it's in range")
-  Level.from_ratio(thousandths, 1000, :half_even) else panic("it fits")
-}
-
 fn standing_of(file: SiteFile, at: Int, keyed: Set<Text>) -> Standing {
   receiver = file.receivers[at]
-  point = hundredths(min(receiver.iip3_dbm, receiver.iip5_dbm else receiver.iip3_dbm) - 10.0)
-  floor = hundredths(receiver.floor_dbm)
+  lower_dbm = min(receiver.iip3_dbm, receiver.iip5_dbm else receiver.iip3_dbm)
+  point = rounded(thousandths(lower_dbm - 10.0))
+  floor = rounded(thousandths(receiver.floor_dbm))
   report = flag(Site.of([file]), keyed)
   overloads = report.overloads.filter(each => each.receiver == receiver.name)
   harmful =

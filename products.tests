@@ -1,5 +1,6 @@
 import random
-import ./samples { coupling, notch, on_mast, on_roof, site_of }
+import ./models { plain_overloads }
+import ./samples { coupling, on_mast, on_roof, site_of }
 import ./site_file { SiteFile }
 
 fn flag_all(transmitters: [Transmitter], receivers: [Receiver]) -> List<Product> {
@@ -197,68 +198,6 @@ test "a site at the edges of every range is flagged by the same rules" {
   expect products.any(product => product.order == 5)
 }
 
-// The rule for overloads, in whole thousandths of a dB, so that it shares no float's error.
-fn plain_overloads(site: Site, keyed: Set<Text>) -> List<Overload> {
-  var found = List<(Level, Text, Text)>()
-  for receiver in site.receivers {
-    intercepts = [receiver.iip3_dbm, receiver.iip5_dbm else receiver.iip3_dbm].map(thousandths)
-    point = rounded(min(intercepts[0], intercepts[1]) - 10_000)
-    for carrier in site.transmitters {
-      if not keyed.has(carrier.name) { continue }
-      if carrier.frequency_hz < receiver.preselector.low_hz { continue }
-      if carrier.frequency_hz > receiver.preselector.high_hz { continue }
-      loss = site.isolation(carrier, receiver) else panic("it's in the passband")
-      level = rounded(thousandths(carrier.power_dbm) - thousandths(loss))
-      if level >= point { found.push((-level, receiver.name, carrier.name)) }
-    }
-  }
-
-  found.sorted().map(((negated, receiver, transmitter)) => {
-    Overload { receiver, transmitter, level_dbm: -negated }
-  })
-}
-
-fn thousandths(db: F64) -> Int { (db * 1000.0).round().to_int() else panic("it's in range") }
-
-fn rounded(units: Int) -> Level {
-  Level.from_ratio(units, 1000, :half_even) else panic("it fits")
-}
-
-// Returns `db`, or up to three steps of 0.005 to either side, as a file would give it.
-fn near(db: Int, edit rng: random.Rng) -> F64 { F64(1000 * db + 5 * (rng.below(7) - 3)) / 1000.0 }
-
-test "overloads agree with the plain rule, at and around the overload point, whatever the limit" {
-  var rng = random.new(each(0..200))
-  var file = SiteFile {}, keyed = Set<Text>()
-  (point, loss) = (rng.below(41) - 20, 20 + rng.below(60))
-  for at in 0..5 {
-    frequency = [899, 900, 990, 1000, 1100, 1101][rng.below(6)]
-    transmitter = on_mast("t{at}", frequency, near(point + loss, edit rng))
-    file.transmitters.push(Transmitter { ..transmitter, antenna: "m{rng.below(2)}" })
-    if rng.below(4) > 0 { keyed.add(transmitter.name) }
-  }
-
-  for at in 0..3 {
-    (lower, higher) = (near(point + 10, edit rng), near(point + 15, edit rng))
-    receiver = Receiver { ..on_roof("r{at}", 980 + at * 10), antenna: "r{at}", iip3_dbm: lower }
-    file.receivers.push(match rng.below(3) {
-      0 => receiver
-      1 => Receiver { ..receiver, iip5_dbm: higher }
-      else => Receiver { ..receiver, iip3_dbm: higher, iip5_dbm: lower }
-    })
-
-    for mast in ["m0", "m1"] {
-      file.couplings.push(coupling(mast, "r{at}", near(loss, edit rng)))
-    }
-  }
-
-  site = Site.of([file])
-  limits: List<Size?> = [none, 0, 1]
-  for limit in limits {
-    expect flag(site, keyed, limit).overloads == plain_overloads(site, keyed)
-  }
-}
-
 // The channel is so wide that products of every shape land, up to those of five different carriers.
 test "where no overload is listed, a product is weaker than the strongest of its own carriers" {
   intercepts: List<(F64, F64?)> = [(10.0, none), (-8.0, 25.0), (25.0, -8.0), (-900.0, 900.0)]
@@ -277,50 +216,5 @@ test "where no overload is listed, a product is weaker than the strongest of its
       product.terms.any(term => term.transmitter == carrier.name)
         and F64(product.level_dbm) < carrier.power_dbm - 60.0
     })
-  }
-}
-
-fn draw_notch(edit rng: random.Rng) -> site_file.Notch {
-  notch(1000 + rng.below(30), 1 + rng.below(12), near(2 + rng.below(20), edit rng))
-}
-
-test "a notch weakens just the products of the carriers that it covers, on just its receiver" {
-  var rng = random.new(each(0..100))
-  transmitters = List.filled_by(5, at => {
-    on_mast("t{at}", 1000 + rng.below(30), near(50 + rng.below(30), edit rng))
-  })
-
-  var receivers = List.filled_by(2, at => on_roof("r{at}", 985, 10, 900, 1020 + rng.below(10)))
-  keyed = Set.of(transmitters.map(each => Text(each.name)))
-  for _ in 0..6 {
-    before = flag(site_of(transmitters, receivers), keyed)
-    (at, added) = (rng.below(2), draw_notch(edit rng))
-    receivers[at].notches.insert(rng.below(receivers[at].notches.size + 1), added)
-    after = flag(site_of(transmitters, receivers), keyed)
-    covered = Set.of(transmitters.filter_map(each => {
-      is_near = 2 * (each.frequency_hz - added.frequency_hz).abs() <= added.width_hz
-      if is_near { (Text(receivers[at].name), Text(each.name)) } else { none }
-    }))
-
-    expect after.products.size == before.products.size
-    levels = Map.of(after.products, each => ((each.receiver, each.terms), each.level_dbm))
-    for was in before.products {
-      times = was.terms.sum(term => {
-        Int(covered.has((was.receiver, term.transmitter))) * term.coefficient.abs()
-      })
-
-      drop = was.level_dbm - (levels.get((was.receiver, was.terms)) else panic("it's still listed"))
-      if times == 0 { expect drop == 0.00 }
-      expect (F64(drop) - F64(times) * added.depth_db).abs() < 0.011  // Both levels are rounded.
-    }
-
-    expect after.overloads.filter(each => not covered.has((each.receiver, each.transmitter)))
-      == before.overloads.filter(each => not covered.has((each.receiver, each.transmitter)))
-    for now in after.overloads {
-      expect before.overloads.any(was => {
-        (was.receiver, was.transmitter) == (now.receiver, now.transmitter)
-          and was.level_dbm >= now.level_dbm
-      })
-    }
   }
 }
