@@ -1,10 +1,106 @@
-import json
 import random
+import ./desense { Keying, plan_cavities }
+import ./draws { draw_job }
+import ./hilltop { sample }
 import ./level { Level }
 import ./models { rounded, thousandths }
 import ./products { flag }
 import ./samples { coupling, notch, on_mast, on_roof, site_of }
 import ./site_file { SiteFile }
+
+// Returns lines such as "fire 1 3", "156470000 taxi 0 2" and "clear". The pairs are the counts of
+// overloads and harmful products.
+fn plan_on(
+  file: SiteFile,
+  budget: Budget = Budget(200_000, 25.0, 8),
+  keyed: [Text] = ["sheriff", "roads", "taxi", "pager"],
+) -> List<Text> {
+  Keying.keyed.answer_next(Set.of(keyed))
+  var lines = List<Text>()
+  for each in plan_cavities(Site.of([file]), budget) {
+    lines.push("{each.receiver} {each.before.overloads} {each.before.harmful}")
+    for cavity in each.cavities {
+      carriers = cavity.carriers.join(" ")
+      lines.push("{cavity.frequency_hz} {carriers} {cavity.after.overloads} {cavity.after.harmful}")
+    }
+
+    lines.push(each.outcome.name)
+  }
+
+  lines
+}
+
+test "the sample site needs two cavities, though the first changes no count" {
+  expect plan_on(sample(), Budget(200_000, 25.0, each(2, 8, 100)))
+    == ["fire 0 2", "155010000 sheriff 0 2", "155010000 sheriff 0 0", "clear"]
+  expect plan_on(sample(), Budget(200_000, 25.0, 1))
+    == ["fire 0 2", "155010000 sheriff 0 2", "needs_more"]
+  expect plan_on(sample(), Budget(200_000, 25.0, 0)) == ["fire 0 2", "needs_more"]
+}
+
+test "a plan starts from the notches that a receiver has, and takes each receiver alone" {
+  var file = sample()
+  file.receivers.push(site_file.Receiver { ..file.receivers[0], name: "ambulance" })
+  file.receivers[0].notches = [notch(155_010_000)]
+  expect plan_on(file) == [
+    "ambulance 0 2",
+    "155010000 sheriff 0 2",
+    "155010000 sheriff 0 0",
+    "clear",
+    "fire 0 2",
+    "155010000 sheriff 0 0",
+    "clear",
+  ]
+}
+
+fn plan_with_floor(floor_dbm: site_file.Dbm) -> List<Text> {
+  var file = sample()
+  file.receivers[0].floor_dbm = floor_dbm
+  plan_on(file)
+}
+
+test "the floor sets what's harmful" {
+  expect plan_with_floor(-68.0) == ["fire 0 0", "clear"]
+  expect plan_with_floor(-68.01) == ["fire 0 1", "155010000 sheriff 0 0", "clear"]
+  expect plan_with_floor(-150.0) == [
+    "fire 0 3",
+    "155010000 sheriff 0 3",
+    "155010000 sheriff 0 2",
+    "155740000 roads 0 1",
+    "155010000 sheriff 0 0",
+    "clear",
+  ]
+}
+
+test "a carrier that's exactly at the overload point is notched first" {
+  var file = sample()
+  file.couplings[1].isolation_db = 44.0
+  expect plan_on(file)
+    == ["fire 1 3", "156470000 taxi 0 2", "155010000 sheriff 0 2", "155010000 sheriff 0 0", "clear"]
+}
+
+test "overloads are cleared from the strongest down, and then the products" {
+  var file = sample()
+  for edit coupling in file.couplings { coupling.isolation_db = 30.0 }
+  expect plan_on(file) == [
+    "fire 3 3",
+    "155010000 sheriff 2 3",
+    "155740000 roads 1 3",
+    "156470000 taxi 0 3",
+    "155740000 roads 0 2",
+    "155010000 sheriff 0 2",
+    "155010000 sheriff 0 1",
+    "155010000 sheriff 0 0",
+    "clear",
+  ]
+}
+
+test "a cavity that would cover the channel isn't used, even if no other helps" {
+  expect plan_on(sample(), Budget(3_000_000, 25.0, 8))
+    == ["fire 0 2", "156470000 sheriff roads taxi 0 0", "clear"]
+  expect plan_on(sample(), Budget(3_000_000, 25.0, each(0, 8)), ["sheriff", "roads"])
+    == ["fire 0 1", "stuck"]
+}
 
 // The pair's products are at -80.00 and -140.00 dBm.
 fn harmful_above(floor_dbm: site_file.Dbm) -> Int {
@@ -94,41 +190,6 @@ fn plain_best(file: SiteFile, at: Int, keyed: Set<Text>, budget: Budget) -> Notc
   best
 }
 
-// Returns one of the choices, which may be off by a few steps of 0.005 dB, as a file would give it.
-fn draw_db(edit rng: random.Rng, choices: [Int], is_exact: Bool) -> F64 {
-  steps = if is_exact { 0 } else { rng.below(4) }
-  F64(1000 * choices[rng.below(choices.size)] + 5 * steps) / 1000.0
-}
-
-// A small band with the channels inside it, where carriers share frequencies and cavities, levels
-// tie, and some are at the overload point. The receivers aren't in order of name.
-fn draw_job(seed: Int) -> (SiteFile, Set<Text>, Budget) {
-  var rng = random.new(seed), file = SiteFile {}, keyed = Set<Text>()
-  (is_exact, powers) = (rng.below(2) == 0, rng.below(3))
-  for at in reverse 0..1 + rng.below(7) {
-    power = draw_db(edit rng, [40, 40, 50, 60, 60, 70, 85][..3 + 2 * powers], is_exact)
-    file.transmitters.push(on_mast("t{at}", 1000 + 2 * rng.below(15), power))
-    if rng.below(6) > 0 { keyed.add("t{at}") }
-  }
-
-  for name in ["police", "fire"] {
-    var receiver = on_roof(name, 995 + rng.below(40), 1 + rng.below(4), 1000 + rng.below(4), 1026)
-    receiver.antenna = name
-    receiver.floor_dbm = draw_db(edit rng, [-140, -120, -80, -20, 200], is_exact)
-    if rng.below(3) == 0 { receiver.iip5_dbm = draw_db(edit rng, [0, 20], is_exact) }
-    for _ in 0..rng.below(3) {
-      fitted = notch(1000 + rng.below(30), 1 + rng.below(9), draw_db(edit rng, [1, 10], is_exact))
-      if not receiver.is_blocked_by(fitted) { receiver.notches.push(fitted) }
-    }
-
-    file.receivers.push(receiver)
-    file.couplings.push(coupling("mast", name, draw_db(edit rng, [60, 70], is_exact)))
-  }
-
-  depth = draw_db(edit rng, [1, 10, 25, 199], is_exact)
-  (file, keyed, Budget([1, 3, 4, 5, 8, 15, 30][rng.below(7)], depth, rng.below(10)))
-}
-
 test "the cavity that's chosen is the one that trying each of them finds" {
   (file, keyed, budget) = draw_job(each(0..200))
   for at, receiver in file.receivers {
@@ -210,76 +271,4 @@ test "a site at the edges of every range is planned by the same rules" {
   (site, budget) = (Site.of([file]), Budget(width, each(1.0, 200.0), 100))
   keyed = site.transmitter_names()
   expect make(site, keyed, budget) == [plain_plan(file, 0, keyed, budget)]
-}
-
-// These centers reach 0 Hz, and cross the drawn carriers, notches and passbands.
-const trial_centers: List<Hertz> = [1, 2, 3] + List.filled_by(25, at => Hertz(990 + 2 * at))
-
-// A retune, with no cleverness. It writes the center into the site's file, and loads that.
-fn plain_retune(file: SiteFile, receiver: Receiver, channel_hz: Hertz) -> Site? {
-  field = "\"antenna\":\"{receiver.antenna}\",\"channel_hz\":"
-  edited = json.encode(file).replace("{field}{receiver.channel_hz},", "{field}{channel_hz},")
-  Site.of([site_file.parse(edited)]) catch _ { return none }
-}
-
-test "a retuned site answers as its edited files do, and is refused just if they would be" {
-  (file, keyed, budget) = draw_job(each(0..100))
-  (first, receiver) = (Site.of([file]), file.receivers[each(0, 1)])
-  for center in trial_centers {
-    edited = plain_retune(file, receiver, center) else {
-      expect first.retune(receiver.name, center) fails :channel_reaches_zero(_)
-        | :notch_on_channel(_, _)
-      continue
-    }
-
-    second = first.retune(receiver.name, center)
-    expect flag(second, keyed) == flag(edited, keyed)
-    expect make(second, keyed, budget) == make(edited, keyed, budget)
-  }
-}
-
-// The site's overloads, and the products and plans of all its receivers but one.
-fn answers_beside(
-  name: Str,
-  site: Site,
-  keyed: Set<Text>,
-  budget: Budget,
-) -> (List<products.Overload>, List<products.Product>, List<ReceiverPlan>) {
-  report = flag(site, keyed)
-  (
-    report.overloads,
-    report.products.filter(product => product.receiver != name),
-    make(site, keyed, budget).filter(plan => plan.receiver != name),
-  )
-}
-
-test "no run of retunes changes an overload, or another receiver's products or plan" {
-  (file, keyed, budget) = draw_job(each(0..100))
-  name = each("fire", "police")
-  var site = Site.of([file])
-  before = answers_beside(name, site, keyed, budget)
-  for center in trial_centers {
-    site = site.retune(name, center) catch :channel_reaches_zero(_) | :notch_on_channel(_, _) {
-      continue
-    }
-
-    expect answers_beside(name, site, keyed, budget) == before
-  }
-}
-
-test "the drawn retunes are refused in both ways, and change plans" {
-  var ends = Map<Text, Int>()
-  for (file, keyed, budget) in List.filled_by(100, draw_job) {
-    first = Site.of([file])
-    for center in trial_centers {
-      second = first.retune("fire", center) catch problem {
-        ends.increment(if problem is :notch_on_channel(_, _) { "notch" } else { "zero" })
-        continue
-      }
-
-      if make(second, keyed, budget) != make(first, keyed, budget) { ends.increment("changed") }
-    }
-  }
-
-  expect (ends.get(each("notch", "zero", "changed")) else 0) >= 10
 }
