@@ -146,7 +146,7 @@ spec fn is_choice(
 ) -> Bool {
   site_rules.spares_channel(notch, receiver) and any each in site.transmitters {
     keyed.has(each.name)
-      and site_rules.needs_coupling(each, receiver)
+      and site_rules.is_in_passband(each, receiver)
       and identical(notch, budget.cavity_at(each.frequency_hz))
   }
 }
@@ -175,7 +175,7 @@ fn survey(site: Site, keyed: Set<Text>, receiver: Receiver, budget: Budget) -> S
 fn choices_for(site: Site, carriers: [Transmitter], receiver: Receiver, budget: Budget) -> Choices {
   proved require site.couples(receiver),
     every carrier in carriers {
-      site_rules.needs_coupling(carrier, receiver)
+      site_rules.is_in_passband(carrier, receiver)
         and any each in site.transmitters { identical(each, carrier) }
     }
 

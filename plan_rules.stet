@@ -90,7 +90,7 @@ pub spec fn is_usable(
 ) -> Bool {
   notch = notch_of(cavity, budget)
   carriers = site.transmitters.filter(
-    each => keyed.has(each.name) and site_rules.needs_coupling(each, receiver)
+    each => keyed.has(each.name) and site_rules.is_in_passband(each, receiver)
   )
   covered = carriers.filter(each => level_rules.is_covered(each.frequency_hz, notch))
   carriers.any(each => each.frequency_hz == cavity.frequency_hz)

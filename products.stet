@@ -227,7 +227,7 @@ pub fn carriers_in(site: Site, keyed: Set<Text>, receiver: Receiver) -> List<Tra
 
   claim result.all_distinct(carrier => carrier.name)
   claim every transmitter in site.transmitters {
-    (keyed.has(transmitter.name) and site_rules.needs_coupling(transmitter, receiver))
+    (keyed.has(transmitter.name) and site_rules.is_in_passband(transmitter, receiver))
       == any carrier in result { identical(carrier, transmitter) }
   }
 
@@ -245,7 +245,7 @@ fn keep_first(edit items: List<Product>, limit: Size?) -> Int {
 
 pub fn input_level(site: Site, carrier: Transmitter, receiver: Receiver) -> F64 {
   proved require any each in site.transmitters { identical(each, carrier) }
-  proved require site.couples(receiver), site_rules.needs_coupling(carrier, receiver)
+  proved require site.couples(receiver), site_rules.is_in_passband(carrier, receiver)
 
   claim never panics
   claim site.isolation(carrier, receiver) is some(loss)

@@ -79,7 +79,7 @@ spec fn are_coupled(
 ) -> Bool {
   every receiver in receivers {
     every transmitter in transmitters {
-      if site_rules.needs_coupling(transmitter, receiver) {
+      if site_rules.is_in_passband(transmitter, receiver) {
         isolations.has(antenna_pair(transmitter.antenna, receiver.antenna))
       }
     }
@@ -147,7 +147,7 @@ pub fn Site.isolation(self, transmitter: Transmitter, receiver: Receiver) -> Los
 // The site has each coupling that this receiver needs, though it may not be one of the site's own.
 pub spec fn Site.couples(self, receiver: Receiver) -> Bool {
   every transmitter in @transmitters {
-    if site_rules.needs_coupling(transmitter, receiver) {
+    if site_rules.is_in_passband(transmitter, receiver) {
       @isolation(transmitter, receiver) is not none
     }
   }

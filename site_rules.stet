@@ -23,7 +23,7 @@ pub spec fn agree(couplings: [Coupling]) -> Bool {
   }
 }
 
-pub spec fn needs_coupling(transmitter: Transmitter, receiver: Receiver) -> Bool {
+pub spec fn is_in_passband(transmitter: Transmitter, receiver: Receiver) -> Bool {
   receiver.preselector.low_hz <= transmitter.frequency_hz <= receiver.preselector.high_hz
 }
 
@@ -55,7 +55,7 @@ pub spec fn describe_a_site(files: [SiteFile]) -> Bool {
     and agree(couplings)
     and every receiver in receivers {
       every transmitter in transmitters {
-        if needs_coupling(transmitter, receiver) {
+        if is_in_passband(transmitter, receiver) {
           any coupling in couplings { joins(coupling, transmitter.antenna, receiver.antenna) }
         }
       }
