@@ -1,10 +1,11 @@
 // Plans which cavities to add to each receiver.
 
 import ./choices { Carrier, Choices }
+import ./front_end { FrontEnd, carriers_in, input_level }
 import ./level
 import ./mixing { Hertz }
 import ./plan_rules
-import ./products { carriers_in, input_level, overloads_in }
+import ./products { overloads_in }
 import ./site { Site }
 import ./site_file { Depth, Notch, Receiver, Transmitter }
 import ./site_rules
@@ -158,14 +159,13 @@ fn survey(site: Site, keyed: Set<Text>, receiver: Receiver, budget: Budget) -> S
   claim plan_rules.are_counts_with(result.counts, receiver.notches, receiver, site, keyed)
   claim if result.best is some(best) { is_choice(best, receiver, site, keyed, budget) }
 
-  carriers = carriers_in(site, keyed, receiver)
-  input_dbm = carriers.map(carrier => input_level(site, carrier, receiver))
+  front = FrontEnd(site, keyed, receiver)
+  carriers = front.carriers
   var choices = choices_for(site, carriers, receiver, budget)
   choices.weigh_overloads(level.overload_point(receiver))
 
-  (low, high) = receiver.channel_edges()
-  var tally = Tally.new(receiver, input_dbm, choices)
-  mixing.offer_products(carriers.map(carrier => carrier.frequency_hz), low, high, edit tally)
+  var tally = Tally.new(receiver, front.input_dbm, choices)
+  front.offer_products(receiver, edit tally)
   overloads = overloads_in(site, keyed, receiver)
   counts = Counts { overloads: overloads.size, harmful: tally.harmful }
   proof products.counts_are_reported(counts, overloads, tally, carriers, receiver, site, keyed)

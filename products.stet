@@ -3,6 +3,8 @@
 
 part proofs/products, proofs/ranking, proofs/counting, proofs/recounting
 
+import ./front_end { FrontEnd, carriers_in, input_level }
+import ./front_end_rules { are_inputs_of, are_those_reaching, is_term_of, lands_in }
 import ./level { Level }
 import ./level_rules
 import ./mixing { Coefficient, Combination, Hertz, Part }
@@ -12,7 +14,6 @@ import ./rules
 import ./shortlist { Estimate, Shortlist }
 import ./site { Site, is_in_order }
 import ./site_file { Receiver, Transmitter }
-import ./site_rules
 import ./tally { Tally, is_harmful }
 import ./warning_rules
 import ./warnings { CarrierOnChannel }
@@ -169,14 +170,13 @@ fn flag_in(site: Site, keyed: Set<Text>, receiver: Receiver, limit: Size?) -> Re
   claim warning_rules.are_ranked_once_each(result.on_channel)
   claim result.outside_passband == warning_rules.names_outside_passband([receiver])
 
-  carriers = carriers_in(site, keyed, receiver)
-  input_dbm = carriers.map(carrier => input_level(site, carrier, receiver))
   overloads = overloads_in(site, keyed, receiver)
   on_channel = warnings.on_channel_in(site, keyed, receiver)
   outside_passband: List<Text> = if receiver.is_outside_passband() { [receiver.name] } else { [] }
-  (low, high) = receiver.channel_edges()
-  var best = Shortlist.new(receiver, input_dbm, limit)
-  mixing.offer_products(carriers.map(carrier => carrier.frequency_hz), low, high, edit best)
+  front = FrontEnd(site, keyed, receiver)
+  carriers = front.carriers
+  var best = Shortlist.new(receiver, front.input_dbm, limit)
+  front.offer_products(receiver, edit best)
   best.trim()
 
   spec all = best.kept + best.dropped
@@ -218,44 +218,11 @@ pub fn overloads_in(site: Site, keyed: Set<Text>, receiver: Receiver) -> List<Ov
   overloads
 }
 
-// Returns the carriers that reach the receiver's front end.
-pub fn carriers_in(site: Site, keyed: Set<Text>, receiver: Receiver) -> List<Transmitter> {
-  claim are_those_reaching(result, receiver, site, keyed)
-  claim every carrier in result {
-    any each in site.transmitters { identical(each, carrier) }
-  }
-
-  claim result.all_distinct(carrier => carrier.name)
-  claim every transmitter in site.transmitters {
-    (keyed.has(transmitter.name) and site_rules.is_in_passband(transmitter, receiver))
-      == any carrier in result { identical(carrier, transmitter) }
-  }
-
-  site.transmitters.filter(transmitter => {
-    keyed.has(transmitter.name) and receiver.preselector.passes(transmitter.frequency_hz)
-  })
-}
-
 // Returns how many items it removed.
 fn keep_first(edit items: List<Product>, limit: Size?) -> Int {
   before = items.size
   if limit is some(size) { items.truncate(size) }
   before - items.size
-}
-
-pub fn input_level(site: Site, carrier: Transmitter, receiver: Receiver) -> F64 {
-  proved require any each in site.transmitters { identical(each, carrier) }
-  proved require site.couples(receiver), site_rules.is_in_passband(carrier, receiver)
-
-  claim never panics
-  claim site.isolation(carrier, receiver) is some(loss)
-    and identical(result, rules.arriving_dbm(carrier, loss, receiver))
-  claim every term: Term {
-    if is_term_of(term, carrier) { identical(result, rules.input_dbm(term, receiver, site)) }
-  }
-
-  loss = site.isolation(carrier, receiver) else panic("a site has each coupling that's needed")
-  level.after_notches(carrier.power_dbm - loss, carrier.frequency_hz, receiver.notches)
 }
 
 fn describe(

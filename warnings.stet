@@ -1,8 +1,8 @@
 // Finds the carriers that are right on a receiver's channel. They make it useless, though they
 // aren't products, and needn't be overloads.
 
+import ./front_end { input_level, is_carrier_in }
 import ./level { Level }
-import ./products { input_level }
 import ./site { Site }
 import ./site_file { Receiver }
 import ./warning_rules
@@ -24,9 +24,7 @@ pub fn on_channel_in(site: Site, keyed: Set<Text>, receiver: Receiver) -> List<C
 
   (low, high) = receiver.channel_edges()
   carriers = site.transmitters.filter(each => {
-    low <= each.frequency_hz <= high
-      and receiver.preselector.passes(each.frequency_hz)
-      and keyed.has(each.name)
+    low <= each.frequency_hz <= high and is_carrier_in(each, keyed, receiver)
   })
 
   var found = carriers.map(carrier => CarrierOnChannel {

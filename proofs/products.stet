@@ -3,28 +3,6 @@
 
 part of products
 
-spec fn is_term_of(term: Term, carrier: Transmitter) -> Bool {
-  carrier.name == term.transmitter and carrier.frequency_hz == term.frequency_hz
-}
-
-spec fn are_those_reaching(
-  carriers: [Transmitter],
-  receiver: Receiver,
-  site: Site,
-  keyed: Set<Text>,
-) -> Bool {
-  is_in_order(carriers) and every term: Term {
-    rules.reaches(term, receiver, site, keyed)
-      == any carrier in carriers { is_term_of(term, carrier) }
-  }
-}
-
-spec fn lands_in(parts: [Part], receiver: Receiver, carriers: [Transmitter]) -> Bool {
-  reach = receiver.bandwidth_hz / 2
-  frequencies = carriers.map(carrier => carrier.frequency_hz)
-  mixing.lands(parts, frequencies, receiver.channel_hz - reach, receiver.channel_hz + reach)
-}
-
 spec fn are_those_landing(
   found: [Combination],
   receiver: Receiver,
@@ -116,21 +94,6 @@ proof fn terms_identify_parts(a: [Part], b: [Part], carriers: [Transmitter]) {
   require mixing.is_combination(a, carriers.size), mixing.is_combination(b, carriers.size)
 
   claim if terms_of(a, carriers) == terms_of(b, carriers) { a == b }
-}
-
-spec fn are_inputs_of(
-  input_dbm: [F64],
-  carriers: [Transmitter],
-  receiver: Receiver,
-  site: Site,
-) -> Bool {
-  input_dbm.size == carriers.size and every at, carrier in carriers {
-    every term: Term {
-      if is_term_of(term, carrier) {
-        identical(input_dbm[at], rules.input_dbm(term, receiver, site))
-      }
-    }
-  }
 }
 
 proof fn levels_agree(
