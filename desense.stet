@@ -85,8 +85,11 @@ export fn flag_products(site: Site, limit: Size?) -> Report uses Keying {
       and if result.left_out == 0 { rules.misses_nothing(result.products, site, keyed) }
   }
 
-  claim every Keying.keyed returned keyed { rules.are_the_overloads(result.overloads, site, keyed) }
-  claim rules.are_ranked_once_each(result.overloads)
+  claim every Keying.keyed returned keyed {
+    warning_rules.are_the_overloads(result.overloads, site, keyed)
+  }
+
+  claim warning_rules.are_ranked_once_each(result.overloads)
   claim every Keying.keyed returned keyed {
     warning_rules.are_on_channels(result.on_channel, site, keyed)
   }

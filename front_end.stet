@@ -3,8 +3,8 @@
 
 import ./front_end_rules { are_inputs_of, are_those_reaching, lands_in }
 import ./level
+import ./level_rules
 import ./mixing { Collector, Combination }
-import ./rules
 import ./site { Site, is_in_order }
 import ./site_file { Receiver, Transmitter }
 import ./site_rules
@@ -68,7 +68,7 @@ pub fn input_level(site: Site, carrier: Transmitter, receiver: Receiver) -> F64 
 
   claim never panics
   claim site.isolation(carrier, receiver) is some(loss)
-    and identical(result, rules.arriving_dbm(carrier, loss, receiver))
+    and identical(result, level_rules.arriving_dbm(carrier, loss, receiver))
   claim front_end_rules.is_input_of(result, carrier, receiver, site)
 
   loss = site.isolation(carrier, receiver) else panic("a site has each coupling that's needed")

@@ -3,7 +3,7 @@
 
 import ./level { FineLevel, Level }
 import ./mixing { Coefficient, Hertz }
-import ./site_file { Notch, Receiver }
+import ./site_file { Loss, Notch, Receiver, Transmitter }
 
 // A carrier of a product, and how strong it is at the receiver's input.
 pub spec data Arrival { coefficient: Coefficient, dbm: F64 }
@@ -55,6 +55,12 @@ pub spec fn after_notches(dbm: F64, frequency: Hertz, notches: [Notch]) -> F64 {
   opaque
 
   dbm - F64(i128.of(depth_at(frequency, notches)) else 0) / 1e9
+}
+
+// A carrier arrives at its own power, less the isolation between its antenna and the receiver's,
+// and less the depth of each of that receiver's notches that covers it.
+pub spec fn arriving_dbm(transmitter: Transmitter, loss: Loss, receiver: Receiver) -> F64 {
+  after_notches(transmitter.power_dbm - loss, transmitter.frequency_hz, receiver.notches)
 }
 
 pub proof fn notch_order_is_ignored(frequency: Hertz, a: [Notch], b: [Notch]) {

@@ -2,8 +2,8 @@
 // float's error.
 
 import ./level { Level }
-import ./products { Overload }
 import ./site { Site }
+import ./warnings { Overload }
 
 pub fn thousandths(db: F64) -> Int { (db * 1000.0).round().to_int() else panic("it's in range") }
 

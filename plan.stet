@@ -5,12 +5,12 @@ import ./front_end { FrontEnd, carriers_in, input_level }
 import ./level
 import ./mixing { Hertz }
 import ./plan_rules
-import ./products { overloads_in }
+import ./products
 import ./site { Site }
 import ./site_file { Depth, Notch, Receiver, Transmitter }
 import ./site_rules
 import ./tally { Tally }
-import ./warnings { CarrierOnChannel }
+import ./warnings { CarrierOnChannel, on_channel_in, overloads_in }
 
 pub type CavityCount = Int where 0 <= it <= 100
 
@@ -114,7 +114,7 @@ fn plan_for(site: Site, keyed: Set<Text>, receiver: Receiver, budget: Budget) ->
     })
   }
 
-  on_channel = warnings.on_channel_in(site, keyed, receiver)
+  on_channel = on_channel_in(site, keyed, receiver)
   is_outside_passband = receiver.is_outside_passband()
   outcome = last.outcome(has_warning: is_outside_passband or not on_channel.is_empty())
   ReceiverPlan {

@@ -4,12 +4,13 @@
 import ./level { Level }
 import ./level_rules
 import ./plan { Budget, Cavity, Counts, ReceiverPlan }
-import ./products { Overload, Product }
+import ./products { Product }
 import ./rules
 import ./site { Site }
 import ./site_file { Notch, Receiver }
 import ./site_rules
 import ./warning_rules
+import ./warnings { Overload }
 
 // These are the counts in the site's full report.
 pub spec fn are_reported(counts: Counts, receiver: Receiver, site: Site, keyed: Set<Text>) -> Bool {
@@ -19,7 +20,8 @@ pub spec fn are_reported(counts: Counts, receiver: Receiver, site: Site, keyed: 
 
 pub spec fn has_overloads(count: Int, receiver: Receiver, site: Site, keyed: Set<Text>) -> Bool {
   every overloads: List<Overload> {
-    if rules.are_the_overloads(overloads, site, keyed) and rules.are_ranked_once_each(overloads) {
+    if warning_rules.are_the_overloads(overloads, site, keyed)
+        and warning_rules.are_ranked_once_each(overloads) {
       overloads.count(overload => overload.receiver == receiver.name) == count
     }
   }

@@ -3,7 +3,7 @@
 
 part proofs/products, proofs/ranking, proofs/counting, proofs/recounting
 
-import ./front_end { FrontEnd, carriers_in, input_level }
+import ./front_end { FrontEnd }
 import ./front_end_rules { are_inputs_of, are_those_reaching, is_term_of, lands_in }
 import ./level { Level }
 import ./level_rules
@@ -16,7 +16,7 @@ import ./site { Site, is_in_order }
 import ./site_file { Receiver, Transmitter }
 import ./tally { Tally, is_harmful }
 import ./warning_rules
-import ./warnings { CarrierOnChannel }
+import ./warnings { CarrierOnChannel, Overload, overloads_in }
 
 // One carrier's share of a product. In 2A - B, A's coefficient is 2 and B's is -1.
 pub data Term { transmitter: Text, frequency_hz: Hertz, coefficient: Coefficient }
@@ -31,15 +31,6 @@ pub data Product {
   level_dbm: Level,
   // One for each carrier, from the lowest frequency to the highest.
   terms: List<Term>,
-}
-
-// A carrier that's too strong for a receiver's front end, so that the levels of that receiver's
-// products can't be trusted.
-pub data Overload {
-  receiver: Text,
-  transmitter: Text,
-  // The carrier's level at the receiver's input.
-  level_dbm: Level,
 }
 
 pub data Report {
@@ -65,8 +56,8 @@ pub fn flag(site: Site, keyed: Set<Text>, limit: Size? = none) -> Report {
   claim rules.counts_each_once(result.products)
   claim rules.is_ranked(result.products)
   claim rules.keeps_to(result, limit)
-  claim rules.are_the_overloads(result.overloads, site, keyed)
-  claim rules.are_ranked_once_each(result.overloads)
+  claim warning_rules.are_the_overloads(result.overloads, site, keyed)
+  claim warning_rules.are_ranked_once_each(result.overloads)
   claim warning_rules.are_on_channels(result.on_channel, site, keyed)
   claim warning_rules.are_ranked_once_each(result.on_channel)
   claim result.outside_passband == warning_rules.names_outside_passband(site.receivers)
@@ -96,7 +87,7 @@ pub fn flag(site: Site, keyed: Set<Text>, limit: Size? = none) -> Report {
     invariant overloads.all_distinct(overload => (overload.receiver, overload.transmitter))
     invariant every overload: Overload {
       overloads.has(overload) == any i in 0..at {
-        rules.is_overload_of(overload, site.receivers[i], site, keyed)
+        warning_rules.is_overload_of(overload, site.receivers[i], site, keyed)
       }
     }
 
@@ -129,7 +120,7 @@ pub fn flag(site: Site, keyed: Set<Text>, limit: Size? = none) -> Report {
     outside_passband.append(take report.outside_passband)
   }
 
-  overloads.sort_by(each => (-each.level_dbm, each.receiver[..], each.transmitter[..]))
+  warnings.rank(edit overloads)
   warnings.rank(edit on_channel)
 
   proof all_are_counted(products.size + left_out, site, keyed)
@@ -163,7 +154,7 @@ fn flag_in(site: Site, keyed: Set<Text>, receiver: Receiver, limit: Size?) -> Re
   claim rules.keeps_to(result, limit)
   claim result.overloads.all_distinct(overload => overload.transmitter)
   claim every overload: Overload {
-    result.overloads.has(overload) == rules.is_overload_of(overload, receiver, site, keyed)
+    result.overloads.has(overload) == warning_rules.is_overload_of(overload, receiver, site, keyed)
   }
 
   claim warning_rules.are_on_channel_of(result.on_channel, receiver, site, keyed)
@@ -186,36 +177,6 @@ fn flag_in(site: Site, keyed: Set<Text>, receiver: Receiver, limit: Size?) -> Re
     best.kept.map(each => describe(receiver, carriers, each.parts, each.strength.level_dbm))
   proof first_make_a_report(products, all, carriers, best.input_dbm, receiver, site, keyed, limit)
   Report { overloads, on_channel, outside_passband, products, left_out: best.left_out }
-}
-
-pub fn overloads_in(site: Site, keyed: Set<Text>, receiver: Receiver) -> List<Overload> {
-  proved require site.couples(receiver)
-
-  claim result.all_distinct(overload => overload.transmitter)
-  claim every overload: Overload {
-    result.has(overload) == rules.is_overload_of(overload, receiver, site, keyed)
-  }
-
-  point = level.overload_point(receiver)
-  carriers = carriers_in(site, keyed, receiver)
-  var overloads = List<Overload>()
-  for at, carrier in carriers {
-    invariant overloads.all_distinct(overload => overload.transmitter)
-    invariant every overload: Overload {
-      overloads.has(overload)
-        == (overload.receiver == receiver.name and any i in 0..at {
-          overload.transmitter == carriers[i].name
-            and rules.overloads_at(overload.level_dbm, carriers[i], receiver, site, keyed)
-        })
-    }
-
-    level_dbm = level.round_level(input_level(site, carrier, receiver))
-    if level_dbm >= point {
-      overloads.push(Overload { receiver: receiver.name, transmitter: carrier.name, level_dbm })
-    }
-  }
-
-  overloads
 }
 
 // Returns how many items it removed.

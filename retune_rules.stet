@@ -2,11 +2,13 @@
 
 import ./mixing { Hertz }
 import ./plan { Budget }
-import ./products { Overload, Product }
+import ./products { Product }
 import ./rules
 import ./site { Site }
 import ./site_file { Receiver }
 import ./site_rules
+import ./warning_rules
+import ./warnings { Overload }
 
 // A receiver has this name. Its channel would lie above 0 Hz, and none of its notches would cover
 // any of it.
@@ -45,8 +47,8 @@ pub proof fn overloads_stay(
   require is_retuned(second, first, name, channel_hz)
 
   claim every overloads: List<Overload> {
-    rules.are_the_overloads(overloads, second, keyed)
-      == rules.are_the_overloads(overloads, first, keyed)
+    warning_rules.are_the_overloads(overloads, second, keyed)
+      == warning_rules.are_the_overloads(overloads, first, keyed)
   }
 }
 

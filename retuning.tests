@@ -10,6 +10,7 @@ import ./products { flag }
 import ./samples { notch }
 import ./site { Site }
 import ./site_file { Receiver, SiteFile }
+import ./warnings { Overload }
 
 // Returns a line for each of the site's overloads and products.
 fn lines_of(site: Site, keyed: [Text] = ["sheriff", "roads", "taxi", "pager"]) -> List<Text> {
@@ -131,7 +132,7 @@ fn answers_beside(
   site: Site,
   keyed: Set<Text>,
   budget: Budget,
-) -> (List<products.Overload>, List<products.Product>, List<ReceiverPlan>) {
+) -> (List<Overload>, List<products.Product>, List<ReceiverPlan>) {
   report = flag(site, keyed)
   (
     report.overloads,

@@ -1,11 +1,13 @@
-// The rules that a report is proved to keep. They're worded from the spec, and call none of the
-// code that they judge.
+// The rules that a report's products are proved to keep. They're worded from the spec, and call
+// none of the code that they judge.
 
 import ./level { Level }
 import ./level_rules { Arrival }
-import ./products { Overload, Product, Report, Term }
+import ./products { Product, Report, Term }
 import ./site { Site }
-import ./site_file { Loss, Receiver, Transmitter }
+import ./site_file { Receiver }
+import ./warning_rules
+import ./warnings { Overload }
 
 // The term is one of the site's transmitters, which is keyed and which the preselector passes.
 pub spec fn reaches(term: Term, receiver: Receiver, site: Site, keyed: Set<Text>) -> Bool {
@@ -40,21 +42,11 @@ pub spec fn is_generated(terms: [Term], receiver: Receiver, site: Site, keyed: S
     and 2 * (frequency_of(terms) - receiver.channel_hz).abs() <= receiver.bandwidth_hz
 }
 
-// A carrier arrives at its own power, less the isolation between its antenna and the receiver's,
-// and less the depth of each of that receiver's notches that covers it.
-pub spec fn arriving_dbm(transmitter: Transmitter, loss: Loss, receiver: Receiver) -> F64 {
-  level_rules.after_notches(
-    transmitter.power_dbm - loss,
-    transmitter.frequency_hz,
-    receiver.notches,
-  )
-}
-
 // A term that `reaches` the receiver has a transmitter and an isolation, so the 0 is never used.
 pub spec fn input_dbm(term: Term, receiver: Receiver, site: Site) -> F64 {
   transmitter = site.transmitters.first_where(each => each.name == term.transmitter) else return 0.0
   loss = site.isolation(transmitter, receiver) else return 0.0
-  arriving_dbm(transmitter, loss, receiver)
+  level_rules.arriving_dbm(transmitter, loss, receiver)
 }
 
 pub spec fn arrivals_of(terms: [Term], receiver: Receiver, site: Site) -> [Arrival] {
@@ -165,53 +157,6 @@ pub spec fn keeps_to(report: Report, limit: Size?) -> Bool {
     and if report.left_out > 0 { limit is some(size) and report.products.size == size }
 }
 
-// The transmitter is keyed, the preselector passes it, and it arrives at this level, which is at or
-// above the receiver's overload point.
-pub spec fn overloads_at(
-  level_dbm: Level,
-  transmitter: Transmitter,
-  receiver: Receiver,
-  site: Site,
-  keyed: Set<Text>,
-) -> Bool {
-  keyed.has(transmitter.name)
-    and receiver.preselector.low_hz <= transmitter.frequency_hz <= receiver.preselector.high_hz
-    and site.isolation(transmitter, receiver) is some(loss)
-    and level_rules.to_hundredths(arriving_dbm(transmitter, loss, receiver)) == level_dbm
-    and level_rules.overload_point(receiver) is some(point)
-    and level_dbm >= point
-}
-
-pub spec fn is_overload_of(
-  overload: Overload,
-  receiver: Receiver,
-  site: Site,
-  keyed: Set<Text>,
-) -> Bool {
-  overload.receiver == receiver.name and any transmitter in site.transmitters {
-    overload.transmitter == transmitter.name
-      and overloads_at(overload.level_dbm, transmitter, receiver, site, keyed)
-  }
-}
-
-// Every overload is listed, and nothing else is.
-pub spec fn are_the_overloads(overloads: [Overload], site: Site, keyed: Set<Text>) -> Bool {
-  every overload: Overload {
-    overloads.has(overload)
-      == any receiver in site.receivers { is_overload_of(overload, receiver, site, keyed) }
-  }
-}
-
-// The strongest come first. Ties go by the receiver's name, and then the transmitter's.
-pub spec fn are_ranked_once_each(overloads: [Overload]) -> Bool {
-  overloads.all_distinct(overload => (overload.receiver, overload.transmitter))
-    and overloads.sorted((a, b) => {
-      a.level_dbm > b.level_dbm
-        or (a.level_dbm == b.level_dbm
-          and (a.receiver, a.transmitter) < (b.receiver, b.transmitter))
-    })
-}
-
 // A receiver's products and overloads don't depend on the site's other receivers, or on their
 // notches.
 pub proof fn other_receivers_are_ignored(receiver: Receiver, a: Site, b: Site, keyed: Set<Text>) {
@@ -225,7 +170,8 @@ pub proof fn other_receivers_are_ignored(receiver: Receiver, a: Site, b: Site, k
   }
 
   claim every overload: Overload {
-    is_overload_of(overload, receiver, a, keyed) == is_overload_of(overload, receiver, b, keyed)
+    warning_rules.is_overload_of(overload, receiver, a, keyed)
+      == warning_rules.is_overload_of(overload, receiver, b, keyed)
   }
 
   prove every term: Term {

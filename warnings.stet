@@ -1,5 +1,5 @@
-// Finds the carriers that are right on a receiver's channel. They make it useless, though they
-// aren't products, and needn't be overloads.
+// Finds the carriers that overload a receiver, and those that are right on its channel. Either may
+// make the channel useless, though no product lands on it.
 
 import ./front_end { input_level, is_carrier_in }
 import ./level { Level }
@@ -7,12 +7,59 @@ import ./site { Site }
 import ./site_file { Receiver }
 import ./warning_rules
 
-// A keyed carrier that the preselector passes, and that's within a receiver's channel.
-pub data CarrierOnChannel {
+// A carrier that a receiver is warned of. `Reason` holds nothing, and only keeps the two kinds
+// apart, so that the daemon gets a struct for each.
+pub data CarrierWarning<Reason> {
   receiver: Text,
   transmitter: Text,
   // The carrier's level at the receiver's input.
   level_dbm: Level,
+}
+
+pub data TooStrong {}
+pub data OnChannel {}
+
+// A carrier that's too strong for a receiver's front end, so that the levels of that receiver's
+// products can't be trusted.
+pub type Overload = CarrierWarning<TooStrong>
+
+// A keyed carrier that the preselector passes, and that's within a receiver's channel.
+pub type CarrierOnChannel = CarrierWarning<OnChannel>
+
+pub fn overloads_in(site: Site, keyed: Set<Text>, receiver: Receiver) -> List<Overload> {
+  proved require site.couples(receiver)
+
+  claim result.all_distinct(overload => overload.transmitter)
+  claim every overload: Overload {
+    result.has(overload) == warning_rules.is_overload_of(overload, receiver, site, keyed)
+  }
+
+  point = level.overload_point(receiver)
+  var overloads = List<Overload>()
+  for at, each in site.transmitters {
+    invariant overloads.all_distinct(overload => overload.transmitter)
+    invariant every overload: Overload {
+      overloads.has(overload)
+        == (overload.receiver == receiver.name and any i in 0..at {
+          overload.transmitter == site.transmitters[i].name
+            and warning_rules.overloads_at(
+              overload.level_dbm,
+              site.transmitters[i],
+              receiver,
+              site,
+              keyed,
+            )
+        })
+    }
+
+    if not is_carrier_in(each, keyed, receiver) { continue }
+    level_dbm = level.round_level(input_level(site, each, receiver))
+    if level_dbm >= point {
+      overloads.push(Overload { receiver: receiver.name, transmitter: each.name, level_dbm })
+    }
+  }
+
+  overloads
 }
 
 // Returns the carriers on one receiver's channel, strongest first.
@@ -37,7 +84,7 @@ pub fn on_channel_in(site: Site, keyed: Set<Text>, receiver: Receiver) -> List<C
   found
 }
 
-// Puts them in the order that overloads have.
-pub fn rank(edit carriers: List<CarrierOnChannel>) {
-  carriers.sort_by(each => (-each.level_dbm, each.receiver[..], each.transmitter[..]))
+// Puts the strongest first. Ties go by the receiver's name, and then the transmitter's.
+pub fn rank<Reason>(edit warnings: List<CarrierWarning<Reason>>) {
+  warnings.sort_by(each => (-each.level_dbm, each.receiver[..], each.transmitter[..]))
 }

@@ -59,7 +59,7 @@ spec fn are_overloads_in(
   keyed: Set<Text>,
 ) -> Bool {
   overloads.all_distinct(overload => overload.transmitter) and every overload: Overload {
-    overloads.has(overload) == rules.is_overload_of(overload, receiver, site, keyed)
+    overloads.has(overload) == warning_rules.is_overload_of(overload, receiver, site, keyed)
   }
 }
 
@@ -70,8 +70,8 @@ spec fn arrive_alike(fitted: Receiver, edited: Site, receiver: Receiver, site: S
       identical(edited.isolation(transmitter, fitted), site.isolation(transmitter, receiver))
         and if site.isolation(transmitter, receiver) is some(loss) {
           identical(
-            rules.arriving_dbm(transmitter, loss, fitted),
-            rules.arriving_dbm(transmitter, loss, receiver),
+            level_rules.arriving_dbm(transmitter, loss, fitted),
+            level_rules.arriving_dbm(transmitter, loss, receiver),
           )
         }
     }
@@ -86,8 +86,8 @@ proof fn refit_arrives_alike(fitted: Receiver, edited: Site, receiver: Receiver,
   prove every transmitter in site.transmitters {
     if site.isolation(transmitter, receiver) is some(loss) {
       identical(
-        rules.arriving_dbm(transmitter, loss, fitted),
-        rules.arriving_dbm(transmitter, loss, receiver),
+        level_rules.arriving_dbm(transmitter, loss, fitted),
+        level_rules.arriving_dbm(transmitter, loss, receiver),
       )
     }
   } by {
@@ -122,7 +122,8 @@ proof fn overloads_are_counted(
   claim plan_rules.has_overloads(found.size, receiver, site, keyed)
 
   prove every all: List<Overload> {
-    if rules.are_the_overloads(all, site, keyed) and rules.are_ranked_once_each(all) {
+    if warning_rules.are_the_overloads(all, site, keyed)
+        and warning_rules.are_ranked_once_each(all) {
       all.count(overload => overload.receiver == receiver.name) == found.size
     }
   } by {
