@@ -8,7 +8,7 @@ import ./loading_rules {
 import ./mixing { Hertz }
 import ./plan { Budget, ReceiverPlan }
 import ./plan_rules
-import ./products { Report }
+import ./report { Report }
 import ./rules
 import ./site { Site }
 import ./site_file { SiteFile }
@@ -81,7 +81,7 @@ export fn flag_products(site: Site, limit: Size?) -> Report uses Keying {
   claim every Keying.keyed returned keyed {
     rules.flags_nothing_false(result.products, site, keyed)
       and rules.keeps_the_strongest(result.products, site, keyed)
-      and rules.counts_the_rest(result, site, keyed)
+      and rules.counts_the_rest(result.products, result.left_out, site, keyed)
       and if result.left_out == 0 { rules.misses_nothing(result.products, site, keyed) }
   }
 
@@ -98,7 +98,7 @@ export fn flag_products(site: Site, limit: Size?) -> Report uses Keying {
   claim result.outside_passband == warning_rules.names_outside_passband(site.receivers)
   claim rules.counts_each_once(result.products)
   claim rules.is_ranked(result.products)
-  claim rules.keeps_to(result, limit)
+  claim rules.keeps_to(result.products, result.left_out, limit)
 
   // The harm, apart from those rules: the engineer is never sent after a product that has no real
   // frequency, or told to filter a transmitter that the preselector already stops.
@@ -118,7 +118,7 @@ export fn flag_products(site: Site, limit: Size?) -> Report uses Keying {
     }
   }
 
-  products.flag(site, Keying.keyed(site.transmitter_names()), limit)
+  report.flag(site, Keying.keyed(site.transmitter_names()), limit)
 }
 
 // Asks which transmitters are keyed, and returns the cavities to add to each receiver, in order of

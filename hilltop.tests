@@ -3,7 +3,7 @@
 import sim
 import ./desense { Keying, flag_products }
 import ./loading { SiteFolder }
-import ./products { Report }
+import ./report { Report }
 import ./site { Site }
 import ./site_file { SiteFile }
 

@@ -3,7 +3,7 @@
 import random
 import ./draws { near }
 import ./hilltop { overloads, report_on, sample }
-import ./products { Report, flag }
+import ./report { Report, flag }
 import ./samples { notch, on_mast, on_roof, site_of }
 import ./site_file { Notch }
 

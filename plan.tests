@@ -4,7 +4,7 @@ import ./draws { draw_job }
 import ./hilltop { sample }
 import ./level { Level }
 import ./models { rounded, thousandths }
-import ./products { flag }
+import ./report { flag }
 import ./samples { coupling, notch, on_mast, on_roof, site_of }
 import ./site_file { SiteFile }
 

@@ -1,5 +1,6 @@
 import random
 import ./models { plain_overloads }
+import ./report { Report, flag }
 import ./samples { coupling, on_mast, on_roof, site_of }
 import ./site_file { SiteFile }
 

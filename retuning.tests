@@ -6,7 +6,8 @@ import ./draws { draw_job }
 import ./hilltop { overloads, sample }
 import ./mixing { Hertz }
 import ./plan { Budget, ReceiverPlan, make }
-import ./products { flag }
+import ./products { Product }
+import ./report { flag }
 import ./samples { notch }
 import ./site { Site }
 import ./site_file { Receiver, SiteFile }
@@ -132,7 +133,7 @@ fn answers_beside(
   site: Site,
   keyed: Set<Text>,
   budget: Budget,
-) -> (List<Overload>, List<products.Product>, List<ReceiverPlan>) {
+) -> (List<Overload>, List<Product>, List<ReceiverPlan>) {
   report = flag(site, keyed)
   (
     report.overloads,

@@ -3,7 +3,7 @@
 
 import ./level { Level }
 import ./level_rules { Arrival }
-import ./products { Product, Report, Term }
+import ./products { Product, Term }
 import ./site { Site }
 import ./site_file { Receiver }
 import ./warning_rules
@@ -144,17 +144,22 @@ pub spec fn is_whole(products: [Product], site: Site, keyed: Set<Text>) -> Bool 
     and counts_each_once(products)
 }
 
-pub spec fn counts_the_rest(report: Report, site: Site, keyed: Set<Text>) -> Bool {
+pub spec fn counts_the_rest(
+  products: [Product],
+  left_out: Int,
+  site: Site,
+  keyed: Set<Text>,
+) -> Bool {
   every whole: List<Product> {
-    if is_whole(whole, site, keyed) { report.products.size + report.left_out == whole.size }
+    if is_whole(whole, site, keyed) { products.size + left_out == whole.size }
   }
 }
 
 // Products are only left out of a report that's full.
-pub spec fn keeps_to(report: Report, limit: Size?) -> Bool {
-  report.left_out >= 0
-    and (if limit is some(size) { report.products.size <= size })
-    and if report.left_out > 0 { limit is some(size) and report.products.size == size }
+pub spec fn keeps_to(products: [Product], left_out: Int, limit: Size?) -> Bool {
+  left_out >= 0
+    and (if limit is some(size) { products.size <= size })
+    and if left_out > 0 { limit is some(size) and products.size == size }
 }
 
 // A receiver's products and overloads don't depend on the site's other receivers, or on their

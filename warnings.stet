@@ -1,5 +1,5 @@
-// Finds the carriers that overload a receiver, and those that are right on its channel. Either may
-// make the channel useless, though no product lands on it.
+// Finds what may make a channel useless though no product lands on it: a carrier that overloads its
+// receiver, a carrier that's right on it, and a preselector that doesn't pass it.
 
 import ./front_end { input_level, is_carrier_in }
 import ./level { Level }
@@ -26,6 +26,28 @@ pub type Overload = CarrierWarning<TooStrong>
 // A keyed carrier that the preselector passes, and that's within a receiver's channel.
 pub type CarrierOnChannel = CarrierWarning<OnChannel>
 
+// Returns every receiver's overloads, strongest first.
+pub fn find_overloads(site: Site, keyed: Set<Text>) -> List<Overload> {
+  claim warning_rules.are_the_overloads(result, site, keyed)
+  claim warning_rules.are_ranked_once_each(result)
+
+  var found = List<Overload>()
+  for at, receiver in site.receivers {
+    invariant found.all_distinct(overload => (overload.receiver, overload.transmitter))
+    invariant every overload: Overload {
+      found.has(overload) == any i in 0..at {
+        warning_rules.is_overload_of(overload, site.receivers[i], site, keyed)
+      }
+    }
+
+    found.append(overloads_in(site, keyed, receiver))
+  }
+
+  rank(edit found)
+  found
+}
+
+// Returns one receiver's overloads, in the site's order.
 pub fn overloads_in(site: Site, keyed: Set<Text>, receiver: Receiver) -> List<Overload> {
   proved require site.couples(receiver)
 
@@ -62,6 +84,31 @@ pub fn overloads_in(site: Site, keyed: Set<Text>, receiver: Receiver) -> List<Ov
   overloads
 }
 
+// Returns the carriers on every receiver's channel, strongest first.
+pub fn find_on_channel(site: Site, keyed: Set<Text>) -> List<CarrierOnChannel> {
+  claim warning_rules.are_on_channels(result, site, keyed)
+  claim warning_rules.are_ranked_once_each(result)
+
+  var found = List<CarrierOnChannel>()
+  for at, receiver in site.receivers {
+    invariant found.all_distinct(carrier => (carrier.receiver, carrier.transmitter))
+    invariant every i in 0..at {
+      warning_rules.misses_none(found, site.receivers[i], site, keyed)
+    }
+
+    invariant every carrier in found {
+      any i in 0..at {
+        warning_rules.is_true_of(carrier, site.receivers[i], site, keyed)
+      }
+    }
+
+    found.append(on_channel_in(site, keyed, receiver))
+  }
+
+  rank(edit found)
+  found
+}
+
 // Returns the carriers on one receiver's channel, strongest first.
 pub fn on_channel_in(site: Site, keyed: Set<Text>, receiver: Receiver) -> List<CarrierOnChannel> {
   proved require site.couples(receiver)
@@ -84,7 +131,14 @@ pub fn on_channel_in(site: Site, keyed: Set<Text>, receiver: Receiver) -> List<C
   found
 }
 
+// Returns the names of the receivers whose channel's center is outside their passband, in order.
+pub fn find_outside_passband(site: Site) -> List<Text> {
+  claim result == warning_rules.names_outside_passband(site.receivers)
+
+  site.receivers.filter(each => each.is_outside_passband()).map(each => Text(each.name))
+}
+
 // Puts the strongest first. Ties go by the receiver's name, and then the transmitter's.
-pub fn rank<Reason>(edit warnings: List<CarrierWarning<Reason>>) {
+fn rank<Reason>(edit warnings: List<CarrierWarning<Reason>>) {
   warnings.sort_by(each => (-each.level_dbm, each.receiver[..], each.transmitter[..]))
 }

@@ -3,7 +3,7 @@ import ./draws { near }
 import ./hilltop { empty_report, overloads, report_on, sample }
 import ./mixing { Hertz }
 import ./models { plain_overloads }
-import ./products { Report, flag }
+import ./report { Report, flag }
 import ./samples { coupling, on_mast, on_roof, site_of }
 import ./site_file { SiteFile, Transmitter }
 
