@@ -5,6 +5,7 @@ import ./front_end_rules { are_inputs_of, are_those_reaching, lands_in }
 import ./level
 import ./level_rules
 import ./mixing { Collector, Combination }
+import ./search
 import ./site { Site, is_in_order }
 import ./site_file { Receiver, Transmitter }
 import ./site_rules
@@ -37,7 +38,7 @@ pub fn FrontEnd.offer_products(self, receiver: Receiver, edit found: any Collect
   }
 
   (low, high) = receiver.channel_edges()
-  mixing.offer_products(@carriers.map(carrier => carrier.frequency_hz), low, high, edit found)
+  search.offer_products(@carriers.map(carrier => carrier.frequency_hz), low, high, edit found)
 }
 
 // A transmitter reaches the front end if it's keyed, and the preselector passes it.

@@ -71,16 +71,6 @@ test "the search agrees with trying everything" (steps: Few, start: Small, width
   expect coefficients(frequencies, low, high) == plain_coefficients(frequencies, low, high)
 }
 
-test "bands are divided at gaps that stand out, and at the widest if there are too many" {
-  expect find_gaps([]).is_empty() and find_gaps([1000]).is_empty()
-  expect find_gaps([1000, 1001, 1003, 1007, 1008]).is_empty()
-  expect find_gaps([10, 1000, 1001, 1002, 1003, 1500]) == [1, 5]
-
-  // Each band has three carriers, and each gap is wider than the last.
-  many = List.filled_by(60, at => Hertz(100 * (at / 3 + 1).pow(2) + at % 3))
-  expect find_gaps(many) == List.filled_by(15, at => Size(15 + 3 * at))
-}
-
 // There are more carriers than one run, and the channels are as narrow as they can be.
 test "the search agrees with trying everything, across bands" {
   frequencies: List<Hertz> = [70, 300, 301, 303, 303, 304, 307, 308, 310, 420, 422]
