@@ -50,12 +50,8 @@ fn search_order(bands: Bands, order: Count, low: Int, high: Int, edit found: any
   }
 }
 
-// How many carriers are tested against the bands at once. A test for each would slow a site where
-// most of them pass.
-const run_size = 8
-
 // Offers each combination that meets the goal, followed by the parts that are already `chosen`. It
-// chooses the last part, and then searches the carriers below that one for the rest.
+// tries each coefficient that the last part may have.
 fn search(bands: Bands, goal: Goal, edit chosen: Combination, edit found: any Collector) {
   proved require goal.below <= bands.frequencies.size
 
@@ -72,48 +68,82 @@ fn search(bands: Bands, goal: Goal, edit chosen: Combination, edit found: any Co
 
   for coefficient in -goal.subtracted..goal.added + 1 {
     invariant chosen == old chosen
-    invariant has_those_before(found, old found, chosen, bands.frequencies, goal, coefficient, 0)
+    invariant every parts: Combination {
+      found.times_offered(parts)
+        == (old found).times_offered(parts) + Int(
+          completes(parts, chosen, bands.frequencies, goal)
+            and ends_below(start_of(parts, chosen), coefficient)
+        )
+    }
 
     if coefficient == 0 { continue }
     (first, end) = candidates(bands.frequencies, goal, coefficient)
-    var start = first
-    while start < end {
-      invariant chosen == old chosen
-      invariant has_those_before(
-        found,
-        old found,
-        chosen,
-        bands.frequencies,
-        goal,
-        coefficient,
-        start,
-      )
-
-      stop = min(start + run_size, end)
-      if may_end_among(bands, goal, coefficient, start, stop) {
-        for carrier in start..stop {
-          invariant chosen == old chosen
-          invariant has_those_before(
-            found,
-            old found,
-            chosen,
-            bands.frequencies,
-            goal,
-            coefficient,
-            carrier,
-          )
-
-          search_ending(bands, goal, Part { carrier, coefficient }, edit chosen, edit found)
-        }
-      }
-
-      start = stop
-    }
+    search_runs(bands, goal, Ending { coefficient, first, end }, edit chosen, edit found)
   }
 }
 
-// Does the same for just the combinations that end with `last`.
-fn search_ending(
+// The last parts that have this coefficient, and one of the carriers in `first..end`.
+data Ending { coefficient: Coefficient, first: Size, end: Size }
+
+// How many carriers are tested against the bands at once. A test for each would slow a site where
+// most of them pass.
+const run_size = 8
+
+// Does the same for just the combinations that have this ending. It takes the carriers a run at a
+// time, and skips each run that the bands rule out.
+fn search_runs(
+  bands: Bands,
+  goal: Goal,
+  ending: Ending,
+  edit chosen: Combination,
+  edit found: any Collector,
+) {
+  proved require is_ending_for(ending, goal), goal.below <= bands.frequencies.size
+
+  claim chosen == old chosen
+  claim has_those_ending(found, old found, chosen, bands, goal, ending)
+
+  var first = ending.first
+  while first < ending.end {
+    invariant chosen == old chosen and ending.first <= first <= max(ending.first, ending.end)
+    invariant has_those_ending(found, old found, chosen, bands, goal, Ending {
+      ..ending,
+      end: first,
+    })
+
+    run = Ending { ..ending, first, end: min(first + run_size, ending.end) }
+    if may_end_in(bands, goal, run) { search_run(bands, goal, run, edit chosen, edit found) }
+    first = run.end
+  }
+}
+
+// Tries each carrier of one run.
+fn search_run(
+  bands: Bands,
+  goal: Goal,
+  run: Ending,
+  edit chosen: Combination,
+  edit found: any Collector,
+) {
+  proved require is_ending_for(run, goal), goal.below <= bands.frequencies.size
+
+  claim chosen == old chosen
+  claim has_those_ending(found, old found, chosen, bands, goal, run)
+
+  for carrier in run.first..run.end {
+    invariant chosen == old chosen
+    invariant has_those_ending(found, old found, chosen, bands, goal, Ending {
+      ..run,
+      end: carrier,
+    })
+
+    last = Part { carrier, coefficient: run.coefficient }
+    search_before(bands, goal, last, edit chosen, edit found)
+  }
+}
+
+// Chooses `last`, and searches the carriers below it for the rest.
+fn search_before(
   bands: Bands,
   goal: Goal,
   last: Part,
@@ -198,26 +228,14 @@ fn scaled_at_least(frequencies: [Hertz], factor: Int, bound: Int) -> (Size, Size
   }
 }
 
-// Returns false only if none of the carriers in `start..stop` can be a combination's last part.
-fn may_end_among(
-  bands: Bands,
-  goal: Goal,
-  coefficient: Coefficient,
-  start: Size,
-  stop: Size,
-) -> Bool {
-  proved require start < stop <= bands.frequencies.size
-  proved require -goal.subtracted <= coefficient <= goal.added
+// Returns false only if no combination that meets the goal ends in this run.
+fn may_end_in(bands: Bands, goal: Goal, run: Ending) -> Bool {
+  proved require is_ending_for(run, goal), run.first < run.end, goal.below <= bands.frequencies.size
 
   claim every parts: Combination {
-    if meets(parts, bands.frequencies, goal)
-        and parts.last() is some(last)
-        and last.coefficient == coefficient
-        and start <= last.carrier < stop {
-      result
-    }
+    if meets(parts, bands.frequencies, goal) and has_ending(parts, run) { result }
   }
 
-  (lowest, highest) = (bands.frequencies[start], bands.frequencies[stop - 1])
-  bands.may_meet(goal.less_last(stop - 1, coefficient, lowest, highest))
+  (lowest, highest) = (bands.frequencies[run.first], bands.frequencies[run.end - 1])
+  bands.may_meet(goal.less_last(run.end - 1, run.coefficient, lowest, highest))
 }

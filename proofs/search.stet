@@ -6,9 +6,21 @@ spec fn ends_with(parts: [Part], last: Part) -> Bool {
   parts.size > 0 and parts[parts.size - 1] == last
 }
 
-spec fn ends_before(parts: [Part], coefficient: Int, carrier: Int) -> Bool {
-  last = parts.last() else return false
-  last.coefficient < coefficient or (last.coefficient == coefficient and last.carrier < carrier)
+spec fn ends_below(parts: [Part], coefficient: Int) -> Bool {
+  parts.last() is some(last) and last.coefficient < coefficient
+}
+
+spec fn has_ending(parts: [Part], ending: Ending) -> Bool {
+  parts.last() is some(last)
+    and last.coefficient == ending.coefficient
+    and ending.first <= last.carrier < ending.end
+}
+
+// The goal has room for the coefficient, and for each of the carriers.
+spec fn is_ending_for(ending: Ending, goal: Goal) -> Bool {
+  ending.coefficient != 0
+    and -goal.subtracted <= ending.coefficient <= goal.added
+    and ending.end <= goal.below
 }
 
 // The parts that come before those that are chosen.
@@ -20,22 +32,20 @@ spec fn completes(parts: [Part], chosen: [Part], frequencies: [Hertz], goal: Goa
   parts == start_of(parts, chosen) + chosen and meets(start_of(parts, chosen), frequencies, goal)
 }
 
-// `search` goes through the last parts by coefficient, and then by carrier. This is how far it's
-// got.
-spec fn has_those_before<C: Collector>(
+// Since `at_first`, the collector has been offered just the combinations that have this ending.
+spec fn has_those_ending<C: Collector>(
   found: C,
   at_first: C,
   chosen: [Part],
-  frequencies: [Hertz],
+  bands: Bands,
   goal: Goal,
-  coefficient: Int,
-  carrier: Int,
+  ending: Ending,
 ) -> Bool {
   every parts: Combination {
     found.times_offered(parts)
       == at_first.times_offered(parts) + Int(
-        completes(parts, chosen, frequencies, goal)
-          and ends_before(start_of(parts, chosen), coefficient, carrier)
+        completes(parts, chosen, bands.frequencies, goal)
+          and has_ending(start_of(parts, chosen), ending)
       )
   }
 }
