@@ -66,6 +66,7 @@ fn search(bands: Bands, goal: Goal, edit chosen: Combination, edit found: any Co
     return
   }
 
+  if goal.below == 0 { return }
   for coefficient in -goal.subtracted..goal.added + 1 {
     invariant chosen == old chosen
     invariant every parts: Combination {
@@ -78,6 +79,7 @@ fn search(bands: Bands, goal: Goal, edit chosen: Combination, edit found: any Co
 
     if coefficient == 0 { continue }
     (first, end) = candidates(bands.frequencies, goal, coefficient)
+    if first >= end { continue }
     search_runs(bands, goal, Ending { coefficient, first, end }, edit chosen, edit found)
   }
 }
@@ -172,7 +174,7 @@ fn search_before(
 // Returns the range of carriers that could be a combination's last part. The other parts lie
 // between the lowest frequency and the last part's, which bounds the sum.
 fn candidates(frequencies: [Hertz], goal: Goal, coefficient: Coefficient) -> (Size, Size) {
-  proved require is_rising(frequencies), goal.below <= frequencies.size
+  proved require is_rising(frequencies), 0 < goal.below <= frequencies.size
   proved require -goal.subtracted <= coefficient <= goal.added
 
   claim result.1 <= goal.below
@@ -185,7 +187,7 @@ fn candidates(frequencies: [Hertz], goal: Goal, coefficient: Coefficient) -> (Si
   }
 
   below = frequencies[..goal.below]
-  lowest = below.first() else return (0, 0)
+  lowest = below[0]
 
   // What the other parts add and subtract is the same, whichever carrier is last.
   rest = goal.less_last(goal.below, coefficient, lowest, lowest)
