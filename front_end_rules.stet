@@ -11,13 +11,15 @@ pub spec fn is_term_of(term: Term, carrier: Transmitter) -> Bool {
   carrier.name == term.transmitter and carrier.frequency_hz == term.frequency_hz
 }
 
+// A list in a proof may have any size, but a part's position has to fit in a Size. So this also
+// says that there are no more carriers than a real list has room for.
 pub spec fn are_those_reaching(
   carriers: [Transmitter],
   receiver: Receiver,
   site: Site,
   keyed: Set<Text>,
 ) -> Bool {
-  is_in_order(carriers) and every term: Term {
+  carriers.size <= 1 << 48 and is_in_order(carriers) and every term: Term {
     rules.reaches(term, receiver, site, keyed)
       == any carrier in carriers { is_term_of(term, carrier) }
   }

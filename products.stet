@@ -117,7 +117,7 @@ fn strongest_in(site: Site, keyed: Set<Text>, receiver: Receiver, limit: Size?) 
   best.trim()
 
   spec all = best.kept + best.dropped
-  proof offers_are_those_landing(best, receiver, carriers)
+  proof offers_are_those_landing(all, each => each.parts, receiver, carriers)
   proof combinations_are_counted(all.map(each => each.parts), carriers, receiver, site, keyed)
   products =
     best.kept.map(each => describe(receiver, carriers, each.parts, each.strength.level_dbm))

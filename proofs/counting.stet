@@ -34,7 +34,7 @@ proof fn combinations_are_counted(
   keyed: Set<Text>,
 ) {
   require any each in site.receivers { identical(each, receiver) }
-  require are_those_reaching(carriers, receiver, site, keyed), carriers.size <= 1 << 48
+  require are_those_reaching(carriers, receiver, site, keyed)
   require are_those_landing(found, receiver, carriers)
 
   claim is_count_in(found.size, receiver, site, keyed)
@@ -44,32 +44,58 @@ proof fn combinations_are_counted(
       whole.count(product => product.receiver == receiver.name) == found.size
     }
   } by {
-    spec own = whole.filter(product => product.receiver == receiver.name)
-    prove every product in own { rules.is_generated(product.terms, receiver, site, keyed) }
-    prove every product in own {
-      found.has(parts_of(product.terms, carriers))
-        and terms_of(parts_of(product.terms, carriers), carriers) == product.terms
-    } by {
-      generated_lands(product.terms, carriers, receiver, site, keyed)
-    }
-
-    prove own.all_distinct(product => product.terms)
-    pigeonhole(own, product => parts_of(product.terms, carriers), found)
-    prove every parts in found {
-      own.map(product => product.terms).has(terms_of(parts, carriers))
-    } by {
-      landing_is_generated(parts, carriers, receiver, site, keyed)
-      prove rules.lists(whole, receiver, terms_of(parts, carriers))
-    }
-
-    prove every i in 0..found.size {
-      every j in 0..i { terms_of(found[i], carriers) != terms_of(found[j], carriers) }
-    } by {
-      terms_identify_parts(found[i], found[j], carriers)
-    }
-
-    pigeonhole(found, parts => terms_of(parts, carriers), own.map(product => product.terms))
+    counts_agree(whole, found, carriers, receiver, site, keyed, _ => true)
   }
+}
+
+// A receiver's products and the combinations that land on it pair off. So the same number of each
+// pass any test of their terms.
+proof fn counts_agree(
+  whole: [Product],
+  found: [Combination],
+  carriers: [Transmitter],
+  receiver: Receiver,
+  site: Site,
+  keyed: Set<Text>,
+  is_counted: fn([Term]) -> Bool,
+) {
+  require any each in site.receivers { identical(each, receiver) }
+  require rules.is_whole(whole, site, keyed)
+  require are_those_reaching(carriers, receiver, site, keyed)
+  require are_those_landing(found, receiver, carriers)
+
+  spec own =
+    whole.filter(product => product.receiver == receiver.name and is_counted(product.terms))
+  spec counted = found.filter(parts => is_counted(terms_of(parts, carriers)))
+  claim own.size == counted.size
+
+  prove every product in own { rules.is_generated(product.terms, receiver, site, keyed) }
+  prove every product in own {
+    counted.has(parts_of(product.terms, carriers))
+      and terms_of(parts_of(product.terms, carriers), carriers) == product.terms
+  } by {
+    generated_lands(product.terms, carriers, receiver, site, keyed)
+  }
+
+  prove own.all_distinct(product => product.terms)
+  pigeonhole(own, product => parts_of(product.terms, carriers), counted)
+  prove every parts in counted {
+    own.map(product => product.terms).has(terms_of(parts, carriers))
+  } by {
+    landing_is_generated(parts, carriers, receiver, site, keyed)
+    prove rules.lists(whole, receiver, terms_of(parts, carriers))
+    prove rules.lists(own, receiver, terms_of(parts, carriers))
+  }
+
+  prove every i in 0..counted.size {
+    every j in 0..i {
+      terms_of(counted[i], carriers) != terms_of(counted[j], carriers)
+    }
+  } by {
+    terms_identify_parts(counted[i], counted[j], carriers)
+  }
+
+  pigeonhole(counted, parts => terms_of(parts, carriers), own.map(product => product.terms))
 }
 
 proof fn counts_add(so_far: Int, more: Int, at: Int, site: Site, keyed: Set<Text>) {

@@ -15,15 +15,23 @@ spec fn are_those_landing(
     }
 }
 
-proof fn offers_are_those_landing(best: Shortlist, receiver: Receiver, carriers: [Transmitter]) {
+// `offers` are a collector's records of what a search offered it, and each has a combination.
+proof fn offers_are_those_landing<Record: Exact>(
+  offers: [Record],
+  parts_in: fn(Record) -> Combination,
+  receiver: Receiver,
+  carriers: [Transmitter],
+) {
   require every parts: Combination {
-    best.times_offered(parts) == Int(lands_in(parts, receiver, carriers))
+    offers.count(each => parts_in(each) == parts) == Int(lands_in(parts, receiver, carriers))
   }
 
-  spec found = (best.kept + best.dropped).map(each => each.parts)
+  spec found = offers.map(each => parts_in(each))
   claim are_those_landing(found, receiver, carriers)
 
-  prove every parts: Combination { found.count_of(parts) == best.times_offered(parts) }
+  prove every parts: Combination {
+    found.count_of(parts) == offers.count(each => parts_in(each) == parts)
+  }
 }
 
 spec fn term_of(part: Part, carriers: [Transmitter]) -> Term {
@@ -78,7 +86,7 @@ proof fn generated_lands(
   site: Site,
   keyed: Set<Text>,
 ) {
-  require are_those_reaching(carriers, receiver, site, keyed), carriers.size <= 1 << 48
+  require are_those_reaching(carriers, receiver, site, keyed)
   require rules.is_generated(terms, receiver, site, keyed)
 
   claim lands_in(parts_of(terms, carriers), receiver, carriers)

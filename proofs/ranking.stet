@@ -134,7 +134,7 @@ proof fn first_make_a_report(
   keyed: Set<Text>,
   limit: Size?,
 ) {
-  require are_those_reaching(carriers, receiver, site, keyed), carriers.size <= 1 << 48
+  require are_those_reaching(carriers, receiver, site, keyed)
   require are_inputs_of(input_dbm, carriers, receiver, site)
   require are_those_landing(all.map(each => each.parts), receiver, carriers)
   require every each in all { shortlist.is_right(each, receiver, input_dbm) }

@@ -11,7 +11,7 @@ pub proof fn counts_are_reported(
   site: Site,
   keyed: Set<Text>,
 ) {
-  require are_those_reaching(carriers, receiver, site, keyed), carriers.size <= 1 << 48
+  require are_those_reaching(carriers, receiver, site, keyed)
   require are_inputs_of(tally.input_dbm, carriers, receiver, site)
   require identical(tally.receiver, receiver)
   require every parts: Combination {
@@ -24,7 +24,7 @@ pub proof fn counts_are_reported(
   claim plan_rules.are_counts_with(counts, receiver.notches, receiver, site, keyed)
 
   spec found = tally.offered.map(each => each.parts)
-  tallied_are_those_landing(tally, receiver, carriers)
+  offers_are_those_landing(tally.offered, each => each.parts, receiver, carriers)
   prove counts.harmful == found.count(parts => is_harmful(parts, tally.input_dbm, receiver))
   prove every edited: Site {
     every fitted in edited.receivers {
@@ -39,17 +39,6 @@ pub proof fn counts_are_reported(
     overloads_are_counted(overloads, fitted, edited, keyed)
     harmful_are_counted(found, carriers, tally.input_dbm, fitted, edited, keyed)
   }
-}
-
-proof fn tallied_are_those_landing(tally: Tally, receiver: Receiver, carriers: [Transmitter]) {
-  require every parts: Combination {
-    tally.times_offered(parts) == Int(lands_in(parts, receiver, carriers))
-  }
-
-  spec found = tally.offered.map(each => each.parts)
-  claim are_those_landing(found, receiver, carriers)
-
-  prove every parts: Combination { found.count_of(parts) == tally.times_offered(parts) }
 }
 
 spec fn are_overloads_in(
@@ -142,7 +131,7 @@ proof fn harmful_are_counted(
   keyed: Set<Text>,
 ) {
   require any each in site.receivers { identical(each, receiver) }
-  require are_those_reaching(carriers, receiver, site, keyed), carriers.size <= 1 << 48
+  require are_those_reaching(carriers, receiver, site, keyed)
   require are_inputs_of(input_dbm, carriers, receiver, site)
   require are_those_landing(found, receiver, carriers)
 
@@ -156,36 +145,41 @@ proof fn harmful_are_counted(
       }) == harmful.size
     }
   } by {
-    spec own = whole.filter(product => {
+    prove every parts in found {
+      is_harmful(parts, input_dbm, receiver)
+        == is_above_floor(terms_of(parts, carriers), receiver, site)
+    } by {
+      levels_agree(parts, carriers, input_dbm, receiver, site)
+    }
+
+    prove every product in whole {
+      if product.receiver == receiver.name {
+        rules.level_of(product.terms, receiver, site) == product.level_dbm
+      }
+    }
+
+    prove harmful.size
+      == found.count(parts => is_above_floor(terms_of(parts, carriers), receiver, site))
+    prove whole.count(product => {
       product.receiver == receiver.name and level_rules.is_harmful(product.level_dbm, receiver)
     })
-
-    prove every product in own { rules.is_true_of(product, receiver, site, keyed) }
-    prove every product in own {
-      harmful.has(parts_of(product.terms, carriers))
-        and terms_of(parts_of(product.terms, carriers), carriers) == product.terms
-    } by {
-      generated_lands(product.terms, carriers, receiver, site, keyed)
-      levels_agree(parts_of(product.terms, carriers), carriers, input_dbm, receiver, site)
-    }
-
-    pigeonhole(own, product => parts_of(product.terms, carriers), harmful)
-    prove every parts in harmful {
-      own.map(product => product.terms).has(terms_of(parts, carriers))
-    } by {
-      landing_is_generated(parts, carriers, receiver, site, keyed)
-      prove rules.lists(whole, receiver, terms_of(parts, carriers))
-      prove rules.lists(own, receiver, terms_of(parts, carriers))
-    }
-
-    prove every i in 0..harmful.size {
-      every j in 0..i {
-        terms_of(harmful[i], carriers) != terms_of(harmful[j], carriers)
-      }
-    } by {
-      terms_identify_parts(harmful[i], harmful[j], carriers)
-    }
-
-    pigeonhole(harmful, parts => terms_of(parts, carriers), own.map(product => product.terms))
+      == whole.count(
+        product => product.receiver == receiver.name
+          and is_above_floor(product.terms, receiver, site)
+      )
+    counts_agree(
+      whole,
+      found,
+      carriers,
+      receiver,
+      site,
+      keyed,
+      terms => is_above_floor(terms, receiver, site),
+    )
   }
+}
+
+spec fn is_above_floor(terms: [Term], receiver: Receiver, site: Site) -> Bool {
+  rules.level_of(terms, receiver, site) is some(level_dbm)
+    and level_rules.is_harmful(level_dbm, receiver)
 }
