@@ -126,7 +126,6 @@ fn check_listing(names: [Text]) fails LoadError {
 
   // Both lists are sorted, so they only differ if the site files do.
   prove is_permutation(names_now, files_listed(0))
-  proof sorted_names_agree(names, names_now)
   if names_now != names { fail :changed }
 }
 
@@ -139,10 +138,4 @@ fn list_site_files() -> Listing fails LoadError {
     :failed(reason) => :failed(reason)
     :timed_out | :canceled | :malformed => fail :unreadable_folder(no_answer)
   }
-}
-
-proof fn sorted_names_agree(a: [Text], b: [Text]) {
-  require a.sorted((x, y) => x < y), b.sorted((x, y) => x < y)
-
-  claim if is_permutation(a, b) { a == b }
 }

@@ -133,7 +133,6 @@ fn search_run(
   claim has_those_ending(found, old found, chosen, bands, goal, run)
 
   for carrier in run.first..run.end {
-    invariant chosen == old chosen
     invariant has_those_ending(found, old found, chosen, bands, goal, Ending {
       ..run,
       end: carrier,

@@ -158,15 +158,6 @@ proof fn harmful_are_counted(
       }
     }
 
-    prove harmful.size
-      == found.count(parts => is_above_floor(terms_of(parts, carriers), receiver, site))
-    prove whole.count(product => {
-      product.receiver == receiver.name and level_rules.is_harmful(product.level_dbm, receiver)
-    })
-      == whole.count(
-        product => product.receiver == receiver.name
-          and is_above_floor(product.terms, receiver, site)
-      )
     counts_agree(
       whole,
       found,
