@@ -4,8 +4,8 @@ import ./mixing { Coefficient, Hertz, Part, is_combination, order_of, sum_of }
 
 pub type Count = Int where 0 <= it <= 5
 
-// What a search is for: combinations of the carriers before `below`, whose positive coefficients
-// come to `added`, whose negative ones come to `subtracted`, and whose sum is from `low` to `high`.
+// Combinations of the carriers before `below`, whose positive coefficients come to `added`, whose
+// negative ones come to `subtracted`, and whose sum is from `low` to `high`.
 pub data Goal { below: Size, added: Count, subtracted: Count, low: Int, high: Int }
 
 // Returns what's left to find before `below`, once some carriers from `lowest` to `highest` are

@@ -108,10 +108,7 @@ fn search_runs(
   var first = ending.first
   while first < ending.end {
     invariant chosen == old chosen and ending.first <= first <= max(ending.first, ending.end)
-    invariant has_those_ending(found, old found, chosen, bands, goal, Ending {
-      ..ending,
-      end: first,
-    })
+    invariant has_those_ending(found, old found, chosen, bands, goal, ending.up_to(first))
 
     run = Ending { ..ending, first, end: min(first + run_size, ending.end) }
     if may_end_in(bands, goal, run) { search_run(bands, goal, run, edit chosen, edit found) }
@@ -133,10 +130,7 @@ fn search_run(
   claim has_those_ending(found, old found, chosen, bands, goal, run)
 
   for carrier in run.first..run.end {
-    invariant has_those_ending(found, old found, chosen, bands, goal, Ending {
-      ..run,
-      end: carrier,
-    })
+    invariant has_those_ending(found, old found, chosen, bands, goal, run.up_to(carrier))
 
     last = Part { carrier, coefficient: run.coefficient }
     search_before(bands, goal, last, edit chosen, edit found)

@@ -16,6 +16,8 @@ spec fn has_ending(parts: [Part], ending: Ending) -> Bool {
     and ending.first <= last.carrier < ending.end
 }
 
+spec fn Ending.up_to(self, end: Size) -> Ending { Ending { ..self, end } }
+
 // The goal has room for the coefficient, and for each of the carriers.
 spec fn is_ending_for(ending: Ending, goal: Goal) -> Bool {
   ending.coefficient != 0
