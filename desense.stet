@@ -1,5 +1,11 @@
 // Flags the intermodulation products that a receiver's own front end makes on its channel, and
 // plans the cavities that would stop them.
+//
+// This file has what the daemon calls, and what's proved of each call. The work is done in
+// loading.stet for `load_site`, in report.stet for `flag_products`, and in plan.stet for
+// `plan_cavities`. The claims are worded in the terms of the rules files.
+//
+// The other exports are `Site.transmitter_names` and `Site.retune`, and `Budget.new` for a plan.
 
 import ./loading { LoadError, SiteFolder }
 import ./loading_rules {
