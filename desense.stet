@@ -5,7 +5,8 @@
 // loading.stet for `load_site`, in report.stet for `flag_products`, and in plan.stet for
 // `plan_cavities`. The claims are worded in the terms of the rules files.
 //
-// The other exports are `Site.transmitter_names` and `Site.retune`, and `Budget.new` for a plan.
+// The daemon can also call `Site.transmitter_names` and `Site.retune`, which are in site.stet, and
+// `Budget.new`, which is in plan.stet.
 
 import ./loading { LoadError, SiteFolder }
 import ./loading_rules {
